@@ -1,0 +1,16 @@
+# Notes
+
+## Open questions about the spec
+- **What is "the limit" on a ramp?** Taken as 1 mm from one tie to the next (1 in 600), unless the server is started with another. It holds for shifts as well as lifts, and anywhere in a job, not only at its ends.
+- **Do ramps and allowances start afresh with each job?** Taken as no. They count all that has been done since the server started, or running one job twice would double a ramp, or push the track into a platform.
+- **May a tie with an obstacle be lifted without being packed?** Taken as no, since it would hang in the air. It stays where it is, and its neighbors taper down to it.
+- **What if a mark is too close in front of a working machine to ramp down for?** The mark and the ramp can't both be honored. The mark is refused, so the caller knows that the tie isn't protected.
+- **Should anything be saved, or callers sign in?** Taken as no. A restart lays the line afresh, and anyone who can connect may do anything.
+
+## Rules that must always hold
+1. Track is never commanded downward.
+2. Track is never moved beyond a fixed point's allowance.
+3. The tools never plunge at a tie that's marked as having an obstacle.
+4. A job leaves no ramp steeper than the limit, even if it's ended early.
+5. No tie is moved past its target or away from it, and no tie outside the job is moved at all.
+6. The report tells the truth: it shows the track as it was and as it is, and every correction that wasn't made.
