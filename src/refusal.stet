@@ -1,0 +1,8 @@
+// Why a request was refused. The caller gets "ERR", the case's name and its explanation.
+pub table Refusal | explanation: Str {
+  unknown         | "there's no such command"
+  bad_arguments   | "an argument is missing, extra, malformed or out of range"
+  off_line        | "the line has no such tie"
+  too_long        | "the request is too long"
+  full            | "the server has no room, so try again later"
+}
