@@ -1,0 +1,121 @@
+// Tapers a job's moves in one direction, either its lifts or its shifts.
+import ./geometry { Tenths }
+import ./tie { is_part_of }
+
+// The most that neighboring ties' moves may differ by.
+pub type Ramp = Tenths where it > 0
+
+// Both lists have an item for every tie on the line.
+pub type Profile {
+  pub readonly ramp: Ramp,
+  pub readonly earlier: List<Tenths>,  // the total of the earlier jobs' moves
+  pub readonly moves: List<Tenths>,    // this job's moves
+}
+  claim @moves.size == @earlier.size
+  claim is_gentle(@earlier, @ramp) and is_tapered(@moves, @earlier, @ramp)
+
+pub spec fn is_within(a: Int, b: Int, ramp: Int) -> Bool { -ramp <= a - b <= ramp }
+
+pub spec fn is_gentle(moves: [Int], ramp: Int) -> Bool {
+  every tie in 1..moves.size { is_within(moves[tie], moves[tie - 1], ramp) }
+}
+
+// The moves keep to the ramp, both by themselves and on top of the earlier ones.
+pub spec fn is_tapered(moves: [Int], earlier: [Int], ramp: Int) -> Bool {
+  moves.size == earlier.size
+    and every tie in 1..moves.size { is_tapered_at(moves, earlier, ramp, tie) }
+}
+
+pub spec fn is_tapered_at(moves: [Int], earlier: [Int], ramp: Int, tie: Int) -> Bool {
+  1 <= tie < moves.size
+    and tie < earlier.size
+    and is_within(moves[tie], moves[tie - 1], ramp)
+    and is_within(earlier[tie] + moves[tie], earlier[tie - 1] + moves[tie - 1], ramp)
+}
+
+pub spec fn fits_in(moves: [Int], limits: [Int]) -> Bool {
+  moves.size == limits.size and every tie in 0..moves.size { is_part_of(moves[tie], limits[tie]) }
+}
+
+// If no limit is negative, as with lifts, no other taper within the limits gives any tie more.
+pub spec fn is_fullest(moves: [Int], limits: [Int], earlier: [Int], ramp: Int) -> Bool {
+  if not every tie in 0..limits.size { limits[tie] >= 0 } { return true }
+  every other: [Int] {
+    if fits_in(other, limits) and is_tapered(other, earlier, ramp) { fits_in(other, moves) }
+  }
+}
+
+// How far a tie's move may be above or below the one before it. An earlier job's ramp uses up some
+// of the limit, but neither of these is ever negative.
+data Slack { rise: Tenths, fall: Tenths }
+
+fn slack_at(earlier: [Tenths], ramp: Ramp, tie: Int) -> Slack {
+  slope = earlier[tie] - earlier[tie - 1]
+  Slack { rise: ramp - max(slope, 0), fall: ramp + min(slope, 0) }
+}
+
+// Cuts each tie's move down from its limit, just enough to keep to the ramp. Where shifts change
+// sides too suddenly, the tie that the machine reaches first has its way.
+pub fn Profile.fit(ramp: Ramp, take earlier: List<Tenths>, limits: [Tenths]) -> Profile {
+  proved require earlier.size == limits.size and is_gentle(earlier, ramp)
+  claim result.ramp == ramp and result.earlier == old earlier
+  claim fits_in(result.moves, limits) and is_fullest(result.moves, limits, old earlier, ramp)
+
+  // Moves that already keep to the ramp are made in full.
+  claim if is_tapered(limits, old earlier, ramp) { result.moves == limits }
+
+  moves = ramp_up(earlier, ramp, ramp_down(earlier, ramp, limits))
+  Profile { ramp, earlier, moves }
+}
+
+// Whatever part of its move each tie is given, the next tie can follow with a part of its own.
+spec fn can_follow_at(moves: [Int], earlier: [Int], ramp: Int, tie: Int) -> Bool {
+  if not (1 <= tie < moves.size and tie < earlier.size) { return false }
+  slope = earlier[tie] - earlier[tie - 1]
+  min(moves[tie], 0) - (ramp - max(slope, 0))
+    <= moves[tie - 1]
+    <= max(moves[tie], 0) + ramp + min(slope, 0)
+}
+
+// Works backward, so that a move begins to die away in time for whatever is ahead.
+fn ramp_down(earlier: [Tenths], ramp: Ramp, limits: [Tenths]) -> List<Tenths> {
+  proved require earlier.size == limits.size and is_gentle(earlier, ramp)
+  claim fits_in(result, limits) and is_fullest(result, limits, earlier, ramp)
+  claim every tie in 1..result.size { can_follow_at(result, earlier, ramp, tie) }
+  claim if is_tapered(limits, earlier, ramp) { result == limits }
+
+  var moves = copy limits
+  for tie in reverse 1..moves.size {
+    invariant fits_in(moves, limits) and is_fullest(moves, limits, earlier, ramp)
+    invariant every later in tie..moves.size { can_follow_at(moves, earlier, ramp, later) }
+    invariant if is_tapered(limits, earlier, ramp) { moves == limits }
+
+    slack = slack_at(earlier, ramp, tie)
+    next = moves[tie]
+    moves[tie - 1] = moves[tie - 1].clamp(min(next, 0) - slack.rise, max(next, 0) + slack.fall)
+  }
+
+  moves
+}
+
+// Works forward, so that each move is within reach of the one before.
+fn ramp_up(earlier: [Tenths], ramp: Ramp, limits: [Tenths]) -> List<Tenths> {
+  proved require earlier.size == limits.size and is_gentle(earlier, ramp)
+  proved require every tie in 1..limits.size { can_follow_at(limits, earlier, ramp, tie) }
+  claim fits_in(result, limits) and is_fullest(result, limits, earlier, ramp)
+  claim is_tapered(result, earlier, ramp)
+  claim if is_tapered(limits, earlier, ramp) { result == limits }
+
+  var moves = copy limits
+  for tie in 1..moves.size {
+    invariant fits_in(moves, limits) and is_fullest(moves, limits, earlier, ramp)
+    invariant every done in 1..min(tie, moves.size) { is_tapered_at(moves, earlier, ramp, done) }
+    invariant if is_tapered(limits, earlier, ramp) { moves == limits }
+
+    slack = slack_at(earlier, ramp, tie)
+    previous = moves[tie - 1]
+    moves[tie] = limits[tie].clamp(previous - slack.fall, previous + slack.rise)
+  }
+
+  moves
+}
