@@ -3,6 +3,7 @@ pub table Refusal | explanation: Str {
   unknown         | "there's no such command"
   bad_arguments   | "an argument is missing, extra, malformed or out of range"
   off_line        | "the line has no such tie"
+  busy            | "a job is under way, so finish it or stop it first"
   too_long        | "the request is too long"
   full            | "the server has no room, so try again later"
 }

@@ -1,0 +1,146 @@
+// The machine and the track under it. Whatever moves it's asked for, it makes only safe ones.
+import ./geometry { Offset }
+import ./line { Span }
+import ./profile { Profile, Ramp, fits_in, is_tapered, is_within }
+import ./refusal { Refusal }
+import ./tie { Tie, is_part_of, is_safe_change, permits }
+
+// The profiles hold the latest job's moves, which have been made at the ties before `next`. The
+// job is over when `next` reaches `end`.
+pub type Machine {
+  pub readonly ties: List<Tie>,
+  pub readonly lifts: Profile,
+  pub readonly shifts: Profile,
+  pub readonly next: Size = 0,
+  pub readonly end: Size = 0,
+}
+  claim @lifts.moves.size == @ties.size and @shifts.moves.size == @ties.size
+  claim @lifts.ramp == @shifts.ramp and @next <= @end <= @ties.size
+
+  // The track has had exactly the moves that are behind the machine.
+  claim every tie in 0..@ties.size {
+    @ties[tie].moved.up == @lifts.earlier[tie] + (if tie < @next { @lifts.moves[tie] } else { 0 })
+      and @ties[tie].moved.right
+        == @shifts.earlier[tie] + (if tie < @next { @shifts.moves[tie] } else { 0 })
+  }
+
+  // The moves ahead of it are safe, and come to nothing by the end of the job.
+  claim every tie in @next..@ties.size {
+    permits(@ties[tie], @lifts.moves[tie], @shifts.moves[tie])
+  }
+  claim every tie in @end..@ties.size { @lifts.moves[tie] == 0 and @shifts.moves[tie] == 0 }
+
+  // **Ramps.** However a job ended, the track has no ramp that's steeper than the limit.
+  claim if @next == @end { has_gentle_ramps(@ties, @lifts.ramp) }
+
+  // **No harm to any tie.** Nothing lowers one, disturbs an obstacle, or loosens a mark.
+  claim every method {
+    @ties.size == old @ties.size
+      and @lifts.ramp == old @lifts.ramp
+      and every tie in 0..@ties.size { is_safe_change((old @ties)[tie], @ties[tie]) }
+  }
+
+  // Once a job has been planned, its moves can only shrink.
+  claim every method except [start] {
+    fits_in(@lifts.moves, old @lifts.moves)
+      and @lifts.earlier == old @lifts.earlier
+      and fits_in(@shifts.moves, old @shifts.moves)
+      and @shifts.earlier == old @shifts.earlier
+  }
+
+spec fn has_gentle_ramps(ties: [Tie], ramp: Int) -> Bool {
+  every tie in 1..ties.size {
+    is_within(ties[tie].moved.up, ties[tie - 1].moved.up, ramp)
+      and is_within(ties[tie].moved.right, ties[tie - 1].moved.right, ramp)
+  }
+}
+
+pub fn Machine.new(track: [Offset], ramp: Ramp) -> Machine {
+  no_moves = List.filled(track.size, 0)
+  unworked = Profile.fit(ramp, no_moves, no_moves)
+  Machine { ties: track.map(origin => Tie(origin)), lifts: unworked, shifts: unworked }
+}
+
+pub fn Machine.ramp(self) -> Ramp { @lifts.ramp }
+
+pub fn Machine.is_working(self) -> Bool { @next < @end }
+
+// Where each tie lies now.
+pub fn Machine.track(self) -> List<Offset> { @ties.map(tie => tie.position()) }
+
+// The move that the latest job has made at a tie, or is going to.
+pub fn Machine.move_at(self, tie: Size) -> Offset {
+  Offset { up: @lifts.moves[tie], right: @shifts.moves[tie] }
+}
+
+pub fn Machine.check_on_line(self, span: Span) {
+  if span.last >= @ties.size { fail Refusal.off_line }
+}
+
+// Plans a job, given the move that's wanted at each tie of the span. The span's first and last ties
+// stay where they are, so that the tapers lie inside it.
+pub fn Machine.start(edit self, span: Span, wanted: [Offset]) {
+  require wanted.size == span.size()
+  claim succeeds == (old @next == old @end and span.last < @ties.size)
+  claim @ties == old @ties
+  claim if fails { self == old self } else { @next == span.first and @end == span.last + 1 }
+
+  // **Only what was asked for.** No move overshoots, goes the wrong way or is outside the span.
+  claim if succeeds {
+    every tie in 0..@ties.size {
+      if span.first < tie < span.last {
+        is_part_of(@lifts.moves[tie], wanted[tie - span.first].up)
+          and is_part_of(@shifts.moves[tie], wanted[tie - span.first].right)
+      } else {
+        @lifts.moves[tie] == 0 and @shifts.moves[tie] == 0
+      }
+    }
+  }
+
+  // **As much lift as possible.** No safe plan would lift any tie further toward what's wanted.
+  claim if succeeds {
+    every other: [Int] {
+      if are_safe_lifts(other, self, span, wanted) { fits_in(other, @lifts.moves) }
+    }
+  }
+
+  @check_on_line(span)
+  if @is_working() { fail Refusal.busy }
+
+  limits = List.filled_by(@ties.size, tie => {
+    if span.first < tie < span.last {
+      @ties[tie].limit(wanted[tie - span.first])
+    } else {
+      Offset {}
+    }
+  })
+
+  ramp = @ramp()
+  @lifts = Profile.fit(ramp, @ties.map(tie => tie.moved.up), limits.map(limit => limit.up))
+  @shifts = Profile.fit(ramp, @ties.map(tie => tie.moved.right), limits.map(limit => limit.right))
+  @next = span.first
+  @end = span.last + 1
+}
+
+spec fn are_safe_lifts(lifts: [Int], machine: Machine, span: Span, wanted: [Offset]) -> Bool {
+  is_tapered(lifts, machine.lifts.earlier, machine.lifts.ramp) and every tie in 0..lifts.size {
+    if span.first < tie < span.last and tie - span.first < wanted.size {
+      is_part_of(lifts[tie], wanted[tie - span.first].up)
+        and permits(machine.ties[tie], lifts[tie], 0)
+    } else {
+      lifts[tie] == 0
+    }
+  }
+}
+
+// Works the tie that's under the tools, and moves on to the next.
+pub fn Machine.advance(edit self) {
+  proved require @next < @end
+  claim @next == old @next + 1 and @end == old @end
+  claim @lifts == old @lifts and @shifts == old @shifts
+  claim every tie in 0..@ties.size { tie == old @next or @ties[tie] == (old @ties)[tie] }
+
+  move = @move_at(@next)
+  @ties[@next].tamp(move)
+  @next += 1
+}
