@@ -144,3 +144,16 @@ pub fn Machine.advance(edit self) {
   @ties[@next].tamp(move)
   @next += 1
 }
+
+// Cuts the job down to a ramp from the last tie that was worked. The machine still has to work it.
+pub fn Machine.cut_short(edit self) {
+  claim @ties == old @ties and @next == old @next and @end <= old @end
+
+  @lifts.run_out(@next)
+  @shifts.run_out(@next)
+  while @end > @next and @lifts.moves[@end - 1] == 0 and @shifts.moves[@end - 1] == 0 {
+    invariant every tie in @end..@ties.size { @lifts.moves[tie] == 0 and @shifts.moves[tie] == 0 }
+
+    @end -= 1
+  }
+}

@@ -51,3 +51,35 @@ test "a job is refused if it's off the line, or another is under way" {
   machine.start_evenly(0, 4, Offset {})
   expect machine.start_evenly(0, 4, Offset {}) fails :busy
 }
+
+test "a job that's cut short ramps down, and ends with the longer of its two ramps" {
+  var machine = on_straight_track(12)
+  machine.start_evenly(0, 11, Offset { up: 15, right: -35 })
+  for _ in 0..5 { machine.advance() }
+
+  machine.cut_short()
+  machine.finish()
+  expect machine.levels() == [0, 10, 15, 15, 15, 5, 0, 0, 0, 0, 0, 0]
+  expect machine.alignment() == [0, -10, -20, -30, -35, -25, -15, -5, 0, 0, 0, 0]
+  expect machine.end == 8
+}
+
+test "a job that's cut short before it has moved anything is over at once" {
+  var machine = on_straight_track(9)
+  machine.start_evenly(each(0, 2), 8, Offset { up: 15 })
+  machine.cut_short()
+  expect not machine.is_working()
+}
+
+test "a second job can fill in what a short one left" {
+  var machine = on_straight_track(10)
+  machine.start_evenly(0, 9, Offset { up: 30 })
+  for _ in 0..4 { machine.advance() }
+
+  machine.cut_short()
+  machine.finish()
+  machine.start(Span { first: 0, last: 9 }, machine.levels()
+    .map(level => Offset { up: 30 - level }))
+  machine.finish()
+  expect machine.levels() == [0, 10, 20, 30, 30, 30, 30, 20, 10, 0]
+}

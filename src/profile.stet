@@ -119,3 +119,26 @@ fn ramp_up(earlier: [Tenths], ramp: Ramp, limits: [Tenths]) -> List<Tenths> {
 
   moves
 }
+
+// Replaces the moves from a tie onward with the steepest ramp down to nothing that the limit
+// allows.
+pub fn Profile.run_out(edit self, from: Size) {
+  claim @ramp == old @ramp and @earlier == old @earlier and fits_in(@moves, old @moves)
+  claim every tie in 0..min(from, @moves.size) { @moves[tie] == (old @moves)[tie] }
+
+  spec planned = old @moves
+  for tie in max(from, 1)..@moves.size {
+    invariant fits_in(@moves, planned)
+    invariant every other in 0..@moves.size {
+      from <= other < tie or @moves[other] == planned[other]
+    }
+
+    invariant every done in 1..min(tie, @moves.size) {
+      is_tapered_at(@moves, @earlier, @ramp, done)
+    }
+
+    slack = slack_at(@earlier, @ramp, tie)
+    previous = @moves[tie - 1]
+    @moves[tie] = 0.clamp(previous - slack.fall, previous + slack.rise)
+  }
+}

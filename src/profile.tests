@@ -54,3 +54,15 @@ test "moves to one side are as large as they can be" (ties: List<(Slope, Lift)>)
   mirrored = Profile.fit(5, earlier.map(move => -move), limits.map(move => -move))
   expect mirrored.moves == expected.map(move => -move)
 }
+
+test "a run-out falls as fast as it may, and the moves don't pick up again" {
+  var profile = Profile.fit(10, List.filled(9, 0), [0, -25, -25, -25, -25, -25, -25, 25, 0])
+  profile.run_out(3)
+  expect profile.moves == [0, -10, -20, -10, 0, 0, 0, 0, 0]
+}
+
+test "a run-out waits where an earlier job's ramp already falls at the limit" {
+  var profile = Profile.fit(10, [20, 20, 20, 10, 0, 0, 0, 0], [0, 10, 10, 10, 10, 10, 10, 0])
+  profile.run_out(3)
+  expect profile.moves == [0, 10, 10, 10, 10, 0, 0, 0]
+}
