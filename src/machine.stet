@@ -3,7 +3,7 @@ import ./geometry { Offset }
 import ./line { Span }
 import ./profile { Profile, Ramp, fits_in, is_tapered, is_within }
 import ./refusal { Refusal }
-import ./tie { Tie, is_part_of, is_safe_change, permits }
+import ./tie { Mark, Tie, carries, is_part_of, is_safe_change, permits }
 
 // The profiles hold the latest job's moves, which have been made at the ties before `next`. The
 // job is over when `next` reaches `end`.
@@ -156,4 +156,45 @@ pub fn Machine.cut_short(edit self) {
 
     @end -= 1
   }
+}
+
+// Marks some ties. If a job is under way, the rest of it is tapered afresh to respect the mark.
+pub fn Machine.add_mark(edit self, span: Span, mark: Mark) {
+  claim @next == old @next and @end == old @end
+  claim if fails { self == old self }
+  claim if succeeds {
+    every tie in span.first..=span.last { carries(@ties[tie], mark) }
+  }
+
+  claim every tie in 0..@ties.size { span.has(tie) or @ties[tie] == (old @ties)[tie] }
+
+  // Between jobs, an obstacle can be marked anywhere on the line.
+  claim if @next == @end and span.last < @ties.size and mark is :obstacle { succeeds }
+
+  @check_on_line(span)
+  ties = with_mark(@ties, span, mark)
+  limits = List.filled_by(ties.size, tie => {
+    if tie < @next { @move_at(tie) } else { ties[tie].limit(@move_at(tie)) }
+  })
+
+  lifts = Profile.fit(@ramp(), @lifts.earlier, limits.map(limit => limit.up))
+  shifts = Profile.fit(@ramp(), @shifts.earlier, limits.map(limit => limit.right))
+
+  // The new taper can't begin behind the machine, where the work has been done.
+  if lifts.moves[..@next] != @lifts.moves[..@next]
+      or shifts.moves[..@next] != @shifts.moves[..@next] {
+    fail Refusal.too_close
+  }
+
+  self = Machine { ties, lifts, shifts, next: @next, end: @end }
+}
+
+fn with_mark(ties: [Tie], span: Span, mark: Mark) -> List<Tie> {
+  require span.last < ties.size
+
+  if not ties[span.first..=span.last].all(tie => tie.accepts(mark)) { fail Refusal.already_beyond }
+  var marked = copy ties
+  for tie in span.first..span.last + 1 { marked[tie].add_mark(mark) }
+
+  marked
 }

@@ -83,3 +83,53 @@ test "a second job can fill in what a short one left" {
   machine.finish()
   expect machine.levels() == [0, 10, 20, 30, 30, 30, 30, 20, 10, 0]
 }
+
+fn only(tie: Size) -> Span { Span { first: tie, last: tie } }
+
+fn allowing(up: Size, left: Size, right: Size) -> Mark {
+  :fixed_point(tie.Allowance { up, left, right })
+}
+
+test "a job tapers down to a bridge's allowance, and to nothing at a cable" {
+  var machine = on_straight_track(14)
+  machine.add_mark(Span { first: 4, last: 5 }, allowing(up: 15, left: 5, right: 99))
+  machine.add_mark(only(10), :obstacle)
+  machine.start_evenly(0, 13, Offset { up: 40, right: -20 })
+  machine.finish()
+  expect machine.levels() == [0, 10, 20, 25, 15, 15, 25, 30, 20, 10, 0, 10, 10, 0]
+  expect machine.alignment() == [0, -10, -20, -15, -5, -5, -15, -20, -20, -10, 0, -10, -10, 0]
+  expect machine.ties[10].plunges == 0
+}
+
+test "a cable that's found during a job is avoided if there's room to ramp down" {
+  var machine = on_straight_track(12)
+  machine.start_evenly(0, 11, Offset { up: 30 })
+  for _ in 0..4 { machine.advance() }
+
+  expect machine.add_mark(only(each(4, 5)), :obstacle) fails :too_close
+  machine.add_mark(only(6), :obstacle)
+  machine.add_mark(only(3), :obstacle)  // This one is behind the machine.
+  machine.finish()
+  expect machine.levels() == [0, 10, 20, 30, 20, 10, 0, 10, 20, 20, 10, 0]
+}
+
+test "a shift can be too close to a new platform, as a lift can" {
+  var machine = on_straight_track(12)
+  machine.start_evenly(0, 11, Offset { right: 30 })
+  for _ in 0..4 { machine.advance() }
+
+  expect machine.add_mark(only(4), allowing(up: 0, left: 0, right: 19)) fails :too_close
+  machine.add_mark(only(4), allowing(up: 0, left: 0, right: 20))
+  machine.finish()
+  expect machine.alignment() == [0, 10, 20, 30, 20, 30, 30, 30, 30, 20, 10, 0]
+}
+
+test "a fixed point is refused whole if one of its ties is already beyond it" {
+  var machine = on_straight_track(5)
+  machine.start_evenly(0, 4, Offset { up: 30 })
+  machine.finish()
+  span = Span { first: 0, last: 4 }
+  expect machine.add_mark(span, allowing(up: 19, left: 0, right: 0)) fails :already_beyond
+  expect machine.ties.all(tie => tie.allowance is none)
+  expect machine.add_mark(only(5), :obstacle) fails :off_line
+}
