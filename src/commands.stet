@@ -1,7 +1,7 @@
 // Carries out each request, and words its reply. Nothing here waits.
 import ./geometry
 import ./line { Span }
-import ./protocol { Query, offset_text, ok }
+import ./protocol { Command, Query, distance_text, offset_text, ok }
 import ./state { State }
 
 pub fn answer(state: State, query: Query) -> Text {
@@ -10,12 +10,31 @@ pub fn answer(state: State, query: Query) -> Text {
   }
 }
 
+pub fn run(edit state: State, command: Command) -> Text {
+  match command {
+    :mark(span, mark) => {
+      state.add_mark(span, mark)
+      ok()
+    }
+  }
+}
+
 fn measure(state: State, span: Span) -> Text {
-  state.check_on_line(span)
+  state.machine.check_on_line(span)
+  track = state.machine.track()
   var rows = List<Text>()
-  for tie in span.first..=span.last {
-    bump = geometry.bump(state.track, tie)
-    rows.push("tie={tie} at={offset_text(state.track[tie])} bump={offset_text(bump)}")
+  for number in span.first..=span.last {
+    tie = state.machine.ties[number]
+    bump = geometry.bump(track, number)
+    var row = "tie={number} at={offset_text(tie.position())} bump={offset_text(bump)}"
+    row.add(" moved={offset_text(tie.moved)} plunges={tie.plunges}")
+    if tie.allowance is some(allowance) {
+      clearances = [allowance.up, allowance.left, allowance.right]
+      row.add(" allowance={clearances.map(clearance => distance_text(clearance)).join(",")}")
+    }
+
+    if tie.has_obstacle { row.add(" obstacle=yes") }
+    rows.push(row)
   }
 
   ok(rows: rows)

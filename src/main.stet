@@ -1,4 +1,4 @@
-// tamper --listen HOST:PORT [--seed N] [--ties N]
+// tamper --listen HOST:PORT [--seed N] [--ties N] [--ramp MM]
 //
 // Plays a track tamping machine on a made-up line. README.md describes the protocol.
 import cli
@@ -7,21 +7,26 @@ import shared_state
 import tasks
 import server/listener
 import ./line
+import ./machine { Machine }
+import ./protocol { Millimeters }
 import ./state { Shared, State }
 import ./talk
 
 type TieCount = Int where 1 <= it <= line.max_ties
+type RampLimit = Millimeters where 0.1 <= it <= 1000
 
 data Options is cli.Cli {
   listen: net.Address,     // where callers connect
   seed: Int = 1,           // which line to make up
   ties: TieCount = 2_000,  // how long the line is
+  ramp: RampLimit = 1.0,   // the most that neighboring ties' moves may differ by, in millimeters
 }
 
 // The exit code is 2 for a bad option, and 1 for any other failure.
 fn main() {
-  Options { listen: address, seed, ties } = cli.read<Options>("tamper")
-  with Shared = shared_state.new(State(line.make_up(seed, ties))) {
+  Options { listen: address, seed, ties, ramp } = cli.read<Options>("tamper")
+  machine = Machine(line.make_up(seed, ties), ramp.units)
+  with Shared = shared_state.new(State(machine)) {
     has_listened = listener.serve(
       address.host,
       address.port,

@@ -14,10 +14,23 @@ fn send(connection: Str, request: Str) -> Text {
 
 test "the machine measures the line" {
   with_server(() => {
-    expect send("a", "MEASURE 50 51")
-      == "OK 2\ntie=50 at=-7.9,6.3 bump=0.4,1.1\ntie=51 at=-8.3,6.2 bump=0.0,0.7"
+    expect send("a", "MEASURE 50 51") == """
+      OK 2
+      tie=50 at=-7.9,6.3 bump=0.4,1.1 moved=0.0,0.0 plunges=0
+      tie=51 at=-8.3,6.2 bump=0.0,0.7 moved=0.0,0.0 plunges=0
+      """
     expect send("a", "MEASURE 199 200") == "ERR off_line the line has no such tie"
     expect send("a", "MEASURE 199 199\r").starts_with("OK 1\ntie=199 ")
+  })
+}
+
+test "one caller's marks are seen by another" {
+  with_server(() => {
+    expect send("a", "FIX 50 50 5 0 12.5") == "OK 0"
+    expect send("a", "OBSTACLE 50 51") == "OK 0"
+    expect send("b", "MEASURE 50 50").ends_with("plunges=0 allowance=5.0,0.0,12.5 obstacle=yes")
+    expect send("b", "MEASURE 51 51").ends_with("plunges=0 obstacle=yes")
+    expect send("b", "MEASURE 52 52").ends_with("plunges=0")
   })
 }
 

@@ -2,24 +2,47 @@
 import ./geometry { Offset, Tenths }
 import ./line { Span }
 import ./refusal { Refusal }
+import ./tie { Allowance, Clearance, Mark }
 
 pub type Millimeters = Decimal(1)
 
+// No distance in a request is over a meter, which is far more than a tamper ever moves track.
+type Distance = Millimeters where -1000 <= it <= 1000
+
 // A query changes nothing.
 pub type Query = measure(Span)
+pub type Command = mark(Span, Mark)
+pub type Request = query(Query) | command(Command)
 
-pub fn parse(request: [u8]) -> Query {
+const names = ["MEASURE", "FIX", "OBSTACLE"]
+
+pub fn parse(request: [u8]) -> Request {
   text = request.utf8() else fail Refusal.unknown
-  words = text.words().list()
-  name = words.first() else fail Refusal.unknown
-  arguments = words[1..]
-  match name {
-    "MEASURE" => {
-      [first, last] = arguments else fail Refusal.bad_arguments
-      :measure(parse_span(first, last))
+  match text.words().list() {
+    ["MEASURE", first, last] => :query(:measure(parse_span(first, last)))
+    ["FIX", first, last, up, left, right] => {
+      allowance = Allowance {
+        up: parse_clearance(up),
+        left: parse_clearance(left),
+        right: parse_clearance(right),
+      }
+
+      :command(:mark(parse_span(first, last), :fixed_point(allowance)))
     }
+    ["OBSTACLE", first, last] => :command(:mark(parse_span(first, last), :obstacle))
+    [name, ..] if names.has(name) => fail Refusal.bad_arguments
     else => fail Refusal.unknown
   }
+}
+
+fn parse_distance(word: Str) -> Tenths {
+  millimeters = Millimeters.read(word) else fail Refusal.bad_arguments
+  distance = Distance.of(millimeters) else fail Refusal.bad_arguments
+  distance.units
+}
+
+fn parse_clearance(word: Str) -> Clearance {
+  Clearance.of(parse_distance(word)) else fail Refusal.bad_arguments
 }
 
 fn parse_number(word: Str) -> Size {

@@ -1,4 +1,10 @@
-expect parse("MEASURE 3  9") == :measure(Span { first: 3, last: 9 })
+expect parse("MEASURE 3  9") == :query(:measure(Span { first: 3, last: 9 }))
+
+test "distances are millimeters, to a tenth" {
+  allowance = Allowance { up: 15, left: 0, right: 10_000 }
+  expect parse("FIX 4 4 1.5 0 1000")
+    == :command(:mark(Span { first: 4, last: 4 }, :fixed_point(allowance)))
+}
 
 test "a request with the wrong arguments is refused" {
   request = each(
@@ -8,6 +14,12 @@ test "a request with the wrong arguments is refused" {
     "MEASURE -1 2",
     "MEASURE 1 x",
     "MEASURE 1 99999999999999999999",
+    "OBSTACLE",
+    "FIX 1 2 3 4",
+    "FIX 1 2 3 4 -0.1",
+    "FIX 1 2 3 1000.1 5",
+    "FIX 1 2 0.25 4 5",
+    "FIX 1 2 nan 4 5",
   )
   expect parse(request) fails :bad_arguments
 }

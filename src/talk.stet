@@ -30,8 +30,11 @@ pub fn handle_connection(edit connection: listener.Connection) {
 }
 
 fn respond(request: [u8]) -> Text {
-  query = protocol.parse(request)
-  shared_state.read(Shared, state => commands.answer(state, query))
+  match protocol.parse(request) {
+    :query(query) => shared_state.read(Shared, state => commands.answer(state, query))
+    :command(command) =>
+      shared_state.change(Shared, (state, _) => commands.run(edit state, command))
+  }
 }
 
 // The listener calls this whenever a connection ends, unless handle_connection returned normally.
