@@ -34,6 +34,15 @@ test "one caller's marks are seen by another" {
   })
 }
 
+test "a target is kept until it's forgotten" {
+  with_server(() => {
+    expect send("a", "TARGET 50 2 -0.5") == "OK 0"
+    expect send("b", "MEASURE 50 50").ends_with("plunges=0 target=2.0,-0.5")
+    expect send("a", "FORGET 0 50") == "OK 0"
+    expect send("b", "MEASURE 50 50").ends_with("plunges=0")
+  })
+}
+
 test "a line that isn't a command closes the connection, and the lines after it aren't run" {
   with_server(() => {
     reply = write_bytes("a", "HELLO\nMEASURE 0 0\n", 1s)

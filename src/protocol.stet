@@ -11,10 +11,10 @@ type Distance = Millimeters where -1000 <= it <= 1000
 
 // A query changes nothing.
 pub type Query = measure(Span)
-pub type Command = mark(Span, Mark)
+pub type Command = mark(Span, Mark) | target(tie: Size, position: Offset) | forget(Span)
 pub type Request = query(Query) | command(Command)
 
-const names = ["MEASURE", "FIX", "OBSTACLE"]
+const names = ["MEASURE", "FIX", "OBSTACLE", "TARGET", "FORGET"]
 
 pub fn parse(request: [u8]) -> Request {
   text = request.utf8() else fail Refusal.unknown
@@ -30,6 +30,11 @@ pub fn parse(request: [u8]) -> Request {
       :command(:mark(parse_span(first, last), :fixed_point(allowance)))
     }
     ["OBSTACLE", first, last] => :command(:mark(parse_span(first, last), :obstacle))
+    ["TARGET", tie, up, right] => {
+      position = Offset { up: parse_distance(up), right: parse_distance(right) }
+      :command(:target(parse_number(tie), position))
+    }
+    ["FORGET", first, last] => :command(:forget(parse_span(first, last)))
     [name, ..] if names.has(name) => fail Refusal.bad_arguments
     else => fail Refusal.unknown
   }

@@ -15,6 +15,9 @@ test "a request with the wrong arguments is refused" {
     "MEASURE 1 x",
     "MEASURE 1 99999999999999999999",
     "OBSTACLE",
+    "TARGET 1 2",
+    "TARGET 1 -1000.1 0",
+    "FORGET 1",
     "FIX 1 2 3 4",
     "FIX 1 2 3 4 -0.1",
     "FIX 1 2 3 1000.1 5",

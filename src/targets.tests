@@ -1,0 +1,35 @@
+fn surveyed() -> Targets {
+  var targets = Targets(12)
+  for (tie, up) in [(9, 0), (2, 0), (6, 99), (6, 20)] {
+    targets.set(tie, Offset { up, right: -up })
+  }
+
+  targets
+}
+
+test "ties between targets aim for a straight line, whichever part of it a span covers" {
+  heights = [0, 5, 10, 15, 20, 13, 7, 0]
+  first = each(2..10)
+  last = each(2..10)
+  if first > last { return }
+  expect surveyed().aims(Span { first, last })
+    == heights[first - 2..=last - 2].map(up => Offset { up, right: -up })
+}
+
+test "a span has to lie between targets" {
+  (first, last) = each((1, 9), (2, 10), (0, 0), (11, 11))
+  expect surveyed().aims(Span { first, last }) fails :no_targets
+}
+
+test "a target that's forgotten no longer bends the line" {
+  var targets = surveyed()
+  targets.forget(Span { first: 3, last: 6 })
+  expect targets.aims(Span { first: 2, last: 9 }).all(aim => aim == Offset {})
+}
+
+test "ties that are off the line are refused" {
+  var targets = surveyed()
+  expect targets.set(12, Offset {}) fails :off_line
+  expect targets.forget(Span { first: 0, last: 12 }) fails :off_line
+  expect targets.aims(Span { first: 2, last: 12 }) fails :off_line
+}
