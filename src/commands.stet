@@ -1,11 +1,12 @@
 // Carries out each request, and words its reply. Nothing here waits.
-import ./geometry
+import ./geometry { Offset }
 import ./line { Span }
 import ./protocol { Command, Query, distance_text, offset_text, ok }
 import ./state { State }
 
 pub fn answer(state: State, query: Query) -> Text {
   match query {
+    :status => status(state)
     :measure(span) => measure(state, span)
   }
 }
@@ -24,7 +25,43 @@ pub fn run(edit state: State, command: Command) -> Text {
       state.targets.forget(span)
       ok()
     }
+    :plan(span) => {
+      state.plan(span)
+      ok(progress(state))
+    }
+    :step(job, ties) => {
+      from = state.machine.next
+      state.step(job, ties)
+      work_done_since(state, from)
+    }
+    :stop(job) => {
+      from = state.machine.next
+      state.stop(job)
+      work_done_since(state, from)
+    }
   }
+}
+
+fn status(state: State) -> Text {
+  machine = state.machine
+  ok("ties={machine.ties.size} ramp={distance_text(machine.ramp())} {progress(state)}")
+}
+
+fn progress(state: State) -> Text {
+  machine = state.machine
+  if not machine.is_working() { return "job={state.latest_job} machine=idle" }
+  "job={state.latest_job} machine=working next={machine.next} last={machine.end - 1}"
+}
+
+fn work_done_since(state: State, from: Size) -> Text {
+  var rows = List<Text>()
+  for tie in from..state.machine.next {
+    move = state.machine.move_at(tie)
+    tools = if move == Offset {} { "raised" } else { "plunged" }
+    rows.push("tie={tie} move={offset_text(move)} tools={tools}")
+  }
+
+  ok(progress(state), rows)
 }
 
 fn measure(state: State, span: Span) -> Text {

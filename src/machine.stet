@@ -134,7 +134,7 @@ spec fn are_safe_lifts(lifts: [Int], machine: Machine, span: Span, wanted: [Offs
 }
 
 // Works the tie that's under the tools, and moves on to the next.
-pub fn Machine.advance(edit self) {
+fn Machine.advance(edit self) {
   proved require @next < @end
   claim @next == old @next + 1 and @end == old @end
   claim @lifts == old @lifts and @shifts == old @shifts
@@ -143,6 +143,20 @@ pub fn Machine.advance(edit self) {
   move = @move_at(@next)
   @ties[@next].tamp(move)
   @next += 1
+}
+
+// Advances by this many ties, or to the end of the job.
+pub fn Machine.work(edit self, ties: Size) {
+  claim @next == min(old @next + ties, old @end) and @end == old @end
+
+  goal = min(@next + ties, @end)
+  while @next < goal {
+    invariant @next <= goal and @end == old @end and @lifts == old @lifts and @shifts == old @shifts
+    invariant @ties.size == old @ties.size
+    invariant every tie in 0..@ties.size { is_safe_change((old @ties)[tie], @ties[tie]) }
+
+    @advance()
+  }
 }
 
 // Cuts the job down to a ramp from the last tie that was worked. The machine still has to work it.

@@ -1,5 +1,6 @@
 // These tests run the real main on a simulated network and clock.
-import server/scenarios { checkpoint, send_sigterm, write_bytes }
+import tasks
+import server/scenarios { checkpoint, close, send_sigterm, write_bytes }
 
 with scenarios
 
@@ -40,6 +41,79 @@ test "a target is kept until it's forgotten" {
     expect send("b", "MEASURE 50 50").ends_with("plunges=0 target=2.0,-0.5")
     expect send("a", "FORGET 0 50") == "OK 0"
     expect send("b", "MEASURE 50 50").ends_with("plunges=0")
+  })
+}
+
+// Plans job 1, which wants ties 50 to 60 far higher, and about where they are from side to side.
+fn plan_a_lift(connection: Str) {
+  for request in ["TARGET 50 40 0", "TARGET 60 40 0", "FIX 50 60 99 0 0"] {
+    expect send(connection, request) == "OK 0"
+  }
+
+  expect send(connection, "PLAN 50 60") == "OK 0 job=1 machine=working next=50 last=60"
+}
+
+test "the machine advances a tie at a time, and ramps down when it's stopped" {
+  with_server(() => {
+    expect send("a", "STATUS") == "OK 0 ties=200 ramp=1.0 job=0 machine=idle"
+    expect send("a", "PLAN 50 60").starts_with("ERR no_targets ")
+    plan_a_lift("a")
+    expect send("a", "STEP 1")
+      == "OK 1 job=1 machine=working next=51 last=60\ntie=50 move=0.0,0.0 tools=raised"
+    expect send("a", "STEP 1 3").ends_with("\ntie=53 move=3.0,0.0 tools=plunged")
+    expect send("a", "STOP 1") == """
+      OK 2 job=1 machine=idle
+      tie=54 move=2.0,0.0 tools=plunged
+      tie=55 move=1.0,0.0 tools=plunged
+      """
+    expect send("a", "STOP 1").starts_with("ERR job_over ")
+  })
+}
+
+test "a job outlives its connection, and a late request doesn't drive the next job" {
+  with_server(() => {
+    plan_a_lift("a")
+    expect send("a", "STEP 1 4").starts_with("OK 4 ")
+    close("a")
+    expect send("b", "PLAN 50 60").starts_with("ERR busy ")
+    expect send("b", "STEP 1 999").starts_with("OK 7 job=1 machine=idle\n")
+    expect send("b", "PLAN 50 60").starts_with("OK 0 job=2 ")
+    expect send("a", "STEP 1").starts_with("ERR job_over ")
+    for job in [0, 3] { expect send("a", "STOP {job}").starts_with("ERR no_job ") }
+  })
+}
+
+test "of several callers who plan at once, one gets the machine" {
+  with_server(() => {
+    for tie in [0, 99] { expect send("a", "TARGET {tie} 0 0") == "OK 0" }
+    replies = simulate(only: [], () => tasks.map_index(3, i => send("caller-{i}", "PLAN 0 99")))
+    expect replies.count(reply => reply.starts_with("OK 0 job=1 ")) == 1
+    expect replies.count(reply => reply.starts_with("ERR busy ")) == 2
+  })
+}
+
+test "callers who step at once each get a different tie" {
+  with_server(() => {
+    plan_a_lift("a")
+    replies = simulate(only: [], () => tasks.map_index(3, i => send("caller-{i}", "STEP 1")))
+    expect replies.map(reply => reply.lines()[1].first_bytes(6)).sorted()
+      == ["tie=50", "tie=51", "tie=52"]
+  })
+}
+
+test "a cable that's marked as another caller steps is either refused or avoided" {
+  with_server(() => {
+    plan_a_lift("a")
+    requests = ["STEP 1 6", "OBSTACLE 57 57"]
+    replies = simulate(only: [], () => tasks.map(requests, request => send(request, request)))
+    expect send("a", "STEP 1 999").starts_with("OK 5 ")
+
+    tie = send("a", "MEASURE 57 57")
+    if replies[1] == "OK 0" {
+      expect tie.contains("moved=0.0,0.0 plunges=0") and tie.ends_with("obstacle=yes")
+    } else {
+      expect replies[1].starts_with("ERR too_close ") and not tie.contains("obstacle")
+    }
   })
 }
 

@@ -10,15 +10,24 @@ pub type Millimeters = Decimal(1)
 type Distance = Millimeters where -1000 <= it <= 1000
 
 // A query changes nothing.
-pub type Query = measure(Span)
-pub type Command = mark(Span, Mark) | target(tie: Size, position: Offset) | forget(Span)
+pub type Query = status | measure(Span)
+
+pub type Command =
+  | mark(Span, Mark)
+  | target(tie: Size, position: Offset)
+  | forget(Span)
+  | plan(Span)
+  | step(job: Size, ties: Size)
+  | stop(job: Size)
+
 pub type Request = query(Query) | command(Command)
 
-const names = ["MEASURE", "FIX", "OBSTACLE", "TARGET", "FORGET"]
+const names = ["STATUS", "MEASURE", "FIX", "OBSTACLE", "TARGET", "FORGET", "PLAN", "STEP", "STOP"]
 
 pub fn parse(request: [u8]) -> Request {
   text = request.utf8() else fail Refusal.unknown
   match text.words().list() {
+    ["STATUS"] => :query(:status)
     ["MEASURE", first, last] => :query(:measure(parse_span(first, last)))
     ["FIX", first, last, up, left, right] => {
       allowance = Allowance {
@@ -35,6 +44,10 @@ pub fn parse(request: [u8]) -> Request {
       :command(:target(parse_number(tie), position))
     }
     ["FORGET", first, last] => :command(:forget(parse_span(first, last)))
+    ["PLAN", first, last] => :command(:plan(parse_span(first, last)))
+    ["STEP", job] => :command(:step(parse_number(job), 1))
+    ["STEP", job, ties] => :command(:step(parse_number(job), parse_number(ties)))
+    ["STOP", job] => :command(:stop(parse_number(job)))
     [name, ..] if names.has(name) => fail Refusal.bad_arguments
     else => fail Refusal.unknown
   }

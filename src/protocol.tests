@@ -15,6 +15,11 @@ test "a request with the wrong arguments is refused" {
     "MEASURE 1 x",
     "MEASURE 1 99999999999999999999",
     "OBSTACLE",
+    "STATUS 1",
+    "PLAN 9 8",
+    "STEP",
+    "STEP 1 -1",
+    "STOP",
     "TARGET 1 2",
     "TARGET 1 -1000.1 0",
     "FORGET 1",

@@ -4,6 +4,8 @@ pub table Refusal | explanation: Str {
   bad_arguments   | "an argument is missing, extra, malformed or out of range"
   off_line        | "the line has no such tie"
   busy            | "a job is under way, so finish it or stop it first"
+  no_job          | "there's no such job"
+  job_over        | "that job has ended"
   no_targets      | "the job has to lie between two targets"
   too_close       | "the machine is too close to ramp down in time, so nothing was marked"
   already_beyond  | "the track has already been moved further than that, so nothing was marked"
