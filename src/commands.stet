@@ -2,12 +2,14 @@
 import ./geometry { Offset }
 import ./line { Span }
 import ./protocol { Command, Query, distance_text, offset_text, ok }
+import ./report { Report, Row }
 import ./state { State }
 
 pub fn answer(state: State, query: Query) -> Text {
   match query {
     :status => status(state)
     :measure(span) => measure(state, span)
+    :report(job) => report_text(job, state.report(job))
   }
 }
 
@@ -84,4 +86,23 @@ fn measure(state: State, span: Span) -> Text {
   }
 
   ok(rows: rows)
+}
+
+fn report_text(job: Int, report: Report) -> Text {
+  var summary = "job={job} outcome={report.outcome.name} ties_short={report.ties_short()}"
+  summary.add(" worst_bump_before={offset_text(report.worst_bump(row => row.before))}")
+  summary.add(" worst_bump_after={offset_text(report.worst_bump(row => row.after))}")
+  ok(summary, report.rows.map(row => row_text(row)))
+}
+
+fn row_text(row: Row) -> Text {
+  var text = "tie={row.tie}"
+  text.add(" before={offset_text(row.before.position)} after={offset_text(row.after.position)}")
+  text.add(" bump_before={offset_text(row.before.bump)} bump_after={offset_text(row.after.bump)}")
+  if row.unmade != Offset {} {
+    text.add(" unmade={offset_text(row.unmade)}")
+    text.add(" why={row.lift_cause?.name else "-"},{row.shift_cause?.name else "-"}")
+  }
+
+  text
 }

@@ -68,6 +68,13 @@ pub fn Machine.is_working(self) -> Bool { @next < @end }
 // Where each tie lies now.
 pub fn Machine.track(self) -> List<Offset> { @ties.map(tie => tie.position()) }
 
+// Where each tie lay before the latest job.
+pub fn Machine.track_before_job(self) -> List<Offset> {
+  List.filled_by(@ties.size, tie => {
+    @ties[tie].origin.plus(Offset { up: @lifts.earlier[tie], right: @shifts.earlier[tie] })
+  })
+}
+
 // The move that the latest job has made at a tie, or is going to.
 pub fn Machine.move_at(self, tie: Size) -> Offset {
   Offset { up: @lifts.moves[tie], right: @shifts.moves[tie] }

@@ -26,7 +26,7 @@ data Options is cli.Cli {
 fn main() {
   Options { listen: address, seed, ties, ramp } = cli.read<Options>("tamper")
   machine = Machine(line.make_up(seed, ties), ramp.units)
-  with Shared = shared_state.new(State(machine)) {
+  with Shared = shared_state.new(State(machine), State.visit_tables) {
     has_listened = listener.serve(
       address.host,
       address.port,

@@ -70,6 +70,43 @@ test "the machine advances a tie at a time, and ramps down when it's stopped" {
   })
 }
 
+test "a stopped job's report says what was left, and later work doesn't change it" {
+  with_server(() => {
+    plan_a_lift("a")
+    expect send("a", "REPORT 1").starts_with("OK 11 job=1 outcome=working ")
+    for request in ["STEP 1 2", "STOP 1"] { expect send("a", request).starts_with("OK ") }
+
+    report = send("a", "REPORT 1")
+    expect report.lines().first_items(4).join("\n") == """
+      OK 11 job=1 outcome=stopped ties_short=11 worst_bump_before=2.4,1.1 worst_bump_after=3.0,1.1
+      tie=50 before=-7.9,6.3 after=-7.9,6.3 bump_before=0.4,1.1 bump_after=0.4,1.1 unmade=47.9,-6.3 why=ramp,fixed_point
+      tie=51 before=-8.3,6.2 after=-7.3,6.2 bump_before=0.0,0.7 bump_after=1.0,0.7 unmade=47.3,-6.2 why=ramp,fixed_point
+      tie=52 before=-8.8,6.3 after=-8.8,6.3 bump_before=-0.6,0.5 bump_after=-0.6,0.5 unmade=48.8,-6.3 why=stopped,fixed_point
+      """
+
+    for request in ["OBSTACLE 52 52", "PLAN 50 60", "STEP 2 99"] {
+      expect send("b", request).starts_with("OK ")
+    }
+
+    expect send("a", "REPORT 1") == report
+    expect send("a", "REPORT 2").starts_with("OK 11 job=2 outcome=finished ")
+    expect send("a", "REPORT 3").starts_with("ERR no_job ")
+  })
+}
+
+test "the reports of the last 20 jobs are kept" {
+  with_server(() => {
+    expect send("a", "TARGET 5 0 0") == "OK 0"
+    for job in 1..=21 {
+      expect send("a", "PLAN 5 5").starts_with("OK 0 job={job} ")
+      expect send("a", "STEP {job}").starts_with("OK 1 ")
+    }
+
+    expect send("a", "REPORT 1").starts_with("ERR report_gone ")
+    expect send("a", "REPORT 2").starts_with("OK 1 job=2 ")
+  })
+}
+
 test "a job outlives its connection, and a late request doesn't drive the next job" {
   with_server(() => {
     plan_a_lift("a")

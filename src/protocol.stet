@@ -10,7 +10,7 @@ pub type Millimeters = Decimal(1)
 type Distance = Millimeters where -1000 <= it <= 1000
 
 // A query changes nothing.
-pub type Query = status | measure(Span)
+pub type Query = status | measure(Span) | report(job: Size)
 
 pub type Command =
   | mark(Span, Mark)
@@ -22,13 +22,16 @@ pub type Command =
 
 pub type Request = query(Query) | command(Command)
 
-const names = ["STATUS", "MEASURE", "FIX", "OBSTACLE", "TARGET", "FORGET", "PLAN", "STEP", "STOP"]
+const names = [
+  "STATUS", "MEASURE", "FIX", "OBSTACLE", "TARGET", "FORGET", "PLAN", "STEP", "STOP", "REPORT",
+]
 
 pub fn parse(request: [u8]) -> Request {
   text = request.utf8() else fail Refusal.unknown
   match text.words().list() {
     ["STATUS"] => :query(:status)
     ["MEASURE", first, last] => :query(:measure(parse_span(first, last)))
+    ["REPORT", job] => :query(:report(parse_number(job)))
     ["FIX", first, last, up, left, right] => {
       allowance = Allowance {
         up: parse_clearance(up),

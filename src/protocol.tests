@@ -20,6 +20,7 @@ test "a request with the wrong arguments is refused" {
     "STEP",
     "STEP 1 -1",
     "STOP",
+    "REPORT",
     "TARGET 1 2",
     "TARGET 1 -1000.1 0",
     "FORGET 1",

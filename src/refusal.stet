@@ -5,6 +5,7 @@ pub table Refusal | explanation: Str {
   off_line        | "the line has no such tie"
   busy            | "a job is under way, so finish it or stop it first"
   no_job          | "there's no such job"
+  report_gone     | "only the reports of the latest jobs are kept"
   job_over        | "that job has ended"
   no_targets      | "the job has to lie between two targets"
   too_close       | "the machine is too close to ramp down in time, so nothing was marked"

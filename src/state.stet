@@ -1,11 +1,14 @@
 // The state that all connections share. A change runs on a draft, so if it fails or panics, the
 // state stays as it was and the other connections carry on.
-import shared_state { SharedState }
+import shared_state { SharedState, Table, Visitor }
 import ./line { Span }
 import ./machine { Machine }
 import ./refusal { Refusal }
+import ./report { Job, Report }
 import ./targets { Targets }
 import ./tie { Mark }
+
+const kept_reports = 20
 
 pub shared port Shared = SharedState<State>
 
@@ -15,7 +18,11 @@ pub type State {
   pub readonly machine: Machine,
   pub targets: Targets,
   pub readonly latest_job: Int = 0,
+  under_way: Job? = none,
+  reports: Table<Int, Report> = Table(),  // for the jobs that have ended
 }
+
+pub fn State.visit_tables(edit self, edit visitor: Visitor) { @reports.visit(edit visitor) }
 
 pub fn State.new(take machine: Machine) -> State {
   State { targets: Targets(machine.ties.size), machine }
@@ -30,6 +37,7 @@ pub fn State.plan(edit self, span: Span) {
   wanted = List.filled_by(aims.size, index => aims[index].minus(track[span.first + index]))
   @machine.start(span, wanted)
   @latest_job += 1
+  @under_way = Job { span, wanted }
 }
 
 // Works this many ties, or as many as the job has left.
@@ -41,6 +49,7 @@ pub fn State.step(edit self, job: Int, ties: Size) {
 
   @check_under_way(job)
   @machine.work(ties)
+  if not @machine.is_working() { @file_report() }
 }
 
 // Ends a job early, once the machine has worked a ramp down to the untouched track.
@@ -50,8 +59,24 @@ pub fn State.stop(edit self, job: Int) {
   claim if succeeds { @machine.next == @machine.end }
 
   @check_under_way(job)
+  edit current = @under_way else panic("the machine is working")
+  current.dropped_plan =
+    List.filled_by(current.wanted.size, index => @machine.move_at(current.span.first + index))
   @machine.cut_short()
   @machine.work(@machine.ties.size)
+  @file_report()
+}
+
+fn State.file_report(edit self) {
+  job = @under_way.take() else panic("a job has just ended")
+  @reports.put(@latest_job, Report.of(job, @machine))
+  @reports.remove(@latest_job - kept_reports)
+}
+
+pub fn State.report(self, job: Int) -> Report {
+  if not 1 <= job <= @latest_job { fail Refusal.no_job }
+  if job == @latest_job and @under_way is some(current) { return Report.of(current, @machine) }
+  @reports.get(job) else fail Refusal.report_gone
 }
 
 fn State.is_under_way(self, job: Int) -> Bool { job == @latest_job and @machine.is_working() }

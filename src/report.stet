@@ -1,0 +1,109 @@
+// Works out a job's before and after geometry, and the corrections that it couldn't make.
+import ./geometry { Offset }
+import ./line { Span }
+import ./machine { Machine }
+import ./tie { Tie }
+
+// What the machine was asked to do. The lists have an item for each tie of the span.
+pub data Job {
+  span: Span,
+  wanted: List<Offset>,
+  dropped_plan: List<Offset>? = none,  // the moves as they stood when the job was stopped
+}
+
+pub type Outcome = working | finished | stopped
+
+// Why a correction wasn't made in full.
+pub type Cause =
+  | downward     // The tie is above where it's wanted, and the machine can't lower it.
+  | obstacle     // The tie has an obstacle.
+  | fixed_point  // The tie has used all of its allowance.
+  | ramp         // The tie is on a taper toward the job's end, or toward a tie that moves less.
+  | stopped      // The job was ended early.
+
+pub data Geometry { position: Offset, bump: Offset }
+
+pub data Row {
+  tie: Size,
+  before: Geometry,
+  after: Geometry,
+  unmade: Offset,
+  lift_cause: Cause?,
+  shift_cause: Cause?,
+}
+
+pub data Report { outcome: Outcome, rows: List<Row> }
+
+// The job has to be the machine's latest. While it's under way, "after" is what its plan will
+// leave.
+pub fn Report.of(job: Job, machine: Machine) -> Report {
+  before = machine.track_before_job()
+  after = List.filled_by(before.size, tie => before[tie].plus(machine.move_at(tie)))
+  rows = List.filled_by(job.wanted.size, index => {
+    tie = job.span.first + index
+    wanted = job.wanted[index]
+    made = machine.move_at(tie)
+    planned = if job.dropped_plan is some(plan) { plan[index] } else { made }
+    Row {
+      tie,
+      before: geometry_at(before, tie),
+      after: geometry_at(after, tie),
+      unmade: wanted.minus(made),
+      lift_cause: lift_cause(machine.ties[tie], after[tie], wanted.up, planned.up, made.up),
+      shift_cause: shift_cause(
+        machine.ties[tie],
+        after[tie],
+        wanted.right,
+        planned.right,
+        made.right,
+      ),
+    }
+  })
+
+  if machine.is_working() { return Report { outcome: :working, rows } }
+  Report { outcome: if job.dropped_plan is none { :finished } else { :stopped }, rows }
+}
+
+fn geometry_at(track: [Offset], tie: Size) -> Geometry {
+  Geometry { position: track[tie], bump: geometry.bump(track, tie) }
+}
+
+fn lift_cause(tie: Tie, after: Offset, wanted: Int, planned: Int, made: Int) -> Cause? {
+  if wanted < 0 { return :downward }
+  is_at_allowance = tie.allowance?.up == after.up - tie.origin.up
+  cause(tie, is_at_allowance, wanted, planned, made)
+}
+
+fn shift_cause(tie: Tie, after: Offset, wanted: Int, planned: Int, made: Int) -> Cause? {
+  total = after.right - tie.origin.right
+  is_at_allowance = if wanted > 0 {
+    tie.allowance?.right == total
+  } else {
+    tie.allowance?.left == -total
+  }
+
+  cause(tie, is_at_allowance, wanted, planned, made)
+}
+
+fn cause(tie: Tie, is_at_allowance: Bool, wanted: Int, planned: Int, made: Int) -> Cause? {
+  if made == wanted { return none }
+
+  // A tie that did move was only marked after the machine had passed it.
+  if tie.has_obstacle and made == 0 { return :obstacle }
+  if is_at_allowance { return :fixed_point }
+  if made == planned { :ramp } else { :stopped }
+}
+
+// How many ties are left with a correction still to make.
+pub fn Report.ties_short(self) -> Int { @rows.count(row => row.unmade != Offset {}) }
+
+// The size of the largest bump in each direction.
+pub fn Report.worst_bump(self, side: fn(Row) -> Geometry) -> Offset {
+  var worst = Offset {}
+  for row in @rows {
+    bump = side(row).bump
+    worst = Offset { up: max(worst.up, bump.up.abs()), right: max(worst.right, bump.right.abs()) }
+  }
+
+  worst
+}

@@ -1,0 +1,56 @@
+import ./tie { Allowance }
+
+// Starts a job on 9 ties of straight track, with a cable at tie 6 and a platform at ties 2 and 3.
+fn started(wanted: Offset) -> (Job, Machine) {
+  var machine = Machine(List.filled(9, Offset { up: -7, right: 3 }), 10)
+  machine.add_mark(Span { first: 6, last: 6 }, :obstacle)
+  machine.add_mark(Span { first: 2, last: 3 }, :fixed_point(Allowance {
+    up: 12,
+    left: 0,
+    right: 15,
+  }))
+
+  job = Job { span: Span { first: 0, last: 8 }, wanted: List.filled(9, wanted) }
+  machine.start(job.span, job.wanted)
+  (job, machine)
+}
+
+fn names(causes: [Cause?]) -> Text { causes.map(cause => Text(cause?.name else "-")).join(" ") }
+
+test "each correction that isn't made has its size and its cause" {
+  (job, machine) = started(Offset { up: 20, right: 12 })
+  report = Report.of(job, machine)
+  expect report.rows.map(row => row.unmade.up) == [20, 10, 8, 8, 0, 10, 20, 10, 20]
+  expect names(report.rows.map(row => row.lift_cause))
+    == "ramp ramp fixed_point fixed_point - ramp obstacle ramp ramp"
+  expect names(report.rows.map(row => row.shift_cause)) == "ramp ramp - - - ramp obstacle ramp ramp"
+  expect report.ties_short() == 8
+}
+
+test "a platform is only blamed for a shift toward it, and lowering is never made" {
+  (job, machine) = started(Offset { up: -1, right: -10 })
+  rows = Report.of(job, machine).rows
+  expect rows.all(row => row.lift_cause == :downward and row.unmade.up == -1)
+  expect names(rows.map(row => row.shift_cause))
+    == "ramp - fixed_point fixed_point - - obstacle - ramp"
+}
+
+test "the plan's report is what the job then leaves" {
+  (job, planned) = started(Offset { up: 20, right: 12 })
+  var machine = copy planned
+  machine.work(9)
+  report = Report.of(job, machine)
+  expect Report.of(job, planned) == Report { outcome: :working, rows: report.rows }
+  expect report.outcome == :finished
+  expect report.rows.map(row => row.after.position) == machine.track()
+  expect report.worst_bump(row => row.before) == Offset {}
+  expect report.worst_bump(row => row.after) == Offset { up: 20, right: 12 }
+}
+
+test "a cable that's marked behind the machine isn't blamed" {
+  (job, planned) = started(Offset { up: 20 })
+  var machine = planned
+  machine.work(3)
+  machine.add_mark(Span { first: 1, last: 1 }, :obstacle)
+  expect Report.of(job, machine).rows[1].lift_cause == :ramp
+}
