@@ -31,6 +31,10 @@ pub fn run(edit state: State, command: Command) -> Text {
       state.plan(span)
       ok(progress(state))
     }
+    :smooth(span, raise) => {
+      state.smooth(span, raise)
+      ok(progress(state))
+    }
     :step(job, ties) => {
       from = state.machine.next
       state.step(job, ties)

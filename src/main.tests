@@ -94,6 +94,16 @@ test "a stopped job's report says what was left, and later work doesn't change i
   })
 }
 
+test "track can be smoothed without any targets" {
+  with_server(() => {
+    expect send("a", "SMOOTH 0 200 5").starts_with("ERR off_line ")
+    expect send("a", "SMOOTH 0 199 5") == "OK 0 job=1 machine=working next=0 last=199"
+    expect send("a", "STEP 1 200").starts_with("OK 200 job=1 machine=idle\n")
+    expect send("a", "REPORT 1").lines()[0]
+      == "OK 200 job=1 outcome=finished ties_short=13 worst_bump_before=3.6,2.9 worst_bump_after=4.6,1.9"
+  })
+}
+
 test "the reports of the last 20 jobs are kept" {
   with_server(() => {
     expect send("a", "TARGET 5 0 0") == "OK 0"

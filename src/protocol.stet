@@ -17,13 +17,15 @@ pub type Command =
   | target(tie: Size, position: Offset)
   | forget(Span)
   | plan(Span)
+  | smooth(span: Span, raise: Tenths)
   | step(job: Size, ties: Size)
   | stop(job: Size)
 
 pub type Request = query(Query) | command(Command)
 
 const names = [
-  "STATUS", "MEASURE", "FIX", "OBSTACLE", "TARGET", "FORGET", "PLAN", "STEP", "STOP", "REPORT",
+  "STATUS", "MEASURE", "FIX", "OBSTACLE", "TARGET", "FORGET", "PLAN", "SMOOTH", "STEP", "STOP",
+  "REPORT",
 ]
 
 pub fn parse(request: [u8]) -> Request {
@@ -48,6 +50,8 @@ pub fn parse(request: [u8]) -> Request {
     }
     ["FORGET", first, last] => :command(:forget(parse_span(first, last)))
     ["PLAN", first, last] => :command(:plan(parse_span(first, last)))
+    ["SMOOTH", first, last, raise] =>
+      :command(:smooth(parse_span(first, last), parse_clearance(raise)))
     ["STEP", job] => :command(:step(parse_number(job), 1))
     ["STEP", job, ties] => :command(:step(parse_number(job), parse_number(ties)))
     ["STOP", job] => :command(:stop(parse_number(job)))

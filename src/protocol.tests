@@ -19,6 +19,8 @@ test "a request with the wrong arguments is refused" {
     "PLAN 9 8",
     "STEP",
     "STEP 1 -1",
+    "SMOOTH 1 9",
+    "SMOOTH 1 9 -1",
     "STOP",
     "REPORT",
     "TARGET 1 2",

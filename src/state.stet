@@ -1,10 +1,12 @@
 // The state that all connections share. A change runs on a draft, so if it fails or panics, the
 // state stays as it was and the other connections carry on.
 import shared_state { SharedState, Table, Visitor }
+import ./geometry { Offset, Tenths }
 import ./line { Span }
 import ./machine { Machine }
 import ./refusal { Refusal }
 import ./report { Job, Report }
+import ./smoothing
 import ./targets { Targets }
 import ./tie { Mark }
 
@@ -31,8 +33,15 @@ pub fn State.new(take machine: Machine) -> State {
 pub fn State.add_mark(edit self, span: Span, mark: Mark) { @machine.add_mark(span, mark) }
 
 // Starts a job that brings the track toward its targets.
-pub fn State.plan(edit self, span: Span) {
-  aims = @targets.aims(span)
+pub fn State.plan(edit self, span: Span) { @start_job(span, @targets.aims(span)) }
+
+// Starts a job that evens out the bumps that the machine measures, and ignores the targets.
+pub fn State.smooth(edit self, span: Span, raise: Tenths) {
+  @machine.check_on_line(span)
+  @start_job(span, smoothing.aims(@machine.track(), span, raise))
+}
+
+fn State.start_job(edit self, span: Span, aims: [Offset]) {
   track = @machine.track()
   wanted = List.filled_by(aims.size, index => aims[index].minus(track[span.first + index]))
   @machine.start(span, wanted)
