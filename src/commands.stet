@@ -94,6 +94,8 @@ fn measure(state: State, span: Span) -> Text {
 
 fn report_text(job: Int, report: Report) -> Text {
   var summary = "job={job} outcome={report.outcome.name} ties_short={report.ties_short()}"
+  summary.add(" mean_bump_before={offset_text(report.mean_bump(row => row.before))}")
+  summary.add(" mean_bump_after={offset_text(report.mean_bump(row => row.after))}")
   summary.add(" worst_bump_before={offset_text(report.worst_bump(row => row.before))}")
   summary.add(" worst_bump_after={offset_text(report.worst_bump(row => row.after))}")
   ok(summary, report.rows.map(row => row_text(row)))

@@ -78,7 +78,7 @@ test "a stopped job's report says what was left, and later work doesn't change i
 
     report = send("a", "REPORT 1")
     expect report.lines().first_items(4).join("\n") == """
-      OK 11 job=1 outcome=stopped ties_short=11 worst_bump_before=2.4,1.1 worst_bump_after=3.0,1.1
+      OK 11 job=1 outcome=stopped ties_short=11 mean_bump_before=1.5,0.4 mean_bump_after=1.6,0.4 worst_bump_before=2.4,1.1 worst_bump_after=3.0,1.1
       tie=50 before=-7.9,6.3 after=-7.9,6.3 bump_before=0.4,1.1 bump_after=0.4,1.1 unmade=47.9,-6.3 why=ramp,fixed_point
       tie=51 before=-8.3,6.2 after=-7.3,6.2 bump_before=0.0,0.7 bump_after=1.0,0.7 unmade=47.3,-6.2 why=ramp,fixed_point
       tie=52 before=-8.8,6.3 after=-8.8,6.3 bump_before=-0.6,0.5 bump_after=-0.6,0.5 unmade=48.8,-6.3 why=stopped,fixed_point
@@ -100,7 +100,7 @@ test "track can be smoothed without any targets" {
     expect send("a", "SMOOTH 0 199 5") == "OK 0 job=1 machine=working next=0 last=199"
     expect send("a", "STEP 1 200").starts_with("OK 200 job=1 machine=idle\n")
     expect send("a", "REPORT 1").lines()[0]
-      == "OK 200 job=1 outcome=finished ties_short=13 worst_bump_before=3.6,2.9 worst_bump_after=4.6,1.9"
+      == "OK 200 job=1 outcome=finished ties_short=13 mean_bump_before=1.0,1.0 mean_bump_after=0.7,0.4 worst_bump_before=3.6,2.9 worst_bump_after=4.6,1.9"
   })
 }
 

@@ -107,3 +107,17 @@ pub fn Report.worst_bump(self, side: fn(Row) -> Geometry) -> Offset {
 
   worst
 }
+
+// The average size of a bump in each direction. The worst one is often a taper's, so this says more
+// about the job as a whole.
+pub fn Report.mean_bump(self, side: fn(Row) -> Geometry) -> Offset {
+  bumps = @rows.map(row => side(row).bump)
+  Offset {
+    up: mean(bumps.map(bump => bump.up.abs())),
+    right: mean(bumps.map(bump => bump.right.abs())),
+  }
+}
+
+fn mean(sizes: [Int]) -> Int {
+  sizes.sum().mul_div(1, sizes.size, :half_even) else panic("a job has at least one tie")
+}
