@@ -1,0 +1,151 @@
+// Sends random requests, and checks the rules in NOTES.md from the text of the replies alone.
+import ./machine { Machine }
+
+const ties = 24
+const ramp = 10
+
+type TieNumber = Int where 0 <= it < ties
+type Millimeter = Int where -12 <= it <= 12
+type Room = Int where 0 <= it <= 6
+
+type Action =
+  | target(TieNumber, Millimeter, Millimeter)
+  | fix(TieNumber, Room, Room, Room)
+  | obstacle(TieNumber)
+  | plan(Room, Room)  // how many ties to leave out at each end of the line
+  | smooth(Room, Room, Room)
+  | step(TieNumber)
+  | stop
+
+// The rows of the reply, or none if the request was refused.
+fn ask(edit state: State, request: Str) -> List<Text>? {
+  reply = match protocol.parse(request) catch _ { panic("the test sent a bad request") } {
+    :query(query) => answer(state, query) catch _ { return none }
+    :command(command) => run(edit state, command) catch _ { return none }
+  }
+
+  reply.lines()[1..].map(row => Text(row))
+}
+
+fn field(row: Str, key: Str) -> Str? {
+  row.words().filter_map(word => word.strip_prefix("{key}=")).first()
+}
+
+// A field such as "at=-1.5,2.0", in tenths.
+fn pair(row: Str, key: Str) -> List<Int> {
+  text = field(row, key) else "0,0"
+  text.replace(".", "").split(',').map(part => part.to_int() else panic("it isn't a distance"))
+}
+
+fn survey(edit state: State) -> List<Text> {
+  ask(edit state, "MEASURE 0 {ties - 1}") else panic("the line can always be measured")
+}
+
+fn expect_gentle_ramps(before: [Text], after: [Text]) {
+  for axis in 0..2 {
+    moves =
+      List.filled_by(ties, tie => pair(after[tie], "at")[axis] - pair(before[tie], "at")[axis])
+    for tie in 1..ties { expect (moves[tie] - moves[tie - 1]).abs() <= ramp }
+  }
+}
+
+fn expect_true_report(rows: [Text], before: [Text], after: [Text]) {
+  var reported = Set<Int>()
+  for row in rows {
+    tie = field(row, "tie")?.to_int() else panic("a row has no tie")
+    reported.add(tie)
+    expect pair(row, "before") == pair(before[tie], "at")
+      and pair(row, "after") == pair(after[tie], "at")
+    expect pair(row, "bump_before") == pair(before[tie], "bump")
+    expect pair(row, "bump_after") == pair(after[tie], "bump")
+    for axis in 0..2 {
+      // What's left to do is never against what was done, so the tie didn't overshoot.
+      made = pair(row, "after")[axis] - pair(row, "before")[axis]
+      expect made * pair(row, "unmade")[axis] >= 0
+    }
+  }
+
+  for tie in 0..ties {
+    expect reported.has(tie) or pair(before[tie], "at") == pair(after[tie], "at")
+  }
+}
+
+// What's made and what's reported as unmade add up to the target.
+fn expect_targets_accounted_for(rows: [Text], before: [Text]) {
+  for row in rows {
+    surveyed = before[field(row, "tie")?.to_int() else panic("a row has no tie")]
+    if field(surveyed, "target") is none { continue }
+    for axis in 0..2 {
+      expect pair(row, "after")[axis] + pair(row, "unmade")[axis] == pair(surveyed, "target")[axis]
+    }
+  }
+}
+
+test "whatever callers ask for, the rules hold" (seed: u8, actions: List<Action>) {
+  var state = State(Machine(line.make_up(seed, ties), ramp))
+  for tie in [0, ties - 1] { _ = ask(edit state, "TARGET {tie} 3 0") }
+
+  origin = survey(edit state)
+  var accepted_marks = List<Action>(), job = 0, before_job: List<Text>? = none
+
+  // Every run has a job that gets under way, and ends with none that is.
+  for action in with_a_job(actions) {
+    before = survey(edit state)
+    request = match action {
+      :target(tie, up, right) => "TARGET {tie} {up} {right}"
+      :fix(tie, up, left, right) => "FIX {tie} {tie} {up} {left} {right}"
+      :obstacle(tie) => "OBSTACLE {tie} {tie}"
+      :plan(first, skipped) => "PLAN {first} {ties - 1 - skipped}"
+      :smooth(first, skipped, raise) => "SMOOTH {first} {ties - 1 - skipped} {raise}"
+      :step(count) => "STEP {job} {count}"
+      :stop => "STOP {job}"
+    }
+
+    is_accepted = ask(edit state, request) is not none
+    after = survey(edit state)
+    if not is_accepted {
+      expect after == before
+      continue
+    }
+
+    for tie in 0..ties {
+      expect pair(after[tie], "at")[0] >= pair(before[tie], "at")[0]
+    }
+
+    for mark in accepted_marks {
+      if mark is :obstacle(tie) {
+        expect field(after[tie], "plunges") == field(before[tie], "plunges")
+        expect pair(after[tie], "at") == pair(before[tie], "at")
+      }
+    }
+
+    if action is :fix(..) | :obstacle(_) { accepted_marks.push(action) }
+    for mark in accepted_marks {
+      if mark is :fix(tie, up, left, right) {
+        expect pair(after[tie], "at")[0] - pair(origin[tie], "at")[0] <= 10 * up
+        expect -10 * left <= pair(after[tie], "at")[1] - pair(origin[tie], "at")[1] <= 10 * right
+      }
+    }
+
+    if action is :plan(..) | :smooth(..) {
+      job += 1
+      before_job = before
+    }
+
+    report = ask(edit state, "REPORT {job}") else continue
+    if action is :plan(..) { expect_targets_accounted_for(report, before) }
+    if answer(state, :status).contains("machine=idle") and before_job.take() is some(start) {
+      expect_gentle_ramps(start, after)
+      expect_gentle_ramps(origin, after)
+      expect_true_report(report, start, after)
+    }
+  }
+
+  expect before_job is none
+}
+
+fn with_a_job(actions: [Action]) -> List<Action> {
+  opening: List<Action> = [:plan(0, 0), :step(5)]
+  closing: List<Action> = [:stop]
+  opening + actions + closing
+}
