@@ -79,7 +79,7 @@ fn measure(state: State, span: Span) -> Text {
     bump = geometry.bump(track, number)
     var row = "tie={number} at={offset_text(tie.position())} bump={offset_text(bump)}"
     row.add(" moved={offset_text(tie.moved)} plunges={tie.plunges}")
-    if state.targets.by_tie[number] is some(target) { row.add(" target={offset_text(target)}") }
+    if state.targets.get(number) is some(target) { row.add(" target={offset_text(target)}") }
     if tie.allowance is some(allowance) {
       clearances = [allowance.up, allowance.left, allowance.right]
       row.add(" allowance={clearances.map(clearance => distance_text(clearance)).join(",")}")

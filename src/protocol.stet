@@ -23,6 +23,16 @@ pub type Command =
 
 pub type Request = query(Query) | command(Command)
 
+// The most rows that the reply can have.
+pub fn Request.max_rows(self) -> Int {
+  match self {
+    :query(:measure(span)) => min(span.size(), line.max_ties)
+    :command(:step(_, ties)) => min(ties, line.max_ties)
+    :query(:report(_)) | :command(:stop(_)) => line.max_ties
+    :query(:status) | :command(:mark(..) | :target(..) | :forget(_) | :plan(_) | :smooth(..)) => 0
+  }
+}
+
 const names = [
   "STATUS", "MEASURE", "FIX", "OBSTACLE", "TARGET", "FORGET", "PLAN", "SMOOTH", "STEP", "STOP",
   "REPORT",

@@ -17,20 +17,25 @@ pub shared port Shared = SharedState<State>
 // Jobs are numbered from 1. A request names its job, so that a caller whose own job has ended can't
 // drive someone else's by mistake.
 pub type State {
-  pub readonly machine: Machine,
+  pub readonly machine: Frozen<Machine>,  // so that a draft only copies it if it changes
   pub targets: Targets,
   pub readonly latest_job: Int = 0,
-  under_way: Job? = none,
+  under_way: Frozen<Job>? = none,
   reports: Table<Int, Report> = Table(),  // for the jobs that have ended
 }
 
-pub fn State.visit_tables(edit self, edit visitor: Visitor) { @reports.visit(edit visitor) }
-
-pub fn State.new(take machine: Machine) -> State {
-  State { targets: Targets(machine.ties.size), machine }
+pub fn State.visit_tables(edit self, edit visitor: Visitor) {
+  @targets.visit_tables(edit visitor)
+  @reports.visit(edit visitor)
 }
 
-pub fn State.add_mark(edit self, span: Span, mark: Mark) { @machine.add_mark(span, mark) }
+pub fn State.new(take machine: Machine) -> State {
+  State { targets: Targets(machine.ties.size), machine: Frozen.of(machine) }
+}
+
+pub fn State.add_mark(edit self, span: Span, mark: Mark) {
+  @machine.edit_value(machine => machine.add_mark(span, mark))
+}
 
 // Starts a job that brings the track toward its targets.
 pub fn State.plan(edit self, span: Span) { @start_job(span, @targets.aims(span)) }
@@ -44,9 +49,9 @@ pub fn State.smooth(edit self, span: Span, raise: Tenths) {
 fn State.start_job(edit self, span: Span, aims: [Offset]) {
   track = @machine.track()
   wanted = List.filled_by(aims.size, index => aims[index].minus(track[span.first + index]))
-  @machine.start(span, wanted)
+  @machine.edit_value(machine => machine.start(span, wanted))
   @latest_job += 1
-  @under_way = Job { span, wanted }
+  @under_way = Frozen.of(Job { span, wanted })
 }
 
 // Works this many ties, or as many as the job has left.
@@ -57,7 +62,7 @@ pub fn State.step(edit self, job: Int, ties: Size) {
   }
 
   @check_under_way(job)
-  @machine.work(ties)
+  @machine.edit_value(machine => machine.work(ties))
   if not @machine.is_working() { @file_report() }
 }
 
@@ -69,10 +74,13 @@ pub fn State.stop(edit self, job: Int) {
 
   @check_under_way(job)
   edit current = @under_way else panic("the machine is working")
-  current.dropped_plan =
-    List.filled_by(current.wanted.size, index => @machine.move_at(current.span.first + index))
-  @machine.cut_short()
-  @machine.work(@machine.ties.size)
+  plan = List.filled_by(current.wanted.size, index => @machine.move_at(current.span.first + index))
+  current.edit_value(stopped => { stopped.dropped_plan = plan })
+  @machine.edit_value(machine => {
+    machine.cut_short()
+    machine.work(machine.ties.size)
+  })
+
   @file_report()
 }
 

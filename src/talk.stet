@@ -4,9 +4,11 @@ import shared_state
 import server/listener
 import ./commands
 import ./protocol
+import ./refusal { Refusal }
 import ./state { Shared }
 
 const max_request_size = 256
+const memory_per_row = 500  // Building a reply takes about this many bytes for each of its rows.
 
 pub const options: listener.Options = listener.Options {
   idle_timeout: 10m,
@@ -18,8 +20,8 @@ pub const options: listener.Options = listener.Options {
 pub fn handle_connection(edit connection: listener.Connection) {
   loop {
     connection.mark_idle()  // A shutdown doesn't wait for a connection that is between requests.
-    request = connection.read_line(max_request_size)
-    reply = respond(request) catch reason {
+    text = connection.read_line(max_request_size)
+    reply = respond(edit connection, text) catch Refusal(reason) {
       // The caller may be speaking another protocol, so its later lines mustn't run as commands.
       if reason is :unknown { return connection.send(protocol.refused(reason)) }
       protocol.refused(reason)
@@ -29,8 +31,10 @@ pub fn handle_connection(edit connection: listener.Connection) {
   }
 }
 
-fn respond(request: [u8]) -> Text {
-  match protocol.parse(request) {
+fn respond(edit connection: listener.Connection, text: [u8]) -> Text {
+  request = protocol.parse(text)
+  connection.reserve_memory(memory_per_row * request.max_rows())
+  match request {
     :query(query) => shared_state.read(Shared, state => commands.answer(state, query))
     :command(command) =>
       shared_state.change(Shared, (state, _) => commands.run(edit state, command))

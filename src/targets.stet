@@ -1,32 +1,36 @@
 // The positions that surveyors want the track in.
+import shared_state { Table, Visitor }
 import ./geometry { Offset }
 import ./line { Span }
 import ./refusal { Refusal }
 
-// There's an item for every tie on the line.
-pub type Targets { pub readonly by_tie: List<Offset?> }
+pub type Targets { ties: Size, by_tie: Table<Int, Offset> = Table() }
 
-pub fn Targets.new(ties: Size) -> Targets { Targets { by_tie: List.filled(ties, none) } }
+pub fn Targets.new(ties: Size) -> Targets { Targets { ties } }
+
+pub fn Targets.visit_tables(edit self, edit visitor: Visitor) { @by_tie.visit(edit visitor) }
+
+pub fn Targets.get(self, tie: Size) -> Offset? { @by_tie.get(tie) }
 
 pub fn Targets.set(edit self, tie: Size, position: Offset) {
-  if tie >= @by_tie.size { fail Refusal.off_line }
-  @by_tie[tie] = position
+  if tie >= @ties { fail Refusal.off_line }
+  @by_tie.put(tie, position)
 }
 
 pub fn Targets.forget(edit self, span: Span) {
-  if span.last >= @by_tie.size { fail Refusal.off_line }
-  for tie in span.first..=span.last { @by_tie[tie] = none }
+  if span.last >= @ties { fail Refusal.off_line }
+  @by_tie.retain((tie, _) => not span.has(tie))
 }
 
 // Where each tie of a span should lie, which is on a straight line from one target to the next.
 // Nothing is guessed beyond the outermost targets.
 pub fn Targets.aims(self, span: Span) -> List<Offset> {
-  if span.last >= @by_tie.size { fail Refusal.off_line }
+  if span.last >= @ties { fail Refusal.off_line }
 
   var aims = List<Offset>()
-  var behind: (Size, Offset)? = none
-  for tie, target in @by_tie {
-    position = target else continue
+  var behind: (Int, Offset)? = none
+  for tie in @by_tie.keys().sorted() {
+    position = @by_tie.at(tie)
     if behind is some((from, start)) {
       for inner in max(from + 1, span.first)..min(tie, span.last + 1) {
         aims.push(geometry.between(start, position, inner - from, tie - from))
