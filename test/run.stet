@@ -3,6 +3,7 @@
 import exec
 import net
 import settings
+import tasks
 import unix
 import server/listener
 
@@ -18,6 +19,43 @@ fn ask(edit connection: listener.Connection, request: Str) -> List<Text> {
   reply
 }
 
+// Job 1 has a target for every tie, and a cable in the middle.
+fn work_the_whole_line(edit connection: listener.Connection) {
+  for tie in 0..20_000 { _ = ask(edit connection, "TARGET {tie} 10 0") }
+  for request in ["FIX 0 19999 1000 1000 1000", "OBSTACLE 10000 10000", "PLAN 0 19999"] {
+    _ = ask(edit connection, request)
+  }
+
+  steps = ask(edit connection, "STEP 1 20000")[1..]
+  if steps[10_000] != "tie=10000 move=0.0,0.0 tools=raised" { panic("the cable was hit") }
+
+  rows = ask(edit connection, "REPORT 1")[1..]
+  if not rows[10_000].contains("why=obstacle,") { panic("the cable wasn't reported") }
+  on_target = rows.count(row => row.contains(" after=10.0,0.0 "))
+  if on_target < 19_000 { panic("only {on_target} ties reached their targets") }
+}
+
+// Job 2 raises the line by a meter, so its run-out takes about a thousand ties.
+fn stop_halfway(edit connection: listener.Connection) {
+  _ = ask(edit connection, "SMOOTH 0 19999 1000")
+  _ = ask(edit connection, "STEP 2 5000")
+  if ask(edit connection, "STOP 2").size < 990 { panic("the run-out is too steep") }
+  if not ask(edit connection, "REPORT 2")[0].contains("outcome=stopped") { panic("it didn't stop") }
+}
+
+// In job 3, each of 100 callers steps once.
+fn step_from_many_connections(edit connection: listener.Connection, port: net.Port) {
+  _ = ask(edit connection, "PLAN 100 199")
+  rows = tasks.map_index(100, _ => {
+    socket = net.connect("127.0.0.1", port)
+    var caller = listener.wrap_outgoing(socket.id(), 30s)
+    ask(edit caller, "STEP 3")[1]
+  })
+
+  if Set.of(rows).size != 100 { panic("a tie was worked twice") }
+  if not ask(edit connection, "STATUS")[0].ends_with("machine=idle") { panic("a tie was missed") }
+}
+
 fn main() {
   program = Env.get("PROGRAM") else panic("PROGRAM isn't set")
   port = settings.port("PORT") else panic("PORT isn't set")
@@ -29,6 +67,10 @@ fn main() {
   socket = net.connect("127.0.0.1", port)
   var connection = listener.wrap_outgoing(socket.id(), 30s)
   if ask(edit connection, "MEASURE 0 19999").size != 20_001 { panic("ties are missing") }
+
+  work_the_whole_line(edit connection)
+  stop_halfway(edit connection)
+  step_from_many_connections(edit connection, port)
 
   // On Windows, :term is a kill.
   stopped = exec.stop(server, :term, 10s)
