@@ -34,11 +34,7 @@ pub type Machine {
   claim if @next == @end { has_gentle_ramps(@ties, @lifts.ramp) }
 
   // **No harm to any tie.** Nothing lowers one, disturbs an obstacle, or loosens a mark.
-  claim every method {
-    @ties.size == old @ties.size
-      and @lifts.ramp == old @lifts.ramp
-      and every tie in 0..@ties.size { is_safe_change((old @ties)[tie], @ties[tie]) }
-  }
+  claim every method { does_no_harm(old self, self) }
 
   // Once a job has been planned, its moves can only shrink.
   claim every method except [start] {
@@ -47,6 +43,12 @@ pub type Machine {
       and fits_in(@shifts.moves, old @shifts.moves)
       and @shifts.earlier == old @shifts.earlier
   }
+
+pub spec fn does_no_harm(before: Machine, after: Machine) -> Bool {
+  after.ties.size == before.ties.size
+    and after.lifts.ramp == before.lifts.ramp
+    and every tie in 0..after.ties.size { is_safe_change(before.ties[tie], after.ties[tie]) }
+}
 
 spec fn has_gentle_ramps(ties: [Tie], ramp: Int) -> Bool {
   every tie in 1..ties.size {

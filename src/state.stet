@@ -3,7 +3,7 @@
 import shared_state { SharedState, Table, Visitor }
 import ./geometry { Offset, Tenths }
 import ./line { Span }
-import ./machine { Machine }
+import ./machine { Machine, does_no_harm }
 import ./refusal { Refusal }
 import ./report { Job, Report }
 import ./smoothing
@@ -23,6 +23,8 @@ pub type State {
   under_way: Frozen<Job>? = none,
   reports: Table<Int, Report> = Table(),  // for the jobs that have ended
 }
+  // No command gets round the machine's rules, as it could by replacing the machine.
+  claim every method { does_no_harm(old @machine, @machine) }
 
 pub fn State.visit_tables(edit self, edit visitor: Visitor) {
   @targets.visit_tables(edit visitor)
