@@ -14,3 +14,16 @@
 4. A job leaves no ramp steeper than the limit, even if it's ended early.
 5. No tie is moved past its target or away from it, and no tie outside the job is moved at all.
 6. The report tells the truth: it shows the track as it was and as it is, and every correction that wasn't made.
+
+## Other rules
+- The track is one center line. There's no cant, twist or curve, and a tie stays exactly where it's put.
+- The ramp limit is on what the machine adds, and not on the slope that the track already had. So a dip that's steeper than the limit is only partly filled, and a taper can itself measure as a bump.
+- A job's first and last ties don't move, so that its tapers lie inside it.
+- Where a shift has to change sides faster than the ramp allows, the tie that the machine reaches first has its way.
+- There's one job at a time. It only advances when it's asked to, and waits where it is if its caller disconnects. Any caller can step it or stop it.
+- A change of targets doesn't affect a job that's under way. A new mark does: the rest of the job is tapered afresh.
+- Marks can't be removed. Where fixed points overlap, the tighter allowance holds in each direction.
+- A fixed point is refused if one of its ties has already been moved further than it allows.
+- Beyond either end of the line, a wheel is taken to be level and in line with the last tie.
+- The reports of the last 20 jobs to end are kept.
+- A connection that's silent for 10 minutes is closed.

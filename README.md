@@ -1,3 +1,75 @@
 # Track tamping machine
 
-A TCP server that plays a railway tamper on a made-up line. So far it only measures: `MEASURE first last` gives each tie's position and bump.
+A TCP server that plays a railway tamper on a made-up line of crooked track. Callers upload targets, fixed points and obstacles. The machine works out the lifts and shifts that it can make, tapers them, and advances one tie at a time. It reports the geometry before and after, and every correction that it couldn't make.
+
+    stet build
+    tmp/main --listen 127.0.0.1:7412
+
+`--seed N` picks another line, `--ties N` sets its length (2,000 by default, and up to 20,000), and `--ramp MM` sets how much neighboring ties' moves may differ (1.0 by default). All callers share one machine. Nothing is saved, and there's no sign-in, so listen only where you trust them all.
+
+## An example
+Connect with any client that sends lines. What you type follows `>`.
+
+    > MEASURE 52 52
+    OK 1
+    tie=52 at=-8.8,6.3 bump=-0.6,0.5 moved=0.0,0.0 plunges=0
+    > TARGET 50 -5 6
+    OK 0
+    > TARGET 60 -5 6
+    OK 0
+    > FIX 53 54 1.5 0 10
+    OK 0
+    > OBSTACLE 58 58
+    OK 0
+    > PLAN 50 60
+    OK 0 job=1 machine=working next=50 last=60
+    > STEP 1 3
+    OK 3 job=1 machine=working next=53 last=60
+    tie=50 move=0.0,0.0 tools=raised
+    tie=51 move=1.0,-0.2 tools=plunged
+    tie=52 move=2.0,-0.3 tools=plunged
+    > STOP 1
+    OK 1 job=1 machine=idle
+    tie=53 move=1.0,0.0 tools=plunged
+    > REPORT 1
+    OK 11 job=1 outcome=stopped ties_short=11 mean_bump_before=1.5,0.4 mean_bump_after=1.7,0.3 worst_bump_before=2.4,1.1 worst_bump_after=3.6,1.1
+    …
+    tie=53 before=-9.4,6.2 after=-8.4,6.2 bump_before=-1.0,0.1 bump_after=0.0,0.1 unmade=3.4,-0.2 why=stopped,fixed_point
+    …
+
+## The protocol
+A request is a line of words. The reply is `OK n …` followed by n rows, or `ERR reason explanation` (src/refusal.stet lists them). A refused request changes nothing. A line that isn't a command, or is over 256 bytes, also closes the connection.
+
+Ties are numbered from 0, and `first last` includes both. Distances are millimeters, to a tenth, and up to 1,000 in a request. A pair is `up,right`, and a position is measured from the design line, which is straight and level. A *bump* is how far a tie lies from the straight line between the machine's wheels, which are 8 ties behind it and 16 ahead.
+
+| Request | What it does |
+|-|-|
+| `STATUS` | Gives the line's length, the ramp limit and the latest job. |
+| `MEASURE first last` | Gives each tie's position, bump, total movement and count of plunges, and its target and marks if it has any. |
+| `TARGET tie up right` | Sets the position that's wanted at a tie. Ties between two targets aim for the straight line that joins them. |
+| `FORGET first last` | Removes targets. |
+| `FIX first last up left right` | Marks a fixed point, such as a bridge or a platform. These ties may move no further than this from where they lay when the server started. |
+| `OBSTACLE first last` | Marks cables or the like. These ties won't be tamped or moved. |
+| `PLAN first last` | Starts a job toward the targets, and gives its number. The job has to lie between two targets. |
+| `SMOOTH first last raise` | Starts a job that needs no targets. Each tie aims for the line between the wheels, plus `raise`, which helps to level out humps. |
+| `STEP job [ties]` | Advances by one tie, or by this many, up to the job's end. |
+| `STOP job` | Ends the job early. The machine goes on just far enough to ramp down. |
+| `REPORT job` | Gives each tie's position and bump before and after. Until the job ends, "after" is what its plan will leave. |
+
+Where a correction falls short, its row has `unmade`, and `why` for the lift and the shift: `downward`, `obstacle`, `fixed_point`, `ramp`, `stopped`, or `-` if that part was made.
+
+## What's proved
+These hold for every sequence of commands.
+- No tie is ever lowered.
+- No tie is ever beyond its allowance, and an allowance is never widened.
+- Once a tie is marked with an obstacle, it's never moved and the tools never plunge there.
+- When a job has ended, early or not, neighboring ties' moves differ by no more than the ramp limit. That goes for the job's own moves, and for the total of all jobs.
+- A job that's under way is never refused a stop, and is over after one.
+- A mark that the machine accepts is put on every tie that it names, and one that it refuses changes nothing.
+- No tie moves further than the correction that was wanted for it, or the other way, or at all if it's outside the job.
+- When a job is planned, no other plan within these rules would lift any tie further.
+
+## What's only tested
+Tests cover parsing and replies, the made-up line, measuring bumps, and working out the wanted corrections from targets or by smoothing. They also check that shifts are as full as they can be, that a run-out is as short as it can be, that a mark during a job is only refused when it has to be, that reports are right, and that callers can act at once. One test sends random requests, and checks the rules from the replies alone.
+
+Overflow and indexes are checked at run time. A panic ends one connection, and leaves the machine as it was.
