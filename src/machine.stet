@@ -159,13 +159,7 @@ pub fn Machine.work(edit self, ties: Size) {
   claim @next == min(old @next + ties, old @end) and @end == old @end
 
   goal = min(@next + ties, @end)
-  while @next < goal {
-    invariant @next <= goal and @end == old @end and @lifts == old @lifts and @shifts == old @shifts
-    invariant @ties.size == old @ties.size
-    invariant every tie in 0..@ties.size { is_safe_change((old @ties)[tie], @ties[tie]) }
-
-    @advance()
-  }
+  while @next < goal { @advance() }
 }
 
 // Cuts the job down to a ramp from the last tie that was worked. The machine still has to work it.
@@ -174,11 +168,7 @@ pub fn Machine.cut_short(edit self) {
 
   @lifts.run_out(@next)
   @shifts.run_out(@next)
-  while @end > @next and @lifts.moves[@end - 1] == 0 and @shifts.moves[@end - 1] == 0 {
-    invariant every tie in @end..@ties.size { @lifts.moves[tie] == 0 and @shifts.moves[tie] == 0 }
-
-    @end -= 1
-  }
+  while @end > @next and @lifts.moves[@end - 1] == 0 and @shifts.moves[@end - 1] == 0 { @end -= 1 }
 }
 
 // Marks some ties. If a job is under way, the rest of it is tapered afresh to respect the mark.

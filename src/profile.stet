@@ -86,10 +86,6 @@ fn ramp_down(earlier: [Tenths], ramp: Ramp, limits: [Tenths]) -> List<Tenths> {
 
   var moves = copy limits
   for tie in reverse 1..moves.size {
-    invariant fits_in(moves, limits) and is_fullest(moves, limits, earlier, ramp)
-    invariant every later in tie..moves.size { can_follow_at(moves, earlier, ramp, later) }
-    invariant if is_tapered(limits, earlier, ramp) { moves == limits }
-
     slack = slack_at(earlier, ramp, tie)
     next = moves[tie]
     moves[tie - 1] = moves[tie - 1].clamp(min(next, 0) - slack.rise, max(next, 0) + slack.fall)
@@ -108,10 +104,6 @@ fn ramp_up(earlier: [Tenths], ramp: Ramp, limits: [Tenths]) -> List<Tenths> {
 
   var moves = copy limits
   for tie in 1..moves.size {
-    invariant fits_in(moves, limits) and is_fullest(moves, limits, earlier, ramp)
-    invariant every done in 1..min(tie, moves.size) { is_tapered_at(moves, earlier, ramp, done) }
-    invariant if is_tapered(limits, earlier, ramp) { moves == limits }
-
     slack = slack_at(earlier, ramp, tie)
     previous = moves[tie - 1]
     moves[tie] = limits[tie].clamp(previous - slack.fall, previous + slack.rise)
@@ -126,13 +118,7 @@ pub fn Profile.run_out(edit self, from: Size) {
   claim @ramp == old @ramp and @earlier == old @earlier and fits_in(@moves, old @moves)
   claim every tie in 0..min(from, @moves.size) { @moves[tie] == (old @moves)[tie] }
 
-  spec planned = old @moves
   for tie in max(from, 1)..@moves.size {
-    invariant fits_in(@moves, planned)
-    invariant every other in 0..@moves.size {
-      from <= other < tie or @moves[other] == planned[other]
-    }
-
     invariant every done in 1..min(tie, @moves.size) {
       is_tapered_at(@moves, @earlier, @ramp, done)
     }
