@@ -1,6 +1,7 @@
 // Carries out each request, and words its reply. Nothing here waits.
 import ./geometry { Offset }
 import ./line { Span }
+import ./machine { is_marked, must_accept }
 import ./protocol { Command, Query, distance_text, offset_text, ok }
 import ./report { Report, Row }
 import ./state { State }
@@ -14,6 +15,15 @@ pub fn answer(state: State, query: Query) -> Text {
 }
 
 pub fn run(edit state: State, command: Command) -> Text {
+  // **Marks.** One that's acknowledged is on every tie that it names.
+  claim if command is :mark(span, mark) {
+    if succeeds {
+      is_marked(old state.machine, state.machine, span, mark)
+    } else {
+      not must_accept(old state.machine, span, mark)
+    }
+  }
+
   match command {
     :mark(span, mark) => {
       state.add_mark(span, mark)

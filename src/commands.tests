@@ -8,10 +8,14 @@ type TieNumber = Int where 0 <= it < ties
 type Millimeter = Int where -12 <= it <= 12
 type Room = Int where 0 <= it <= 6
 
+data Stretch { first: TieNumber, more: TieNumber }
+
+fn Stretch.last(self) -> Int { min(@first + @more, ties - 1) }
+
 type Action =
   | target(TieNumber, Millimeter, Millimeter)
-  | fix(TieNumber, Room, Room, Room)
-  | obstacle(TieNumber)
+  | fix(Stretch, Room, Room, Room)
+  | obstacle(Stretch)
   | plan(Room, Room)  // how many ties to leave out at each end of the line
   | smooth(Room, Room, Room)
   | step(TieNumber)
@@ -46,6 +50,24 @@ fn expect_gentle_ramps(before: [Text], after: [Text]) {
     moves =
       List.filled_by(ties, tie => pair(after[tie], "at")[axis] - pair(before[tie], "at")[axis])
     for tie in 1..ties { expect (moves[tie] - moves[tie - 1]).abs() <= ramp }
+  }
+}
+
+fn expect_mark_honored(mark: Action, origin: [Text], before: [Text], after: [Text]) {
+  if mark is :obstacle(stretch) {
+    for tie in stretch.first..=stretch.last() {
+      expect field(after[tie], "obstacle") == "yes"
+      expect field(after[tie], "plunges") == field(before[tie], "plunges")
+      expect pair(after[tie], "at") == pair(before[tie], "at")
+    }
+  }
+
+  if mark is :fix(stretch, up, left, right) {
+    for tie in stretch.first..=stretch.last() {
+      expect field(after[tie], "allowance") is not none
+      expect pair(after[tie], "at")[0] - pair(origin[tie], "at")[0] <= 10 * up
+      expect -10 * left <= pair(after[tie], "at")[1] - pair(origin[tie], "at")[1] <= 10 * right
+    }
   }
 }
 
@@ -93,8 +115,8 @@ test "whatever callers ask for, the rules hold" (seed: u8, actions: List<Action>
     before = survey(edit state)
     request = match action {
       :target(tie, up, right) => "TARGET {tie} {up} {right}"
-      :fix(tie, up, left, right) => "FIX {tie} {tie} {up} {left} {right}"
-      :obstacle(tie) => "OBSTACLE {tie} {tie}"
+      :fix(stretch, up, left, right) => "FIX {stretch.first} {stretch.last()} {up} {left} {right}"
+      :obstacle(stretch) => "OBSTACLE {stretch.first} {stretch.last()}"
       :plan(first, skipped) => "PLAN {first} {ties - 1 - skipped}"
       :smooth(first, skipped, raise) => "SMOOTH {first} {ties - 1 - skipped} {raise}"
       :step(count) => "STEP {job} {count}"
@@ -112,20 +134,8 @@ test "whatever callers ask for, the rules hold" (seed: u8, actions: List<Action>
       expect pair(after[tie], "at")[0] >= pair(before[tie], "at")[0]
     }
 
-    for mark in accepted_marks {
-      if mark is :obstacle(tie) {
-        expect field(after[tie], "plunges") == field(before[tie], "plunges")
-        expect pair(after[tie], "at") == pair(before[tie], "at")
-      }
-    }
-
     if action is :fix(..) | :obstacle(_) { accepted_marks.push(action) }
-    for mark in accepted_marks {
-      if mark is :fix(tie, up, left, right) {
-        expect pair(after[tie], "at")[0] - pair(origin[tie], "at")[0] <= 10 * up
-        expect -10 * left <= pair(after[tie], "at")[1] - pair(origin[tie], "at")[1] <= 10 * right
-      }
-    }
+    for mark in accepted_marks { expect_mark_honored(mark, origin, before, after) }
 
     if action is :plan(..) | :smooth(..) {
       job += 1

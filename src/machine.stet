@@ -3,7 +3,7 @@ import ./geometry { Offset }
 import ./line { Span }
 import ./profile { Profile, Ramp, fits_in, is_tapered, is_within }
 import ./refusal { Refusal }
-import ./tie { Mark, Tie, carries, is_part_of, is_safe_change, permits }
+import ./tie { Mark, Tie, adds_only, carries, is_part_of, is_safe_change, permits }
 
 // The profiles hold the latest job's moves, which have been made at the ties before `next`. The
 // job is over when `next` reaches `end`.
@@ -174,15 +174,8 @@ pub fn Machine.cut_short(edit self) {
 // Marks some ties. If a job is under way, the rest of it is tapered afresh to respect the mark.
 pub fn Machine.add_mark(edit self, span: Span, mark: Mark) {
   claim @next == old @next and @end == old @end
-  claim if fails { self == old self }
-  claim if succeeds {
-    every tie in span.first..=span.last { carries(@ties[tie], mark) }
-  }
-
-  claim every tie in 0..@ties.size { span.has(tie) or @ties[tie] == (old @ties)[tie] }
-
-  // Between jobs, an obstacle can be marked anywhere on the line.
-  claim if @next == @end and span.last < @ties.size and mark is :obstacle { succeeds }
+  claim if fails { self == old self } else { is_marked(old self, self, span, mark) }
+  claim if must_accept(old self, span, mark) { succeeds }
 
   @check_on_line(span)
   ties = with_mark(@ties, span, mark)
@@ -200,6 +193,26 @@ pub fn Machine.add_mark(edit self, span: Span, mark: Mark) {
   }
 
   self = Machine { ties, lifts, shifts, next: @next, end: @end }
+}
+
+// The mark has been put on every tie of the span, and on no other.
+pub spec fn is_marked(before: Machine, after: Machine, span: Span, mark: Mark) -> Bool {
+  span.last < after.ties.size
+    and after.ties.size == before.ties.size
+    and every tie in 0..after.ties.size {
+      if span.first <= tie <= span.last {
+        carries(after.ties[tie], mark) and adds_only(before.ties[tie], after.ties[tie], mark)
+      } else {
+        after.ties[tie] == before.ties[tie]
+      }
+    }
+}
+
+// Between jobs, a mark can go anywhere on the line, unless a tie is already beyond its allowance.
+pub spec fn must_accept(machine: Machine, span: Span, mark: Mark) -> Bool {
+  if machine.next < machine.end or span.last >= machine.ties.size { return false }
+  :fixed_point(allowance) = mark else return true
+  every tie in span.first..=span.last { allowance.covers(machine.ties[tie].moved) }
 }
 
 fn with_mark(ties: [Tie], span: Span, mark: Mark) -> List<Tie> {

@@ -94,10 +94,22 @@ pub spec fn carries(tie: Tie, mark: Mark) -> Bool {
   }
 }
 
+// The tie is as it was, and is held back by nothing but its old marks and this one.
+pub spec fn adds_only(before: Tie, after: Tie, mark: Mark) -> Bool {
+  if after.moved != before.moved or after.plunges != before.plunges { return false }
+  :fixed_point(added) = mark else return after.allowance == before.allowance
+  if after.has_obstacle != before.has_obstacle { return false }
+  present = before.allowance else return after.allowance == added
+  after.allowance is some(allowance)
+    and (allowance.up == present.up or allowance.up == added.up)
+    and (allowance.left == present.left or allowance.left == added.left)
+    and (allowance.right == present.right or allowance.right == added.right)
+}
+
 // Where fixed points overlap, the tighter one holds in each direction.
 pub fn Tie.add_mark(edit self, mark: Mark) {
   proved require @accepts(mark)
-  claim carries(self, mark) and @moved == old @moved and @plunges == old @plunges
+  claim carries(self, mark) and adds_only(old self, self, mark)
 
   match mark {
     :fixed_point(added) => {
