@@ -1,7 +1,7 @@
 // Carries out each request, and words its reply. Nothing here waits.
 import ./geometry { Offset }
 import ./line { Span }
-import ./machine { is_marked, must_accept }
+import ./machine { does_no_harm, is_marked, must_accept }
 import ./protocol { Command, Query, distance_text, offset_text, ok }
 import ./report { Report, Row }
 import ./state { State }
@@ -15,6 +15,17 @@ pub fn answer(state: State, query: Query) -> Text {
 }
 
 pub fn run(edit state: State, command: Command) -> Text {
+  // **No harm.** State's own claim only covers its methods, and this could replace it altogether.
+  claim does_no_harm(old state.machine, state.machine)
+  claim if fails { identical(state, old state) }
+
+  // Surveying leaves the machine and its jobs alone, and nothing else touches the targets.
+  claim if command is :target(..) | :forget(_) {
+    state.has_same_work_as(old state)
+  } else {
+    identical(state.targets, old state.targets)
+  }
+
   // **Marks.** One that's acknowledged is on every tie that it names.
   claim if command is :mark(span, mark) {
     if succeeds {

@@ -14,6 +14,7 @@ fn Stretch.last(self) -> Int { min(@first + @more, ties - 1) }
 
 type Action =
   | target(TieNumber, Millimeter, Millimeter)
+  | forget(Stretch)
   | fix(Stretch, Room, Room, Room)
   | obstacle(Stretch)
   | plan(Room, Room)  // how many ties to leave out at each end of the line
@@ -71,6 +72,14 @@ fn expect_mark_honored(mark: Action, origin: [Text], before: [Text], after: [Tex
   }
 }
 
+fn expect_only_targets_forgotten(stretch: Stretch, before: [Text], after: [Text]) {
+  for tie in 0..ties {
+    is_forgotten = stretch.first <= tie <= stretch.last()
+    kept = before[tie].words().filter(word => not (is_forgotten and word.starts_with("target=")))
+    expect after[tie] == kept.join(" ")
+  }
+}
+
 fn expect_true_report(rows: [Text], before: [Text], after: [Text]) {
   var reported = Set<Int>()
   for row in rows {
@@ -115,6 +124,7 @@ test "whatever callers ask for, the rules hold" (seed: u8, actions: List<Action>
     before = survey(edit state)
     request = match action {
       :target(tie, up, right) => "TARGET {tie} {up} {right}"
+      :forget(stretch) => "FORGET {stretch.first} {stretch.last()}"
       :fix(stretch, up, left, right) => "FIX {stretch.first} {stretch.last()} {up} {left} {right}"
       :obstacle(stretch) => "OBSTACLE {stretch.first} {stretch.last()}"
       :plan(first, skipped) => "PLAN {first} {ties - 1 - skipped}"
@@ -134,6 +144,7 @@ test "whatever callers ask for, the rules hold" (seed: u8, actions: List<Action>
       expect pair(after[tie], "at")[0] >= pair(before[tie], "at")[0]
     }
 
+    if action is :forget(stretch) { expect_only_targets_forgotten(stretch, before, after) }
     if action is :fix(..) | :obstacle(_) { accepted_marks.push(action) }
     for mark in accepted_marks { expect_mark_honored(mark, origin, before, after) }
 

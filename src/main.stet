@@ -22,6 +22,9 @@ data Options is cli.Cli {
   ramp: RampLimit = 1.0,   // the most that neighboring ties' moves may differ by, in millimeters
 }
 
+// Only commands change the state, so what's proved of them holds for the whole server.
+claim never uses Shared except [talk.look_up, talk.carry_out]
+
 // The exit code is 2 for a bad option, and 1 for any other failure.
 fn main() {
   Options { listen: address, seed, ties, ramp } = cli.read<Options>("tamper")

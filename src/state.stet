@@ -35,6 +35,14 @@ pub fn State.new(take machine: Machine) -> State {
   State { targets: Targets(machine.ties.size), machine: Frozen.of(machine) }
 }
 
+// Nothing differs but the targets.
+pub spec fn State.has_same_work_as(self, other: State) -> Bool {
+  @machine == other.machine
+    and @latest_job == other.latest_job
+    and @under_way == other.under_way
+    and identical(@reports, other.reports)
+}
+
 pub fn State.add_mark(edit self, span: Span, mark: Mark) {
   @machine.edit_value(machine => machine.add_mark(span, mark))
 }

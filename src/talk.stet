@@ -3,7 +3,8 @@ import net
 import shared_state
 import server/listener
 import ./commands
-import ./protocol
+import ./machine { does_no_harm }
+import ./protocol { Command, Query }
 import ./refusal { Refusal }
 import ./state { Shared }
 
@@ -35,10 +36,24 @@ fn respond(edit connection: listener.Connection, text: [u8]) -> Text {
   request = protocol.parse(text)
   connection.reserve_memory(memory_per_row * request.max_rows())
   match request {
-    :query(query) => shared_state.read(Shared, state => commands.answer(state, query))
-    :command(command) =>
-      shared_state.change(Shared, (state, _) => commands.run(edit state, command))
+    :query(query) => look_up(query)
+    :command(command) => carry_out(command)
   }
+}
+
+fn look_up(query: Query) -> Text {
+  claim never uses shared_state.change
+
+  shared_state.read(Shared, state => commands.answer(state, query))
+}
+
+// This is the only way to change the shared state, as src/main.stet claims.
+fn carry_out(command: Command) -> Text {
+  shared_state.change(Shared, (state, _) => {
+    claim does_no_harm(old state.machine, state.machine)
+
+    commands.run(edit state, command)
+  })
 }
 
 // The listener calls this whenever a connection ends, unless handle_connection returned normally.
