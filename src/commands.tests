@@ -2,25 +2,46 @@
 import ./machine { Machine }
 
 const ties = 24
-const ramp = 10
 
 type TieNumber = Int where 0 <= it < ties
-type Millimeter = Int where -12 <= it <= 12
-type Room = Int where 0 <= it <= 6
+type Margin = Int where 0 <= it <= 6
+
+// These are in tenths of a millimeter.
+type RampLimit = Int where 1 <= it <= 30
+type Position = Int where -120 <= it <= 120
+type Room = Int where 0 <= it <= 60
 
 data Stretch { first: TieNumber, more: TieNumber }
 
 fn Stretch.last(self) -> Int { min(@first + @more, ties - 1) }
 
 type Action =
-  | target(TieNumber, Millimeter, Millimeter)
+  | target(TieNumber, Position, Position)
   | forget(Stretch)
   | fix(Stretch, Room, Room, Room)
   | obstacle(Stretch)
-  | plan(Room, Room)  // how many ties to leave out at each end of the line
-  | smooth(Room, Room, Room)
+  | plan(Margin, Margin)  // how many ties to leave out at each end of the line
+  | smooth(Margin, Margin, Room)
   | step(TieNumber)
   | stop
+
+fn Action.request(self, job: Int) -> Text {
+  match self {
+    :target(tie, up, right) => "TARGET {tie} {millimeters([up, right])}"
+    :forget(stretch) => "FORGET {stretch.first} {stretch.last()}"
+    :fix(stretch, up, left, right) =>
+      "FIX {stretch.first} {stretch.last()} {millimeters([up, left, right])}"
+    :obstacle(stretch) => "OBSTACLE {stretch.first} {stretch.last()}"
+    :plan(first, skipped) => "PLAN {first} {ties - 1 - skipped}"
+    :smooth(first, skipped, raise) => "SMOOTH {first} {ties - 1 - skipped} {millimeters([raise])}"
+    :step(count) => "STEP {job} {count}"
+    :stop => "STOP {job}"
+  }
+}
+
+fn millimeters(distances: [Int]) -> Text {
+  distances.map(tenths => (F64(tenths) / 10.0).to_fixed(1)).join(" ")
+}
 
 // The rows of the reply, or none if the request was refused.
 fn ask(edit state: State, request: Str) -> List<Text>? {
@@ -46,7 +67,7 @@ fn survey(edit state: State) -> List<Text> {
   ask(edit state, "MEASURE 0 {ties - 1}") else panic("the line can always be measured")
 }
 
-fn expect_gentle_ramps(before: [Text], after: [Text]) {
+fn expect_gentle_ramps(ramp: Int, before: [Text], after: [Text]) {
   for axis in 0..2 {
     moves =
       List.filled_by(ties, tie => pair(after[tie], "at")[axis] - pair(before[tie], "at")[axis])
@@ -66,8 +87,8 @@ fn expect_mark_honored(mark: Action, origin: [Text], before: [Text], after: [Tex
   if mark is :fix(stretch, up, left, right) {
     for tie in stretch.first..=stretch.last() {
       expect field(after[tie], "allowance") is not none
-      expect pair(after[tie], "at")[0] - pair(origin[tie], "at")[0] <= 10 * up
-      expect -10 * left <= pair(after[tie], "at")[1] - pair(origin[tie], "at")[1] <= 10 * right
+      expect pair(after[tie], "at")[0] - pair(origin[tie], "at")[0] <= up
+      expect -left <= pair(after[tie], "at")[1] - pair(origin[tie], "at")[1] <= right
     }
   }
 }
@@ -112,7 +133,7 @@ fn expect_targets_accounted_for(rows: [Text], before: [Text]) {
   }
 }
 
-test "whatever callers ask for, the rules hold" (seed: u8, actions: List<Action>) {
+test "whatever callers ask for, the rules hold" (seed: u8, ramp: RampLimit, actions: List<Action>) {
   var state = State(Machine(line.make_up(seed, ties), ramp))
   for tie in [0, ties - 1] { _ = ask(edit state, "TARGET {tie} 3 0") }
 
@@ -122,18 +143,7 @@ test "whatever callers ask for, the rules hold" (seed: u8, actions: List<Action>
   // Every run has a job that gets under way, and ends with none that is.
   for action in with_a_job(actions) {
     before = survey(edit state)
-    request = match action {
-      :target(tie, up, right) => "TARGET {tie} {up} {right}"
-      :forget(stretch) => "FORGET {stretch.first} {stretch.last()}"
-      :fix(stretch, up, left, right) => "FIX {stretch.first} {stretch.last()} {up} {left} {right}"
-      :obstacle(stretch) => "OBSTACLE {stretch.first} {stretch.last()}"
-      :plan(first, skipped) => "PLAN {first} {ties - 1 - skipped}"
-      :smooth(first, skipped, raise) => "SMOOTH {first} {ties - 1 - skipped} {raise}"
-      :step(count) => "STEP {job} {count}"
-      :stop => "STOP {job}"
-    }
-
-    is_accepted = ask(edit state, request) is not none
+    is_accepted = ask(edit state, action.request(job)) is not none
     after = survey(edit state)
     if not is_accepted {
       expect after == before
@@ -156,8 +166,8 @@ test "whatever callers ask for, the rules hold" (seed: u8, actions: List<Action>
     report = ask(edit state, "REPORT {job}") else continue
     if action is :plan(..) { expect_targets_accounted_for(report, before) }
     if answer(state, :status).contains("machine=idle") and before_job.take() is some(start) {
-      expect_gentle_ramps(start, after)
-      expect_gentle_ramps(origin, after)
+      expect_gentle_ramps(ramp, start, after)
+      expect_gentle_ramps(ramp, origin, after)
       expect_true_report(report, start, after)
     }
   }

@@ -58,6 +58,12 @@ spec fn has_gentle_ramps(ties: [Tie], ramp: Int) -> Bool {
 }
 
 pub fn Machine.new(track: [Offset], ramp: Ramp) -> Machine {
+  claim result.lifts.ramp == ramp and result.next == result.end
+  claim result.ties.size == track.size
+  claim every tie in 0..track.size {
+    result.ties[tie].origin == track[tie] and result.ties[tie].moved == Offset {}
+  }
+
   no_moves = List.filled(track.size, 0)
   unworked = Profile.fit(ramp, no_moves, no_moves)
   Machine { ties: track.map(origin => Tie(origin)), lifts: unworked, shifts: unworked }

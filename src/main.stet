@@ -27,6 +27,13 @@ claim never uses Shared except [talk.look_up, talk.carry_out]
 
 // The exit code is 2 for a bad option, and 1 for any other failure.
 fn main() {
+  // **The limit.** The machine keeps to the ramp that the server was started with.
+  claim before State.new(machine) {
+    any cli.read<Options>(_, _, _, _, _) returned options {
+      machine.lifts.ramp == options.ramp.units and machine.ties.size == options.ties
+    }
+  }
+
   Options { listen: address, seed, ties, ramp } = cli.read<Options>("tamper")
   machine = Machine(line.make_up(seed, ties), ramp.units)
   with Shared = shared_state.new(State(machine), State.visit_tables) {

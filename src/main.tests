@@ -1,11 +1,14 @@
 // These tests run the real main on a simulated network and clock.
 import tasks
-import server/scenarios { checkpoint, close, send_sigterm, write_bytes }
+import server/scenarios { checkpoint, close, run_command, send_sigterm, write_bytes }
 
 with scenarios
 
-fn with_server(scenario: fn()) {
-  scenarios.run(main, settings: ["--listen", "127.0.0.1:8090", "--ties", "200"], scenario)
+fn with_server(scenario: fn()) { with_options(["--ties", "200"], scenario) }
+
+fn with_options(options: [Str], scenario: fn()) {
+  listen: List<Str> = ["--listen", "127.0.0.1:8090"]
+  scenarios.run(main, settings: listen + options, scenario)
 }
 
 // Sends a request on the named connection, which stays open, and returns the reply.
@@ -67,6 +70,25 @@ test "the machine advances a tie at a time, and ramps down when it's stopped" {
       tie=55 move=1.0,0.0 tools=plunged
       """
     expect send("a", "STOP 1").starts_with("ERR job_over ")
+  })
+}
+
+test "a job ramps up and down at the limit that the server was started with" {
+  (ramp, twice) = each(("0.1", "0.2"), ("0.9", "1.8"), ("2.5", "5.0"))
+  with_options(["--ramp", ramp], () => {
+    expect send("a", "STATUS") == "OK 0 ties=2000 ramp={ramp} job=0 machine=idle"
+    plan_a_lift("a")
+    expect send("a", "STEP 1 3")
+      .ends_with("move={ramp},0.0 tools=plunged\ntie=52 move={twice},0.0 tools=plunged")
+    expect send("a", "STOP 1") == "OK 1 job=1 machine=idle\ntie=53 move={ramp},0.0 tools=plunged"
+  })
+}
+
+test "an option that's out of range is refused, and not rounded or ignored" {
+  option =
+    each("--ramp 0", "--ramp 0.05", "--ramp 0.15", "--ramp 1000.1", "--ties 0", "--ties 20001")
+  scenarios.run(main, autostart: false, () => {
+    expect run_command("--listen 127.0.0.1:8090 {option}").exit_code == 2
   })
 }
 

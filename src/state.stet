@@ -32,6 +32,8 @@ pub fn State.visit_tables(edit self, edit visitor: Visitor) {
 }
 
 pub fn State.new(take machine: Machine) -> State {
+  claim result.machine == old machine
+
   State { targets: Targets(machine.ties.size), machine: Frozen.of(machine) }
 }
 
