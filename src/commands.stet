@@ -1,7 +1,7 @@
 // Carries out each request, and words its reply. Nothing here waits.
 import ./geometry { Offset }
 import ./line { Span }
-import ./machine { does_no_harm, is_marked, must_accept }
+import ./machine { Machine, does_no_harm, is_marked, is_worked, must_accept }
 import ./protocol { Command, Query, distance_text, offset_text, ok }
 import ./report { Report, Row }
 import ./state { State }
@@ -33,6 +33,13 @@ pub fn run(edit state: State, command: Command) -> Text {
     } else {
       not must_accept(old state.machine, span, mark)
     }
+  }
+
+  // **Work.** Only STEP and STOP move the track, and their rows say just what was done to it.
+  claim if command is :plan(_) | :smooth(..) { state.machine.ties == old state.machine.ties }
+  claim if succeeds and command is :step(..) | :stop(_) {
+    is_worked(old state.machine, state.machine)
+      and result == ok(progress(state), work_rows(state.machine, old state.machine.next))
   }
 
   match command {
@@ -81,14 +88,34 @@ fn progress(state: State) -> Text {
 }
 
 fn work_done_since(state: State, from: Size) -> Text {
-  var rows = List<Text>()
-  for tie in from..state.machine.next {
-    move = state.machine.move_at(tie)
-    tools = if move == Offset {} { "raised" } else { "plunged" }
-    rows.push("tie={tie} move={offset_text(move)} tools={tools}")
+  ok(progress(state), work_rows(state.machine, from))
+}
+
+fn work_rows(machine: Machine, from: Size) -> List<Text> {
+  require from <= machine.next
+
+  // Each row is just what the tie itself shows of the work.
+  claim result.size == machine.next - from
+  claim every before: Machine {
+    if before.next == from and is_worked(before, machine) {
+      every tie in from..machine.next {
+        result[tie - from] == work_row(
+          tie,
+          machine.ties[tie].moved.minus(before.ties[tie].moved),
+          has_plunged: machine.ties[tie].plunges != before.ties[tie].plunges,
+        )
+      }
+    }
   }
 
-  ok(progress(state), rows)
+  List.filled_by(machine.next - from, index => {
+    move = machine.move_at(from + index)
+    work_row(from + index, move, has_plunged: move != Offset {})
+  })
+}
+
+fn work_row(tie: Size, move: Offset, has_plunged: Bool) -> Text {
+  "tie={tie} move={offset_text(move)} tools={if has_plunged { "plunged" } else { "raised" }}"
 }
 
 fn measure(state: State, span: Span) -> Text {

@@ -57,6 +57,10 @@ fn field(row: Str, key: Str) -> Str? {
   row.words().filter_map(word => word.strip_prefix("{key}=")).first()
 }
 
+fn number(row: Str, key: Str) -> Int { field(row, key)?.to_int() else panic("it isn't a number") }
+
+fn tie_of(row: Str) -> Int { number(row, "tie") }
+
 // A field such as "at=-1.5,2.0", in tenths.
 fn pair(row: Str, key: Str) -> List<Int> {
   text = field(row, key) else "0,0"
@@ -101,10 +105,22 @@ fn expect_only_targets_forgotten(stretch: Stretch, before: [Text], after: [Text]
   }
 }
 
+// A tie has changed by just what its row says, and not at all if it has no row.
+fn expect_rows_show_the_work(rows: [Text], before: [Text], after: [Text]) {
+  for tie in 0..ties {
+    row = rows.first_where(each => tie_of(each) == tie) else "tools=raised"
+    plunges = number(after[tie], "plunges") - number(before[tie], "plunges")
+    expect (field(row, "tools"), plunges) is (some("raised"), 0) | (some("plunged"), 1)
+    for axis in 0..2 {
+      expect pair(row, "move")[axis] == pair(after[tie], "at")[axis] - pair(before[tie], "at")[axis]
+    }
+  }
+}
+
 fn expect_true_report(rows: [Text], before: [Text], after: [Text]) {
   var reported = Set<Int>()
   for row in rows {
-    tie = field(row, "tie")?.to_int() else panic("a row has no tie")
+    tie = tie_of(row)
     reported.add(tie)
     expect pair(row, "before") == pair(before[tie], "at")
       and pair(row, "after") == pair(after[tie], "at")
@@ -125,7 +141,7 @@ fn expect_true_report(rows: [Text], before: [Text], after: [Text]) {
 // What's made and what's reported as unmade add up to the target.
 fn expect_targets_accounted_for(rows: [Text], before: [Text]) {
   for row in rows {
-    surveyed = before[field(row, "tie")?.to_int() else panic("a row has no tie")]
+    surveyed = before[tie_of(row)]
     if field(surveyed, "target") is none { continue }
     for axis in 0..2 {
       expect pair(row, "after")[axis] + pair(row, "unmade")[axis] == pair(surveyed, "target")[axis]
@@ -143,13 +159,14 @@ test "whatever callers ask for, the rules hold" (seed: u8, ramp: RampLimit, acti
   // Every run has a job that gets under way, and ends with none that is.
   for action in with_a_job(actions) {
     before = survey(edit state)
-    is_accepted = ask(edit state, action.request(job)) is not none
+    reply = ask(edit state, action.request(job))
     after = survey(edit state)
-    if not is_accepted {
+    rows = reply else {
       expect after == before
       continue
     }
 
+    expect_rows_show_the_work(rows, before, after)
     for tie in 0..ties {
       expect pair(after[tie], "at")[0] >= pair(before[tie], "at")[0]
     }

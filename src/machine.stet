@@ -3,7 +3,7 @@ import ./geometry { Offset }
 import ./line { Span }
 import ./profile { Profile, Ramp, fits_in, is_tapered, is_within }
 import ./refusal { Refusal }
-import ./tie { Mark, Tie, adds_only, carries, is_part_of, is_safe_change, permits }
+import ./tie { Mark, Tie, adds_only, carries, is_part_of, is_safe_change, is_tamped, permits }
 
 // The profiles hold the latest job's moves, which have been made at the ties before `next`. The
 // job is over when `next` reaches `end`.
@@ -148,12 +148,30 @@ spec fn are_safe_lifts(lifts: [Int], machine: Machine, span: Span, wanted: [Offs
   }
 }
 
+// Each tie that the machine has passed was given the job's move there, and no other was touched.
+pub spec fn is_worked(before: Machine, after: Machine) -> Bool {
+  before.next <= after.next
+    and after.ties.size == before.ties.size
+    and every tie in 0..after.ties.size {
+      if before.next <= tie < after.next {
+        is_tamped(
+          before.ties[tie],
+          after.ties[tie],
+          after.lifts.moves[tie],
+          after.shifts.moves[tie],
+        )
+      } else {
+        after.ties[tie] == before.ties[tie]
+      }
+    }
+}
+
 // Works the tie that's under the tools, and moves on to the next.
 fn Machine.advance(edit self) {
   proved require @next < @end
   claim @next == old @next + 1 and @end == old @end
   claim @lifts == old @lifts and @shifts == old @shifts
-  claim every tie in 0..@ties.size { tie == old @next or @ties[tie] == (old @ties)[tie] }
+  claim is_worked(old self, self)
 
   move = @move_at(@next)
   @ties[@next].tamp(move)
@@ -163,6 +181,7 @@ fn Machine.advance(edit self) {
 // Advances by this many ties, or to the end of the job.
 pub fn Machine.work(edit self, ties: Size) {
   claim @next == min(old @next + ties, old @end) and @end == old @end
+  claim @lifts == old @lifts and @shifts == old @shifts and is_worked(old self, self)
 
   goal = min(@next + ties, @end)
   while @next < goal { @advance() }

@@ -73,6 +73,18 @@ test "the machine advances a tie at a time, and ramps down when it's stopped" {
   })
 }
 
+test "the tools plunge at a tie that's shifted but not lifted" {
+  with_server(() => {
+    for request in ["TARGET 50 -40 40", "TARGET 60 -40 40", "PLAN 50 60", "STEP 1"] {
+      expect send("a", request).starts_with("OK ")
+    }
+
+    expect send("a", "STEP 1 2").ends_with("\ntie=52 move=0.0,2.0 tools=plunged")
+    expect send("a", "STOP 1").ends_with("\ntie=53 move=0.0,1.0 tools=plunged")
+    expect send("a", "MEASURE 53 53").ends_with("moved=0.0,1.0 plunges=1")
+  })
+}
+
 test "a job ramps up and down at the limit that the server was started with" {
   (ramp, twice) = each(("0.1", "0.2"), ("0.9", "1.8"), ("2.5", "5.0"))
   with_options(["--ramp", ramp], () => {

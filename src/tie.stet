@@ -69,10 +69,19 @@ pub fn Tie.limit(self, wanted: Offset) -> Offset {
   }
 }
 
+// The tie has had this move, with one plunge unless there was nothing to do, and keeps its marks.
+pub spec fn is_tamped(before: Tie, after: Tie, lift: Int, shift: Int) -> Bool {
+  after.moved.up == before.moved.up + lift
+    and after.moved.right == before.moved.right + shift
+    and after.plunges == before.plunges + (if lift == 0 and shift == 0 { 0 } else { 1 })
+    and after.allowance == before.allowance
+    and after.has_obstacle == before.has_obstacle
+}
+
 // Moves the tie, and plunges the tools to pack it there. They stay up if there's no move to make.
 pub fn Tie.tamp(edit self, move: Offset) {
   proved require permits(self, move.up, move.right)
-  claim @moved.up == old @moved.up + move.up and @moved.right == old @moved.right + move.right
+  claim is_tamped(old self, self, move.up, move.right)
 
   if move == Offset {} { return }
   @moved = @moved.plus(move)
