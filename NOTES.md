@@ -25,5 +25,6 @@
 - Marks can't be removed. Where fixed points overlap, the tighter allowance holds in each direction.
 - A fixed point is refused if one of its ties has already been moved further than it allows.
 - Beyond either end of the line, a wheel is taken to be level and in line with the last tie.
+- A report blames an obstacle only at a tie that the job didn't move at all, and a fixed point only where the allowance is used up. It doesn't ask whether the mark came before or after the machine passed.
 - The reports of the last 20 jobs to end are kept.
 - A connection that's silent for 10 minutes is closed.

@@ -49,14 +49,8 @@ pub fn Report.of(job: Job, machine: Machine) -> Report {
       before: geometry_at(before, tie),
       after: geometry_at(after, tie),
       unmade: wanted.minus(made),
-      lift_cause: lift_cause(machine.ties[tie], after[tie], wanted.up, planned.up, made.up),
-      shift_cause: shift_cause(
-        machine.ties[tie],
-        after[tie],
-        wanted.right,
-        planned.right,
-        made.right,
-      ),
+      lift_cause: lift_cause(machine.ties[tie], after[tie], wanted, planned, made),
+      shift_cause: shift_cause(machine.ties[tie], after[tie], wanted, planned, made),
     }
   })
 
@@ -68,30 +62,30 @@ fn geometry_at(track: [Offset], tie: Size) -> Geometry {
   Geometry { position: track[tie], bump: geometry.bump(track, tie) }
 }
 
-fn lift_cause(tie: Tie, after: Offset, wanted: Int, planned: Int, made: Int) -> Cause? {
-  if wanted < 0 { return :downward }
+fn lift_cause(tie: Tie, after: Offset, wanted: Offset, planned: Offset, made: Offset) -> Cause? {
+  if made.up == wanted.up { return none }
+  if wanted.up < 0 { return :downward }
   is_at_allowance = tie.allowance?.up == after.up - tie.origin.up
-  cause(tie, is_at_allowance, wanted, planned, made)
+  cause(tie, made, is_at_allowance, is_as_planned: made.up == planned.up)
 }
 
-fn shift_cause(tie: Tie, after: Offset, wanted: Int, planned: Int, made: Int) -> Cause? {
+fn shift_cause(tie: Tie, after: Offset, wanted: Offset, planned: Offset, made: Offset) -> Cause? {
+  if made.right == wanted.right { return none }
   total = after.right - tie.origin.right
-  is_at_allowance = if wanted > 0 {
+  is_at_allowance = if wanted.right > 0 {
     tie.allowance?.right == total
   } else {
     tie.allowance?.left == -total
   }
 
-  cause(tie, is_at_allowance, wanted, planned, made)
+  cause(tie, made, is_at_allowance, is_as_planned: made.right == planned.right)
 }
 
-fn cause(tie: Tie, is_at_allowance: Bool, wanted: Int, planned: Int, made: Int) -> Cause? {
-  if made == wanted { return none }
-
-  // A tie that did move was only marked after the machine had passed it.
-  if tie.has_obstacle and made == 0 { return :obstacle }
+fn cause(tie: Tie, made: Offset, is_at_allowance: Bool, is_as_planned: Bool) -> Cause {
+  // A tie that moved in either direction was only marked after the machine had passed it.
+  if tie.has_obstacle and made == Offset {} { return :obstacle }
   if is_at_allowance { return :fixed_point }
-  if made == planned { :ramp } else { :stopped }
+  if is_as_planned { :ramp } else { :stopped }
 }
 
 // How many ties are left with a correction still to make.

@@ -55,3 +55,17 @@ test "a cable that's marked behind the machine isn't blamed" {
   machine.add_mark(Span { first: 1, last: 1 }, :obstacle)
   expect Report.of(job, machine).rows[1].lift_cause == :ramp
 }
+
+test "a cable that's marked behind the machine isn't blamed if the tie was only moved one way" {
+  // The first job uses up the ramp in one direction, so the second only moves tie 1 in the other.
+  first = each(Offset { up: 20 }, Offset { right: 20 })
+  var machine = Machine(List.filled(3, Offset {}), 10)
+  job = Job { span: Span { first: 0, last: 2 }, wanted: List.filled(3, Offset { up: 5, right: 5 }) }
+  machine.start(job.span, List.filled(3, first))
+  machine.work(3)
+  machine.start(job.span, job.wanted)
+  machine.work(2)
+  machine.add_mark(Span { first: 1, last: 1 }, :obstacle)
+  row = Report.of(job, machine).rows[1]
+  expect names([row.lift_cause, row.shift_cause]) == if first.up > 0 { "ramp -" } else { "- ramp" }
+}
