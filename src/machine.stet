@@ -24,6 +24,8 @@ pub type Machine {
         == @shifts.earlier[tie] + (if tie < @next { @shifts.moves[tie] } else { 0 })
   }
 
+  claim every lift in @lifts.moves { lift >= 0 }
+
   // The moves ahead of it are safe, and come to nothing by the end of the job.
   claim every tie in @next..@ties.size {
     permits(@ties[tie], @lifts.moves[tie], @shifts.moves[tie])

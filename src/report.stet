@@ -2,7 +2,7 @@
 import ./geometry { Offset }
 import ./line { Span }
 import ./machine { Machine }
-import ./tie { Tie }
+import ./tie { Tie, is_part_of }
 
 // What the machine was asked to do. The lists have an item for each tie of the span.
 pub data Job {
@@ -34,9 +34,83 @@ pub data Row {
 
 pub data Report { outcome: Outcome, rows: List<Row> }
 
+// The machine's moves are this job's: none is outside it, overshoots or goes the wrong way.
+pub spec fn is_job_of(job: Job, machine: Machine) -> Bool {
+  job.span.last < machine.ties.size
+    and job.wanted.size == job.span.last - job.span.first + 1
+    and every tie in 0..machine.ties.size {
+      if job.span.first < tie < job.span.last {
+        is_part_of(machine.lifts.moves[tie], job.wanted[tie - job.span.first].up)
+          and is_part_of(machine.shifts.moves[tie], job.wanted[tie - job.span.first].right)
+      } else {
+        machine.lifts.moves[tie] == 0 and machine.shifts.moves[tie] == 0
+      }
+    }
+}
+
+pub spec fn is_true_report(report: Report, job: Job, machine: Machine) -> Bool {
+  report.rows.size == job.wanted.size
+    and (report.outcome is :working) == (machine.next < machine.end)
+    and every index, row in report.rows {
+      row.tie == job.span.first + index
+        and row.tie < machine.ties.size
+        and has_true_positions(row, job.wanted[index], machine)
+        and has_true_causes(row, machine.ties[row.tie], report.outcome)
+    }
+}
+
+spec fn has_true_positions(row: Row, wanted: Offset, machine: Machine) -> Bool {
+  tie = machine.ties[row.tie]
+  before = row.before.position
+  after = row.after.position
+  has_passed = row.tie < machine.next or machine.next == machine.end
+  before.up == tie.origin.up + machine.lifts.earlier[row.tie]
+    and before.right == tie.origin.right + machine.shifts.earlier[row.tie]
+    and after.up == before.up + machine.lifts.moves[row.tie]
+    and after.right == before.right + machine.shifts.moves[row.tie]
+    // Once the machine has passed, "after" is where the tie really lies.
+    and (not has_passed
+      or (after.up == tie.origin.up + tie.moved.up
+        and after.right == tie.origin.right + tie.moved.right))
+    // What was made and what wasn't add up to what was wanted.
+    and after.up - before.up + row.unmade.up == wanted.up
+    and after.right - before.right + row.unmade.right == wanted.right
+}
+
+// Every shortfall has a cause, and nothing is blamed that isn't there.
+spec fn has_true_causes(row: Row, tie: Tie, outcome: Outcome) -> Bool {
+  is_obstructed = tie.has_obstacle and row.after.position == row.before.position
+  lift = row.after.position.up - tie.origin.up
+  shift = row.after.position.right - tie.origin.right
+  is_lift_true = match row.lift_cause {
+    none => row.unmade.up == 0
+    some(:downward) => row.unmade.up < 0
+    some(:obstacle) => row.unmade.up > 0 and is_obstructed
+    some(:fixed_point) => row.unmade.up > 0 and tie.allowance?.up == lift
+    some(:stopped) => row.unmade.up > 0 and outcome is not :finished
+    some(:ramp) => row.unmade.up > 0 and not is_obstructed and tie.allowance?.up != lift
+  }
+
+  is_at_side = tie.allowance is some(allowance)
+    and shift == if row.unmade.right > 0 { allowance.right } else { -allowance.left }
+  is_shift_true = match row.shift_cause {
+    none => row.unmade.right == 0
+    some(:downward) => false
+    some(:obstacle) => row.unmade.right != 0 and is_obstructed
+    some(:fixed_point) => row.unmade.right != 0 and is_at_side
+    some(:stopped) => row.unmade.right != 0 and outcome is not :finished
+    some(:ramp) => row.unmade.right != 0 and not is_obstructed and not is_at_side
+  }
+
+  is_lift_true and is_shift_true
+}
+
 // The job has to be the machine's latest. While it's under way, "after" is what its plan will
 // leave.
 pub fn Report.of(job: Job, machine: Machine) -> Report {
+  proved require is_job_of(job, machine)
+  claim is_true_report(result, job, machine)
+
   before = machine.track_before_job()
   after = List.filled_by(before.size, tie => before[tie].plus(machine.move_at(tie)))
   rows = List.filled_by(job.wanted.size, index => {

@@ -5,7 +5,7 @@ import ./geometry { Offset, Tenths }
 import ./line { Span }
 import ./machine { Machine, does_no_harm }
 import ./refusal { Refusal }
-import ./report { Job, Report }
+import ./report { Job, Report, is_job_of, is_true_report }
 import ./smoothing
 import ./targets { Targets }
 import ./tie { Mark }
@@ -23,8 +23,26 @@ pub type State {
   under_way: Frozen<Job>? = none,
   reports: Table<Int, Report> = Table(),  // for the jobs that have ended
 }
+  claim if @machine.next < @machine.end { @under_way is not none }
+
+  // **Only what was asked for.** However a job is stepped, stopped or tapered afresh.
+  claim if @under_way is some(job) { is_job_of(job, @machine) }
+
   // No command gets round the machine's rules, as it could by replacing the machine.
   claim every method { does_no_harm(old @machine, @machine) }
+
+  // The report of a job that has ended is never rewritten, and stays until 20 more have begun.
+  claim every method except [visit_tables] {
+    every job: Int {
+      job > last_ended(old @latest_job, old @under_way)
+        or @reports.get(job) == (old @reports).get(job)
+        or (job <= @latest_job - 20 and @reports.get(job) is none)
+    }
+  }
+
+spec fn last_ended(latest_job: Int, under_way: Frozen<Job>?) -> Int {
+  if under_way is none { latest_job } else { latest_job - 1 }
+}
 
 pub fn State.visit_tables(edit self, edit visitor: Visitor) {
   @targets.visit_tables(edit visitor)
@@ -32,6 +50,7 @@ pub fn State.visit_tables(edit self, edit visitor: Visitor) {
 }
 
 pub fn State.new(take machine: Machine) -> State {
+  proved require not machine.is_working()
   claim result.machine == old machine
 
   State { targets: Targets(machine.ties.size), machine: Frozen.of(machine) }
@@ -73,6 +92,8 @@ pub fn State.step(edit self, job: Int, ties: Size) {
     @machine.next == min(old @machine.next + ties, old @machine.end)
   }
 
+  claim if succeeds { @is_accounted_for(old self) }
+
   @check_under_way(job)
   @machine.edit_value(machine => machine.work(ties))
   if not @machine.is_working() { @file_report() }
@@ -82,7 +103,9 @@ pub fn State.step(edit self, job: Int, ties: Size) {
 pub fn State.stop(edit self, job: Int) {
   // **Stopping.** A job can be stopped at any tie.
   claim succeeds == (old self).is_under_way(job)
-  claim if succeeds { @machine.next == @machine.end }
+  claim if succeeds {
+    @machine.next == @machine.end and @is_accounted_for(old self)
+  }
 
   @check_under_way(job)
   edit current = @under_way else panic("the machine is working")
@@ -96,13 +119,36 @@ pub fn State.stop(edit self, job: Int) {
   @file_report()
 }
 
+// The job that was under way is still as it was asked for, or else its true report has been filed.
+pub spec fn State.is_accounted_for(self, before: State) -> Bool {
+  job = before.under_way else return false
+  if @latest_job != before.latest_job { return false }
+  if @machine.next < @machine.end { return @under_way == before.under_way }
+  @under_way is none
+    and is_job_of(job, @machine)
+    and @reports.get(@latest_job) is some(report)
+    and is_true_report(report, job, @machine)
+}
+
 fn State.file_report(edit self) {
+  proved require not @machine.is_working()
+
   job = @under_way.take() else panic("a job has just ended")
   @reports.put(@latest_job, Report.of(job, @machine))
   @reports.remove(@latest_job - kept_reports)
 }
 
 pub fn State.report(self, job: Int) -> Report {
+  claim if 1 <= job <= @latest_job {
+    if job == @latest_job and @under_way is some(current) {
+      succeeds and is_true_report(result, current, @machine)
+    } else if @reports.get(job) is some(filed) {
+      succeeds and result == filed
+    } else {
+      fails
+    }
+  }
+
   if not 1 <= job <= @latest_job { fail Refusal.no_job }
   if job == @latest_job and @under_way is some(current) { return Report.of(current, @machine) }
   @reports.get(job) else fail Refusal.report_gone
