@@ -4,6 +4,7 @@ import ./line { Span }
 import ./machine { Machine, does_no_harm, is_marked, is_worked, must_accept }
 import ./protocol { Command, Query, distance_text, offset_text, ok }
 import ./report { Report, Row }
+import ./smoothing
 import ./state { State }
 
 pub fn answer(state: State, query: Query) -> Text {
@@ -33,6 +34,19 @@ pub fn run(edit state: State, command: Command) -> Text {
     } else {
       not must_accept(old state.machine, span, mark)
     }
+  }
+
+  // **Plans.** Between jobs, one that has its aims is accepted, and is planned toward those.
+  claim if command is :plan(span) and (old state.targets).aims(span) returns aims {
+    if old state.machine.is_working() {
+      fails
+    } else {
+      succeeds and state.is_planned_for(span, aims)
+    }
+  }
+
+  claim if succeeds and command is :smooth(span, raise) {
+    state.is_planned_for(span, smoothing.aims((old state.machine).track(), span, raise))
   }
 
   // **Work.** Only STEP and STOP move the track, and their rows say just what was done to it.

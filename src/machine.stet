@@ -115,11 +115,7 @@ pub fn Machine.start(edit self, span: Span, wanted: [Offset]) {
   }
 
   // **As much lift as possible.** No safe plan would lift any tie further toward what's wanted.
-  claim if succeeds {
-    every other: [Int] {
-      if are_safe_lifts(other, self, span, wanted) { fits_in(other, @lifts.moves) }
-    }
-  }
+  claim if succeeds { has_fullest_lifts(self, span, wanted) }
 
   @check_on_line(span)
   if @is_working() { fail Refusal.busy }
@@ -137,6 +133,12 @@ pub fn Machine.start(edit self, span: Span, wanted: [Offset]) {
   @shifts = Profile.fit(ramp, @ties.map(tie => tie.moved.right), limits.map(limit => limit.right))
   @next = span.first
   @end = span.last + 1
+}
+
+pub spec fn has_fullest_lifts(machine: Machine, span: Span, wanted: [Offset]) -> Bool {
+  every other: [Int] {
+    if are_safe_lifts(other, machine, span, wanted) { fits_in(other, machine.lifts.moves) }
+  }
 }
 
 spec fn are_safe_lifts(lifts: [Int], machine: Machine, span: Span, wanted: [Offset]) -> Bool {

@@ -3,7 +3,7 @@
 import shared_state { SharedState, Table, Visitor }
 import ./geometry { Offset, Tenths }
 import ./line { Span }
-import ./machine { Machine, does_no_harm }
+import ./machine { Machine, does_no_harm, has_fullest_lifts }
 import ./refusal { Refusal }
 import ./report { Job, Report, is_job_of, is_true_report }
 import ./smoothing
@@ -77,7 +77,25 @@ pub fn State.smooth(edit self, span: Span, raise: Tenths) {
   @start_job(span, smoothing.aims(@machine.track(), span, raise))
 }
 
+// A new job is about to bring the span toward these aims, from where its ties lie now.
+pub spec fn State.is_planned_for(self, span: Span, aims: [Offset]) -> Bool {
+  job = @under_way else return false
+  job.span == span
+    and @machine.next == span.first
+    and @machine.end == span.last + 1
+    and is_job_of(job, @machine)
+    and has_fullest_lifts(@machine, span, job.wanted)
+    and job.wanted.size == aims.size
+    and every index, aim in aims {
+      tie = @machine.ties[span.first + index]
+      job.wanted[index].up == aim.up - tie.origin.up - tie.moved.up
+        and job.wanted[index].right == aim.right - tie.origin.right - tie.moved.right
+    }
+}
+
 fn State.start_job(edit self, span: Span, aims: [Offset]) {
+  claim if succeeds { @is_planned_for(span, aims) }
+
   track = @machine.track()
   wanted = List.filled_by(aims.size, index => aims[index].minus(track[span.first + index]))
   @machine.edit_value(machine => machine.start(span, wanted))
