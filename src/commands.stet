@@ -1,7 +1,7 @@
 // Carries out each request, and words its reply. Nothing here waits.
 import ./geometry { Offset }
 import ./line { Span }
-import ./machine { Machine, does_no_harm, is_marked, is_worked, must_accept }
+import ./machine { Machine, does_no_harm, is_marked, is_worked, must_accept, only_runs_out }
 import ./protocol { Command, Query, distance_text, offset_text, ok }
 import ./report { Report, Row }
 import ./smoothing
@@ -54,6 +54,15 @@ pub fn run(edit state: State, command: Command) -> Text {
   claim if succeeds and command is :step(..) | :stop(_) {
     is_worked(old state.machine, state.machine)
       and result == ok(progress(state), work_rows(state.machine, old state.machine.next))
+  }
+
+  // **Stopping.** A job that's under way can always be stopped, and goes no further than it must.
+  claim if command is :stop(job)
+      and job == old state.latest_job
+      and old state.machine.is_working() {
+    succeeds
+      and state.machine.next == state.machine.end
+      and only_runs_out(state.machine, old state.machine.next)
   }
 
   match command {

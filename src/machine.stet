@@ -1,7 +1,7 @@
 // The machine and the track under it. Whatever moves it's asked for, it makes only safe ones.
 import ./geometry { Offset }
 import ./line { Span }
-import ./profile { Profile, Ramp, fits_in, is_tapered, is_within }
+import ./profile { Profile, Ramp, fits_in, is_least_from, is_tapered, is_within }
 import ./refusal { Refusal }
 import ./tie { Mark, Tie, adds_only, carries, is_part_of, is_safe_change, is_tamped, permits }
 
@@ -191,9 +191,21 @@ pub fn Machine.work(edit self, ties: Size) {
   while @next < goal { @advance() }
 }
 
+// From this tie on, the job does no more than it has to in order to ramp down.
+pub spec fn only_runs_out(machine: Machine, from: Int) -> Bool {
+  last = machine.end - 1
+  is_least_from(machine.lifts.moves, machine.lifts.earlier, machine.lifts.ramp, from)
+    and is_least_from(machine.shifts.moves, machine.shifts.earlier, machine.lifts.ramp, from)
+    and (last < from
+      or last < 0
+      or machine.lifts.moves[last] != 0
+      or machine.shifts.moves[last] != 0)
+}
+
 // Cuts the job down to a ramp from the last tie that was worked. The machine still has to work it.
 pub fn Machine.cut_short(edit self) {
   claim @ties == old @ties and @next == old @next and @end <= old @end
+  claim only_runs_out(self, @next)
 
   @lifts.run_out(@next)
   @shifts.run_out(@next)

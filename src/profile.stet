@@ -112,11 +112,22 @@ fn ramp_up(earlier: [Tenths], ramp: Ramp, limits: [Tenths]) -> List<Tenths> {
   moves
 }
 
+// From this tie on, each move is either nothing, or can't be a tenth smaller and keep to the ramp.
+pub spec fn is_least_from(moves: [Int], earlier: [Int], ramp: Int, from: Int) -> Bool {
+  moves.size == earlier.size and every tie in max(from, 1)..moves.size {
+    smaller = if moves[tie] > 0 { moves[tie] - 1 } else { moves[tie] + 1 }
+    moves[tie] == 0
+      or not is_within(smaller, moves[tie - 1], ramp)
+      or not is_within(earlier[tie] + smaller, earlier[tie - 1] + moves[tie - 1], ramp)
+  }
+}
+
 // Replaces the moves from a tie onward with the steepest ramp down to nothing that the limit
 // allows.
 pub fn Profile.run_out(edit self, from: Size) {
   claim @ramp == old @ramp and @earlier == old @earlier and fits_in(@moves, old @moves)
   claim every tie in 0..min(from, @moves.size) { @moves[tie] == (old @moves)[tie] }
+  claim is_least_from(@moves, @earlier, @ramp, from)
 
   for tie in max(from, 1)..@moves.size {
     invariant every done in 1..min(tie, @moves.size) {

@@ -3,7 +3,7 @@
 import shared_state { SharedState, Table, Visitor }
 import ./geometry { Offset, Tenths }
 import ./line { Span }
-import ./machine { Machine, does_no_harm, has_fullest_lifts }
+import ./machine { Machine, does_no_harm, has_fullest_lifts, only_runs_out }
 import ./refusal { Refusal }
 import ./report { Job, Report, is_job_of, is_true_report }
 import ./smoothing
@@ -124,6 +124,8 @@ pub fn State.stop(edit self, job: Int) {
   claim if succeeds {
     @machine.next == @machine.end and @is_accounted_for(old self)
   }
+
+  claim if succeeds { only_runs_out(@machine, old @machine.next) }
 
   @check_under_way(job)
   edit current = @under_way else panic("the machine is working")
