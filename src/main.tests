@@ -1,6 +1,8 @@
 // These tests run the real main on a simulated network and clock.
+import random
 import tasks
 import server/scenarios { checkpoint, close, run_command, send_sigterm, write_bytes }
+import ./model { Model, Request, mm }
 
 with scenarios
 
@@ -221,4 +223,67 @@ test "a shutdown doesn't wait for an idle caller" {
     elapsed_ms = checkpoint().at - since.at
     expect elapsed_ms < 1000
   })
+}
+
+// Mostly a request that has some effect. Marks can't be removed, so most of them are short.
+fn random_request(edit rng: random.Rng, model: Model, ties: Int) -> Request {
+  first = if model.is_working() and rng.below(3) > 0 {
+    model.next + rng.below(6)
+  } else {
+    rng.below(ties)
+  }
+
+  near = first + if rng.below(8) == 0 { rng.below(ties) } else { rng.below(3) }
+  (from, to) = (rng.below(ties / 3 + 1), ties - rng.below(ties / 3 + 2))
+  last = max(from, to)
+  job = if rng.below(10) == 0 { rng.below(model.latest_job + 2) } else { model.latest_job }
+  match rng.below(if model.is_working() { 20 } else { 14 }) {
+    0 => if rng.below(2) == 0 { :status } else { :measure(first, near) }
+    1 => :forget(first, near)
+    2..=4 => :target(rng.below(ties + 1), rng.between(-150, 150), rng.between(-100, 100))
+    5 => :fix(first, near, rng.below(80), rng.below(50), rng.below(50))
+    6 => :obstacle(first, near)
+    7..=9 => :plan(from, last)
+    10 | 11 => :smooth(from, last, rng.below(60))
+    12 => :report(job)
+    13 => :stop(job)
+    else => :step(job, rng.below(ties / 3 + 2))
+  }
+}
+
+fn expect_agreement(edit model: Model, request: Request) {
+  reply = send("a", request.line())
+  shown = if reply.starts_with("ERR ") { reply.words().list()[..2].join(" ") } else { reply }
+  expect "{request.line()}\n{shown}" == "{request.line()}\n{model.reply(request)}"
+}
+
+fn play_against_model(seed: Int, ties: Size, ramp: Int, requests: Int) {
+  with_options(["--seed", "{seed}", "--ties", "{ties}", "--ramp", mm(ramp)], () => {
+    var model = Model(line.make_up(seed, ties).map(origin => (origin.up, origin.right)), ramp)
+    var rng = random.new(seed)
+    for tie in [0, ties - 1] { expect_agreement(edit model, :target(tie, 50, 0)) }
+    for _ in 0..requests {
+      request = random_request(edit rng, model, ties)
+      expect_agreement(edit model, request)
+      if request is not :status | :measure(..) | :report(_) | :target(..) {
+        expect_agreement(edit model, :report(model.latest_job))
+      }
+    }
+
+    expect_agreement(edit model, :measure(0, ties - 1))
+    for job in 1..=model.latest_job { expect_agreement(edit model, :report(job)) }
+  })
+}
+
+type GentleRamp = Int where 1 <= it <= 30  // in tenths of a millimeter
+
+test "the server's replies are those of a plain model" (seed: u32, ramp: GentleRamp) {
+  set_time_limit(120s)
+  play_against_model(seed, 1 + seed % 40, ramp, requests: 60)
+}
+
+test "they're also the model's over long stretches, and after many jobs" {
+  set_time_limit(120s)
+  (ties, ramp, requests) = each((400, 3, 80), (400, 10_000, 80), (12, 10, 500))
+  play_against_model(7, ties, ramp, requests)
 }

@@ -1,0 +1,360 @@
+// A slow, plain version of the server, written from README.md and NOTES.md. It shares no code with
+// the real one, and has to stay that way. Distances are in tenths, and a pair is [up, right].
+
+type Pair = [Int; 2]
+
+pub type Request =
+  | status
+  | measure(first: Int, last: Int)
+  | target(tie: Int, up: Int, right: Int)
+  | forget(first: Int, last: Int)
+  | fix(first: Int, last: Int, up: Int, left: Int, right: Int)
+  | obstacle(first: Int, last: Int)
+  | plan(first: Int, last: Int)
+  | smooth(first: Int, last: Int, raise: Int)
+  | step(job: Int, ties: Int)
+  | stop(job: Int)
+  | report(job: Int)
+
+pub fn Request.line(self) -> Text {
+  match self {
+    :status => "STATUS"
+    :measure(first, last) => "MEASURE {first} {last}"
+    :target(tie, up, right) => "TARGET {tie} {mm(up)} {mm(right)}"
+    :forget(first, last) => "FORGET {first} {last}"
+    :fix(first, last, up, left, right) => "FIX {first} {last} {mm(up)} {mm(left)} {mm(right)}"
+    :obstacle(first, last) => "OBSTACLE {first} {last}"
+    :plan(first, last) => "PLAN {first} {last}"
+    :smooth(first, last, raise) => "SMOOTH {first} {last} {mm(raise)}"
+    :step(job, ties) => "STEP {job} {ties}"
+    :stop(job) => "STOP {job}"
+    :report(job) => "REPORT {job}"
+  }
+}
+
+data Tie {
+  origin: Pair,
+  moved: Pair = [0, 0],
+  plunges: Int = 0,
+  target: Pair? = none,
+  allowance: [Int; 3]? = none,  // up, left and right
+  has_obstacle: Bool = false,
+}
+
+// Its lists have an item for every tie on the line.
+data Job {
+  first: Int,
+  last: Int,
+  earlier: List<Pair>,  // how far each tie had been moved before the job
+  wanted: List<Pair>,
+  moves: List<Pair>,
+  plan_when_stopped: List<Pair>? = none,
+}
+
+pub type Model {
+  ramp: Int,
+  ties: List<Tie>,
+  job: Job? = none,  // the one that's under way
+  pub readonly next: Int = 0,
+  pub readonly latest_job: Int = 0,
+  reports: List<Text> = [],
+}
+
+type Refused { reason: Text }
+
+pub fn Model.new(origins: [(Int, Int)], ramp: Int) -> Model {
+  Model { ramp, ties: origins.map(((up, right)) => Tie { origin: [up, right] }) }
+}
+
+pub fn Model.is_working(self) -> Bool { @job is not none }
+
+// The whole reply, but for a refusal's explanation.
+pub fn Model.reply(edit self, request: Request) -> Text {
+  var draft = copy self
+  reply = draft.carry_out(request) catch refused { return "ERR {refused.reason}" }
+  self = draft
+  reply
+}
+
+fn Model.carry_out(edit self, request: Request) -> Text {
+  match request {
+    :status => return ok("ties={@ties.size} ramp={mm(@ramp)} {@progress()}")
+    :measure(first, last) => return ok(rows: @stretch(first, last).map(tie => @measure(tie)))
+    :target(number, up, right) => for tie in @stretch(number, number) {
+      @ties[tie].target = [up, right]
+    }
+    :forget(first, last) => for tie in @stretch(first, last) { @ties[tie].target = none }
+    :fix(first, last, up, left, right) => {
+      for tie in @stretch(first, last) { @ties[tie].fix([up, left, right]) }
+      @taper_afresh()
+    }
+    :obstacle(first, last) => {
+      for tie in @stretch(first, last) { @ties[tie].has_obstacle = true }
+      @taper_afresh()
+    }
+    :plan(first, last) => return @start(first, @stretch(first, last).map(tie => @aim(tie)))
+    :smooth(first, last, raise) => {
+      var track = @track()
+      for tie in @stretch(first, last) { track[tie] = chord(track, tie) }
+      return @start(first, track[first..=last].map(aim => plus(aim, [raise, 0])))
+    }
+    :step(job, ties) => {
+      last = @under_way(job).last
+      return @work(min(@next + ties, last + 1), last)
+    }
+    :stop(job) => return @stop(job)
+    :report(job) => return @report(job)
+  }
+
+  ok()
+}
+
+fn Model.stretch(self, first: Int, last: Int) -> List<Int> {
+  if last >= @ties.size { fail Refused { reason: "off_line" } }
+  List.filled_by(last - first + 1, index => first + index)
+}
+
+fn Model.track(self) -> List<Pair> { @ties.map(tie => plus(tie.origin, tie.moved)) }
+
+fn Model.progress(self) -> Text {
+  job = @job else return "job={@latest_job} machine=idle"
+  "job={@latest_job} machine=working next={@next} last={job.last}"
+}
+
+fn Model.measure(self, number: Int) -> Text {
+  tie = @ties[number]
+  track = @track()
+  var row = "tie={number} at={pair(track[number])} bump={pair(bump(track, number))}"
+  row.add(" moved={pair(tie.moved)} plunges={tie.plunges}")
+  if tie.target is some(target) { row.add(" target={pair(target)}") }
+  if tie.allowance is some([up, left, right]) {
+    row.add(" allowance={mm(up)},{mm(left)},{mm(right)}")
+  }
+
+  if tie.has_obstacle { row.add(" obstacle=yes") }
+  row
+}
+
+fn Tie.fix(edit self, allowance: [Int; 3]) {
+  present = @allowance else allowance
+  @allowance = [
+    min(present[0], allowance[0]),
+    min(present[1], allowance[1]),
+    min(present[2], allowance[2]),
+  ]
+  if not (@has_room(0, @moved[0]) and @has_room(1, @moved[1])) {
+    fail Refused { reason: "already_beyond" }
+  }
+}
+
+// Whether the allowance lets the tie lie this far from where it began.
+fn Tie.has_room(self, axis: Int, total: Int) -> Bool {
+  [up, left, right] = @allowance else return true
+  if axis == 0 { total <= up } else { -left <= total <= right }
+}
+
+fn Model.aim(self, tie: Int) -> Pair {
+  behind = @ties[..=tie].find_last_where(each => each.target is not none)
+  distance = @ties[tie..].find_where(each => each.target is not none)
+  (some(from), some(ahead)) = (behind, distance) else fail Refused { reason: "no_targets" }
+  [some(start), some(end)] =
+    [@ties[from].target, @ties[tie + ahead].target] else panic("both were found by their targets")
+  if ahead == 0 { end } else { along(start, end, tie - from, tie + ahead - from) }
+}
+
+fn Model.start(edit self, first: Int, aims: [Pair]) -> Text {
+  if @is_working() { fail Refused { reason: "busy" } }
+  last = first + aims.size - 1
+  track = @track()
+  wanted = List.filled_by(track.size, tie => {
+    if first <= tie <= last { minus(aims[tie - first], track[tie]) } else { [0, 0] }
+  })
+
+  var moves = copy wanted
+  for end in [first, last] { moves[end] = [0, 0] }
+  @job = Job { first, last, earlier: @ties.map(tie => tie.moved), wanted, moves }
+  @next = first
+  @latest_job += 1
+  @taper_afresh()
+  ok(@progress())
+}
+
+// Each tie ahead, in turn, keeps as much of its move as leaves a safe way to end the job.
+fn Model.taper_afresh(edit self) {
+  var job = copy @job else return
+  for axis in 0..2 {
+    for tie in @next..=job.last {
+      while not @is_safe(job, axis, tie, job.moves[tie][axis]) {
+        if job.moves[tie][axis] == 0 { fail Refused { reason: "too_close" } }
+        job.moves[tie][axis] -= job.moves[tie][axis].sign()
+      }
+    }
+  }
+
+  @job = job
+}
+
+// Whether a tie can have this move, if those after it then ramp down as fast as they can.
+fn Model.is_safe(self, job: Job, axis: Int, from: Int, first_move: Int) -> Bool {
+  if from > 0 and not @is_gentle(job, axis, from, job.moves[from - 1][axis], first_move) {
+    return false
+  }
+
+  var move = first_move, tie = from
+  while move != 0 {
+    most = job.moves[tie][axis]
+    if move * most < 0 or move.abs() > most.abs() or (axis == 0 and move < 0) { return false }
+    if @ties[tie].has_obstacle or not @ties[tie].has_room(axis, job.earlier[tie][axis] + move) {
+      return false
+    }
+
+    tie += 1
+    move = @least_move(job, axis, tie, move)
+  }
+
+  true
+}
+
+fn Model.is_gentle(self, job: Job, axis: Int, tie: Int, previous: Int, move: Int) -> Bool {
+  slope = job.earlier[tie][axis] - job.earlier[tie - 1][axis]
+  (move - previous).abs() <= @ramp and (slope + move - previous).abs() <= @ramp
+}
+
+fn Model.least_move(self, job: Job, axis: Int, tie: Int, previous: Int) -> Int {
+  var move = previous
+  while move != 0 and @is_gentle(job, axis, tie, previous, move - move.sign()) {
+    move -= move.sign()
+  }
+
+  move
+}
+
+fn Model.under_way(self, number: Int) -> Job {
+  if not 1 <= number <= @latest_job { fail Refused { reason: "no_job" } }
+  if number == @latest_job and @job is some(job) { return job }
+  fail Refused { reason: "job_over" }
+}
+
+fn Model.stop(edit self, number: Int) -> Text {
+  var job = @under_way(number), last = @next - 1
+  job.plan_when_stopped = job.moves
+  for tie in max(@next, 1)..=job.last {
+    for axis in 0..2 {
+      job.moves[tie][axis] = @least_move(job, axis, tie, job.moves[tie - 1][axis])
+    }
+
+    if job.moves[tie] != [0, 0] { last = tie }
+  }
+
+  @job = job
+  @work(last + 1, last)
+}
+
+// Works the ties before `goal`. The job is over once it has worked `last`.
+fn Model.work(edit self, goal: Int, last: Int) -> Text {
+  job = copy @job else panic("a job is under way")
+  var rows = List<Text>()
+  for tie in @next..goal {
+    move = job.moves[tie]
+    @ties[tie].moved = plus(@ties[tie].moved, move)
+    if move != [0, 0] { @ties[tie].plunges += 1 }
+    rows.push(
+      "tie={tie} move={pair(move)} tools={if move == [0, 0] { "raised" } else { "plunged" }}"
+    )
+  }
+
+  @next = goal
+  if goal > last {
+    @reports.push(
+      @describe(job, if job.plan_when_stopped is none { "finished" } else { "stopped" })
+    )
+    @job = none
+  }
+
+  ok(@progress(), rows)
+}
+
+fn Model.report(self, number: Int) -> Text {
+  if not 1 <= number <= @latest_job { fail Refused { reason: "no_job" } }
+  if number == @latest_job and @job is some(job) { return @describe(job, "working") }
+  if number <= @reports.size - 20 { fail Refused { reason: "report_gone" } }
+  @reports[number - 1]
+}
+
+fn Model.describe(self, job: Job, outcome: Str) -> Text {
+  before = List.filled_by(@ties.size, tie => plus(@ties[tie].origin, job.earlier[tie]))
+  after = List.filled_by(@ties.size, tie => plus(before[tie], job.moves[tie]))
+  var rows = List<Text>(), bumps_before = List<Pair>(), bumps_after = List<Pair>(), short = 0
+  for tie in job.first..=job.last {
+    bumps_before.push(bump(before, tie))
+    bumps_after.push(bump(after, tie))
+    var row = "tie={tie} before={pair(before[tie])} after={pair(after[tie])}"
+    row.add(" bump_before={pair(bump(before, tie))} bump_after={pair(bump(after, tie))}")
+    if job.moves[tie] != job.wanted[tie] {
+      short += 1
+      row.add(" unmade={pair(minus(job.wanted[tie], job.moves[tie]))}")
+      row.add(" why={@why(job, 0, tie)},{@why(job, 1, tie)}")
+    }
+
+    rows.push(row)
+  }
+
+  var summary = "job={@latest_job} outcome={outcome} ties_short={short}"
+  summary.add(" mean_bump_before={mean(bumps_before)} mean_bump_after={mean(bumps_after)}")
+  summary.add(" worst_bump_before={worst(bumps_before)} worst_bump_after={worst(bumps_after)}")
+  ok(summary, rows)
+}
+
+// What stood in the way of one tenth more.
+fn Model.why(self, job: Job, axis: Int, tie: Int) -> Text {
+  made = job.moves[tie][axis]
+  more = made + (job.wanted[tie][axis] - made).sign()
+  if more == made { return "-" }
+  if axis == 0 and more < 0 { return "downward" }
+  if @ties[tie].has_obstacle and job.moves[tie] == [0, 0] { return "obstacle" }
+  if not @ties[tie].has_room(axis, job.earlier[tie][axis] + more) { return "fixed_point" }
+  if job.plan_when_stopped is some(plan) and plan[tie][axis] != made { "stopped" } else { "ramp" }
+}
+
+fn mean(bumps: [Pair]) -> Text {
+  pair(by_axis(axis => divide(bumps.sum(each => each[axis].abs()), bumps.size)))
+}
+
+fn worst(bumps: [Pair]) -> Text {
+  pair(by_axis(axis => bumps.map(each => each[axis].abs()).max() else panic("a job has a tie")))
+}
+
+// The straight line between the wheels, where it passes a tie.
+fn chord(track: [Pair], tie: Int) -> Pair {
+  along(track[max(tie - 8, 0)], track[min(tie + 16, track.size - 1)], 8, 24)
+}
+
+fn bump(track: [Pair], tie: Int) -> Pair { minus(track[tie], chord(track, tie)) }
+
+fn along(from: Pair, to: Pair, part: Int, whole: Int) -> Pair {
+  by_axis(axis => from[axis] + divide((to[axis] - from[axis]) * part, whole))
+}
+
+// Rounds to the nearest, and a half to the even one.
+fn divide(amount: Int, by: Int) -> Int {
+  lower = amount.floor_div(by)
+  twice_rest = 2 * (amount - lower * by)
+  if twice_rest > by or (twice_rest == by and lower % 2 != 0) { lower + 1 } else { lower }
+}
+
+fn by_axis(value: fn(Int) -> Int) -> Pair { [value(0), value(1)] }
+
+fn plus(a: Pair, b: Pair) -> Pair { by_axis(axis => a[axis] + b[axis]) }
+
+fn minus(a: Pair, b: Pair) -> Pair { by_axis(axis => a[axis] - b[axis]) }
+
+pub fn mm(tenths: Int) -> Text {
+  "{if tenths < 0 { "-" } else { "" }}{tenths.abs() / 10}.{tenths.abs() % 10}"
+}
+
+fn pair(distances: Pair) -> Text { "{mm(distances[0])},{mm(distances[1])}" }
+
+fn ok(summary: Str = "", rows: [Text] = []) -> Text {
+  heading: List<Text> = ["OK {rows.size} {summary}".trim_end()]
+  (heading + rows).join("\n")
+}
