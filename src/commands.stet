@@ -27,6 +27,8 @@ pub fn run(edit state: State, command: Command) -> Text {
     identical(state.targets, old state.targets)
   }
 
+  claim if succeeds and command is :target(tie, position) { state.targets.get(tie) == position }
+
   // **Marks.** One that's acknowledged is on every tie that it names.
   claim if command is :mark(span, mark) {
     if succeeds {
@@ -54,6 +56,12 @@ pub fn run(edit state: State, command: Command) -> Text {
   claim if succeeds and command is :step(..) | :stop(_) {
     is_worked(old state.machine, state.machine)
       and result == ok(progress(state), work_rows(state.machine, old state.machine.next))
+  }
+
+  claim if command is :step(job, ties)
+      and job == old state.latest_job
+      and old state.machine.is_working() {
+    succeeds and state.machine.next == min(old state.machine.next + ties, old state.machine.end)
   }
 
   // **Stopping.** A job that's under way can always be stopped, and goes no further than it must.

@@ -6,7 +6,7 @@ import ./commands
 import ./machine { does_no_harm }
 import ./protocol { Command, Query }
 import ./refusal { Refusal }
-import ./state { Shared }
+import ./state { Shared, State }
 
 const max_request_size = 256
 const memory_per_row = 500  // Building a reply takes about this many bytes for each of its rows.
@@ -33,6 +33,11 @@ pub fn handle_connection(edit connection: listener.Connection) {
 }
 
 fn respond(edit connection: listener.Connection, text: [u8]) -> Text {
+  // A command is only acknowledged if it was carried out, just as it was read.
+  claim if succeeds and protocol.parse(text) returns :command(command) {
+    carry_out.calls.size == 1 and carry_out(command) returned result
+  }
+
   request = protocol.parse(text)
   connection.reserve_memory(memory_per_row * request.max_rows())
   match request {
@@ -49,8 +54,11 @@ fn look_up(query: Query) -> Text {
 
 // This is the only way to change the shared state, as src/main.stet claims.
 fn carry_out(command: Command) -> Text {
+  claim if succeeds { shared_state.change<State, Text>(_, _) returned result }
+
   shared_state.change(Shared, (state, _) => {
     claim does_no_harm(old state.machine, state.machine)
+    claim if succeeds { commands.run(_, command) returned result }
 
     commands.run(edit state, command)
   })
