@@ -1,7 +1,7 @@
 // These tests run the real main on a simulated network and clock.
 import random
 import tasks
-import server/scenarios { checkpoint, close, run_command, send_sigterm, write_bytes }
+import server/scenarios { checkpoint, close, run_command, send_sigterm, wait, write_bytes }
 import ./model { Model, Request, mm }
 
 with scenarios
@@ -205,6 +205,41 @@ test "a line that isn't a command closes the connection, and the lines after it 
     reply = write_bytes("a", "HELLO\nMEASURE 0 0\n", 1s)
     expect reply.bytes() == "ERR unknown there's no such command\n"
     expect reply.is_closed()
+  })
+}
+
+test "a request that's cut off by a lost connection isn't run" {
+  with_server(() => {
+    plan_a_lift("a")
+    _ = write_bytes("b", "STEP 1 2", 1s)
+    close("b")
+    wait(1s)
+    expect send("a", "STATUS").ends_with(" next=50 last=60")
+  })
+}
+
+test "the largest numbers are answered, and the connection stays open" {
+  with_server(() => {
+    plan_a_lift("a")
+    most = 2.pow(56)
+    for request in ["MEASURE", "OBSTACLE", "FORGET", "PLAN"] {
+      expect send("a", "{request} 0 {most}").starts_with("ERR off_line ")
+    }
+
+    expect send("a", "REPORT {most}").starts_with("ERR no_job ")
+    reply = write_bytes("a", "STEP 1 {most + 1}\nSTEP 1 {most}\n", 1s).bytes().utf8_lossy().lines()
+    expect reply[0].starts_with("ERR bad_arguments ") and reply[1] == "OK 11 job=1 machine=idle"
+  })
+}
+
+test "a connection that's silent for 10 minutes is closed, and its job waits" {
+  with_server(() => {
+    plan_a_lift("a")
+    wait(9m + 50s)
+    expect not write_bytes("a", "", 1s).is_closed()
+    wait(20s)
+    expect write_bytes("a", "", 1s).is_closed()
+    expect send("b", "STATUS").ends_with(" machine=working next=50 last=60")
   })
 }
 

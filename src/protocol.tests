@@ -1,9 +1,42 @@
+import ./model { mm }
+
 expect parse("MEASURE 3  9") == :query(:measure(Span { first: 3, last: 9 }))
 
 test "distances are millimeters, to a tenth" {
   allowance = Allowance { up: 15, left: 0, right: 10_000 }
   expect parse("FIX 4 4 1.5 0 1000")
     == :command(:mark(Span { first: 4, last: 4 }, :fixed_point(allowance)))
+}
+
+type Meter = Int where 0 <= it <= 10_000  // up to a meter, in tenths of a millimeter
+
+// The proofs begin with the command that was read, so they can't see a slip here.
+test "a command is read just as it was written" (
+  first: u32,
+  more: u32,
+  a: Meter,
+  b: Meter,
+  c: Meter,
+) {
+  span = Span { first, last: Int(first) + more }
+  ties = "{span.first} {span.last}"
+  cases: List<(Text, Command)> = [
+    ("OBSTACLE {ties}", :mark(span, :obstacle)),
+    (
+      "FIX {ties} {mm(a)} {mm(b)} {mm(c)}",
+      :mark(span, :fixed_point(Allowance { up: a, left: b, right: c })),
+    ),
+    ("TARGET {first} {mm(a)} {mm(-b)}", :target(first, Offset { up: a, right: -b })),
+    ("TARGET {first} {mm(-a)} {mm(b)}", :target(first, Offset { up: -a, right: b })),
+    ("FORGET {ties}", :forget(span)),
+    ("PLAN {ties}", :plan(span)),
+    ("SMOOTH {ties} {mm(a)}", :smooth(span, a)),
+    ("STEP {first} {more}", :step(first, more)),
+    ("STEP {first}", :step(first, 1)),
+    ("STOP {first}", :stop(first)),
+  ]
+
+  for (line, command) in cases { expect parse(line) == :command(command) }
 }
 
 test "a request with the wrong arguments is refused" {
@@ -14,6 +47,7 @@ test "a request with the wrong arguments is refused" {
     "MEASURE -1 2",
     "MEASURE 1 x",
     "MEASURE 1 99999999999999999999",
+    "MEASURE 1 9223372036854775807",
     "OBSTACLE",
     "STATUS 1",
     "PLAN 9 8",

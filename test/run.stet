@@ -56,6 +56,20 @@ fn step_from_many_connections(edit connection: listener.Connection, port: net.Po
   if not ask(edit connection, "STATUS")[0].ends_with("machine=idle") { panic("a tie was missed") }
 }
 
+// A cable along the whole line outlasts the targets, and job 4 leaves every tie alone.
+fn protect_the_whole_line(edit connection: listener.Connection) {
+  for request in ["OBSTACLE 0 19999", "FORGET 0 19999"] { _ = ask(edit connection, request) }
+
+  before = ask(edit connection, "MEASURE 0 19999")[1..]
+  if not before.all(row => row.ends_with(" allowance=1000.0,1000.0,1000.0 obstacle=yes")) {
+    panic("a mark is missing")
+  }
+
+  if before.any(row => row.contains("target=")) { panic("a target wasn't forgotten") }
+  for request in ["SMOOTH 0 19999 1000", "STEP 4 20000"] { _ = ask(edit connection, request) }
+  if ask(edit connection, "MEASURE 0 19999")[1..] != before { panic("the cable was hit") }
+}
+
 fn main() {
   program = Env.get("PROGRAM") else panic("PROGRAM isn't set")
   port = settings.port("PORT") else panic("PORT isn't set")
@@ -71,6 +85,7 @@ fn main() {
   work_the_whole_line(edit connection)
   stop_halfway(edit connection)
   step_from_many_connections(edit connection, port)
+  protect_the_whole_line(edit connection)
 
   // On Windows, :term is a kill.
   stopped = exec.stop(server, :term, 10s)
