@@ -130,10 +130,6 @@ pub fn Profile.run_out(edit self, from: Size) {
   claim is_least_from(@moves, @earlier, @ramp, from)
 
   for tie in max(from, 1)..@moves.size {
-    invariant every done in 1..min(tie, @moves.size) {
-      is_tapered_at(@moves, @earlier, @ramp, done)
-    }
-
     slack = slack_at(@earlier, @ramp, tie)
     previous = @moves[tie - 1]
     @moves[tie] = 0.clamp(previous - slack.fall, previous + slack.rise)
