@@ -22,7 +22,7 @@ pub fn run(edit state: State, command: Command) -> Text {
 
   // Surveying leaves the machine and its jobs alone, and nothing else touches the targets.
   claim if command is :target(..) | :forget(_) {
-    state.has_same_work_as(old state)
+    state.machine == old state.machine and state.has_same_jobs_as(old state)
   } else {
     identical(state.targets, old state.targets)
   }
@@ -32,7 +32,7 @@ pub fn run(edit state: State, command: Command) -> Text {
   // **Marks.** One that's acknowledged is on every tie that it names.
   claim if command is :mark(span, mark) {
     if succeeds {
-      is_marked(old state.machine, state.machine, span, mark)
+      is_marked(old state.machine, state.machine, span, mark) and state.has_same_jobs_as(old state)
     } else {
       not must_accept(old state.machine, span, mark)
     }
@@ -56,8 +56,10 @@ pub fn run(edit state: State, command: Command) -> Text {
   claim if succeeds and command is :step(..) | :stop(_) {
     is_worked(old state.machine, state.machine)
       and result == ok(progress(state), work_rows(state.machine, old state.machine.next))
+      and state.is_accounted_for(old state)
   }
 
+  // A job that's under way can always be stepped.
   claim if command is :step(job, ties)
       and job == old state.latest_job
       and old state.machine.is_working() {

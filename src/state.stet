@@ -56,9 +56,10 @@ pub fn State.new(take machine: Machine) -> State {
   State { targets: Targets(machine.ties.size), machine: Frozen.of(machine) }
 }
 
-// Nothing differs but the targets.
-pub spec fn State.has_same_work_as(self, other: State) -> Bool {
-  @machine == other.machine
+// Both have the same job, at the same tie, and the same reports.
+pub spec fn State.has_same_jobs_as(self, other: State) -> Bool {
+  @machine.next == other.machine.next
+    and @machine.end == other.machine.end
     and @latest_job == other.latest_job
     and @under_way == other.under_way
     and identical(@reports, other.reports)
