@@ -21,10 +21,12 @@
 - A job's first and last ties don't move, so that its tapers lie inside it.
 - Where a shift has to change sides faster than the ramp allows, the tie that the machine reaches first has its way.
 - There's one job at a time. It only advances when it's asked to, and waits where it is if its caller disconnects. Any caller can step it or stop it.
-- A change of targets doesn't affect a job that's under way. A new mark does: the rest of the job is tapered afresh.
+- A change of targets doesn't affect a job that's under way. A new mark does: the rest of the job is tapered afresh, which can only make its moves smaller.
 - Marks can't be removed. Where fixed points overlap, the tighter allowance holds in each direction.
 - A fixed point is refused if one of its ties has already been moved further than it allows.
+- A point on a straight line is found by rounding its rise from the earlier end to a tenth, with a half going to the even tenth. A mean bump is rounded the same way.
 - Beyond either end of the line, a wheel is taken to be level and in line with the last tie.
 - A report blames an obstacle only at a tie that the job didn't move at all, and a fixed point only where the allowance is used up. It doesn't ask whether the mark came before or after the machine passed.
 - The reports of the last 20 jobs to end are kept.
+- A request that's cut off before the end of its line isn't run.
 - A connection that's silent for 10 minutes is closed.

@@ -59,17 +59,37 @@ Ties are numbered from 0, and `first last` includes both. Distances are millimet
 Where a correction falls short, its row has `unmade`, and `why` for the lift and the shift: `downward`, `obstacle`, `fixed_point`, `ramp`, `stopped`, or `-` if that part was made.
 
 ## What's proved
-These hold for every sequence of commands.
+These hold for every sequence of commands. Nothing but a command can change the state, and one that's acknowledged has been carried out just as it was read.
+
+**The track**
 - No tie is ever lowered.
-- No tie is ever beyond its allowance, and an allowance is never widened.
-- Once a tie is marked with an obstacle, it's never moved and the tools never plunge there.
-- When a job has ended, early or not, neighboring ties' moves differ by no more than the ramp limit. That goes for the job's own moves, and for the total of all jobs.
-- A job that's under way is never refused a stop, and is over after one.
-- A mark that the machine accepts is put on every tie that it names, and one that it refuses changes nothing.
-- No tie moves further than the correction that was wanted for it, or the other way, or at all if it's outside the job.
+- No tie is ever beyond its allowance, and an allowance is never widened or lost.
+- Once a tie is marked with an obstacle, it stays marked, it's never moved and the tools never plunge there.
+- When a job has ended, early or not, neighboring ties' moves differ by no more than the ramp limit that the server was started with. That goes for the job's own moves, and for the total of all jobs.
+- No tie moves further than the correction that was wanted for it, or the other way, or at all if it's outside the job. That correction is the tie's aim, less where it lay when the job was planned.
+
+**Commands**
+- A command that's refused changes nothing.
+- A mark that's acknowledged is put on every tie that it names, and on no other, and restricts no more than it says. Between jobs, a mark on the line is only refused if it's a fixed point that a tie is already beyond.
+- TARGET and FORGET leave the track, the marks and the jobs alone, and no other command changes a target.
 - When a job is planned, no other plan within these rules would lift any tie further.
+- A job that's under way is never refused a step or a stop. It's over after a stop, whose run-out falls as fast as the limit allows, and goes no further.
+- Only STEP and STOP move the track. They give a row for each tie that the machine passed, with the move that the tie had and whether the tools plunged there.
+
+**Reports**
+- A report has a row for each tie of its job, with where the tie lay before, and where the job has left it or will leave it. What was made and what's `unmade` add up to the correction that was wanted.
+- Each shortfall has a cause. It's `downward` just when the tie was wanted lower, `obstacle` only at a marked tie that didn't move, and `fixed_point` only where the allowance is used up. It's never `stopped` in a job that finished.
+- The state's own methods never rewrite the report of a job that has ended.
+
+## Where the proofs stop
+They begin with a request that has been parsed, and end with the values in its reply. They're about calls that return. Overflow and indexes are checked at run time, and a panic ends one connection, and leaves the machine as it was. A server that's out of memory or connections can turn away any request with `full`, even a STOP. The machine then waits where it is.
 
 ## What's only tested
-Tests cover parsing and replies, the made-up line, measuring bumps, and working out the wanted corrections from targets or by smoothing. They also check that shifts are as full as they can be, that a run-out is as short as it can be, that a mark during a job is only refused when it has to be, that reports are right, and that callers can act at once. One test sends random requests, and checks the rules from the replies alone.
+- Parsing, and writing values as text, which includes all of MEASURE, STATUS and REPORT's wording.
+- Finding each tie's aim, from the targets or by smoothing, and which targets FORGET removes.
+- The made-up line, bumps, and a report's `ties_short` and summary of bumps.
+- That shifts are as full as they can be, and that a mark during a job is only refused when it has to be, and takes no more from the job than it must.
+- Whether a shortfall is put down to `ramp` or to `stopped`, and that the last 20 reports stay on hand.
+- Callers who act at once, and connections that are cut off or silent.
 
-Overflow and indexes are checked at run time. A panic ends one connection, and leaves the machine as it was.
+Two tests send random requests, at random ramp limits. One checks the rules from the replies alone. The other compares every reply of the whole server with that of a plain model, src/model.tests. A script runs the built server on the longest line.
