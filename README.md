@@ -79,13 +79,13 @@ These hold for every sequence of commands. Nothing but a command can change the 
 **Reports**
 - A report has a row for each tie of its job, with where the tie lay before, and where the job has left it or will leave it. What was made and what's `unmade` add up to the correction that was wanted.
 - Each shortfall has a cause. It's `downward` just when the tie was wanted lower, `obstacle` only at a marked tie that didn't move, and `fixed_point` only where the allowance is used up. It's never `stopped` in a job that finished.
-- The state's own methods never rewrite the report of a job that has ended.
+- Once a job has ended, its report is never rewritten.
 
 ## Where the proofs stop
 They begin with a request that has been parsed, and end with the values in its reply. They're about calls that return. Overflow and indexes are checked at run time, and a panic ends one connection, and leaves the machine as it was. A server that's out of memory or connections can turn away any request with `full`, even a STOP. The machine then waits where it is.
 
 ## What's only tested
-- Parsing, and writing values as text, which includes all of MEASURE, STATUS and REPORT's wording.
+- Parsing requests, writing values as text, and sending replies. That includes all that MEASURE and STATUS show.
 - Finding each tie's aim, from the targets or by smoothing, and which targets FORGET removes.
 - The made-up line, bumps, and a report's `ties_short` and summary of bumps.
 - That shifts are as full as they can be, and that a mark during a job is only refused when it has to be, and takes no more from the job than it must.

@@ -8,6 +8,10 @@ import ./smoothing
 import ./state { State }
 
 pub fn answer(state: State, query: Query) -> Text {
+  claim if query is :report(job) and state.report(job) returns report {
+    succeeds and result == report_text(job, report)
+  }
+
   match query {
     :status => status(state)
     :measure(span) => measure(state, span)
@@ -18,7 +22,7 @@ pub fn answer(state: State, query: Query) -> Text {
 pub fn run(edit state: State, command: Command) -> Text {
   // **No harm.** State's own claim only covers its methods, and this could replace it altogether.
   claim does_no_harm(old state.machine, state.machine)
-  claim if fails { identical(state, old state) }
+  claim if fails { identical(state, old state) } else { state.keeps_reports_of(old state) }
 
   // Surveying leaves the machine and its jobs alone, and nothing else touches the targets.
   claim if command is :target(..) | :forget(_) {

@@ -31,19 +31,6 @@ pub type State {
   // No command gets round the machine's rules, as it could by replacing the machine.
   claim every method { does_no_harm(old @machine, @machine) }
 
-  // The report of a job that has ended is never rewritten, and stays until 20 more have begun.
-  claim every method except [visit_tables] {
-    every job: Int {
-      job > last_ended(old @latest_job, old @under_way)
-        or @reports.get(job) == (old @reports).get(job)
-        or (job <= @latest_job - 20 and @reports.get(job) is none)
-    }
-  }
-
-spec fn last_ended(latest_job: Int, under_way: Frozen<Job>?) -> Int {
-  if under_way is none { latest_job } else { latest_job - 1 }
-}
-
 pub fn State.visit_tables(edit self, edit visitor: Visitor) {
   @targets.visit_tables(edit visitor)
   @reports.visit(edit visitor)
@@ -63,6 +50,16 @@ pub spec fn State.has_same_jobs_as(self, other: State) -> Bool {
     and @latest_job == other.latest_job
     and @under_way == other.under_way
     and identical(@reports, other.reports)
+}
+
+// The report of a job that had ended hasn't been rewritten, and stays until 20 more have begun.
+pub spec fn State.keeps_reports_of(self, before: State) -> Bool {
+  last_ended = if before.under_way is none { before.latest_job } else { before.latest_job - 1 }
+  every job: Int {
+    job > last_ended
+      or @reports.get(job) == before.reports.get(job)
+      or (job <= @latest_job - 20 and @reports.get(job) is none)
+  }
 }
 
 pub fn State.add_mark(edit self, span: Span, mark: Mark) {
