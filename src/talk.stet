@@ -38,6 +38,11 @@ fn respond(edit connection: listener.Connection, text: [u8]) -> Text {
     carry_out.calls.size == 1 and carry_out(command) returned result
   }
 
+  // **Protecting the track.** A stop or a mark always reaches the machine, however busy the server.
+  claim if protocol.parse(text) returns :command(command) and command is :stop(_) | :mark(..) {
+    carry_out(command) called and listener.Connection.reserve_memory never called
+  }
+
   request = protocol.parse(text)
   connection.reserve_memory(memory_per_row * request.max_rows())
   match request {
