@@ -23,12 +23,14 @@ pub type Command =
 
 pub type Request = query(Query) | command(Command)
 
-// The most rows that the reply can have.
-pub fn Request.max_rows(self) -> Int {
+// The most rows that the reply can have, which the request waits until there's memory for. A stop
+// doesn't wait, since only one for each job has any rows, and the track needs its ramp.
+pub fn Request.rows_to_wait_for(self) -> Int {
   match self {
     :query(:measure(span)) => min(span.size(), line.max_ties)
     :command(:step(_, ties)) => min(ties, line.max_ties)
-    :query(:report(_)) | :command(:stop(_)) => line.max_ties
+    :query(:report(_)) => line.max_ties
+    :command(:stop(_)) => 0
     :query(:status) | :command(:mark(..) | :target(..) | :forget(_) | :plan(_) | :smooth(..)) => 0
   }
 }

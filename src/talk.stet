@@ -44,7 +44,8 @@ fn respond(edit connection: listener.Connection, text: [u8]) -> Text {
   }
 
   request = protocol.parse(text)
-  connection.reserve_memory(memory_per_row * request.max_rows())
+  rows = request.rows_to_wait_for()
+  if rows > 0 { connection.reserve_memory(memory_per_row * rows) }
   match request {
     :query(query) => look_up(query)
     :command(command) => carry_out(command)
