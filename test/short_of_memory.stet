@@ -27,6 +27,28 @@ fn stop_behind_a_crowd(port: net.Port) {
   for reader in take crowd { net.reset(reader) }
 }
 
+// Long jobs leave reports that fill the memory. A job may then be refused, but not left unended.
+fn stop_every_job_that_starts(port: net.Port) {
+  socket = net.connect("127.0.0.1", port)
+  var connection = listener.wrap_outgoing(socket.id(), 30s), jobs = 0
+  while jobs < 25 {
+    connection.send("SMOOTH 0 19999 20\n")
+    if connection.read_line(1000).starts_with("ERR full ") { break }
+    jobs += 1
+    for request in ["STEP {jobs} 50", "STOP {jobs}"] { _ = ask(edit connection, request) }
+  }
+
+  if jobs < 10 { panic("a job was refused while there was room") }
+  if jobs == 25 { panic("the memory never filled") }
+
+  // Short jobs still fit, and once their reports have pushed out the long ones, so does a long job.
+  for last in List.filled(20, 99) + [19_999] {
+    jobs += 1
+    for request in ["SMOOTH 0 {last} 20", "STOP {jobs}"] { _ = ask(edit connection, request) }
+  }
+}
+
 fn main() {
   with_server(memory: "64M", port => stop_behind_a_crowd(port))
+  with_server(memory: "64M", port => stop_every_job_that_starts(port))
 }
