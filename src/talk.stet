@@ -1,6 +1,7 @@
 // Handles one connection: it reads each line, parses it, and sends the reply.
 import net
 import shared_state
+import server/config
 import server/listener
 import ./commands
 import ./machine { does_no_harm }
@@ -42,6 +43,9 @@ fn respond(edit connection: listener.Connection, text: [u8]) -> Text {
   claim if protocol.parse(text) returns :command(command) and command is :stop(_) | :mark(..) {
     carry_out(command) called and listener.Connection.reserve_memory never called
   }
+
+  // A job has to be able to end, so it's only started when there's memory to spare.
+  claim before State.start_job(_) { last config.has_memory_for_growth(_) returned true }
 
   request = protocol.parse(text)
   rows = request.rows_to_wait_for()
