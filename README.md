@@ -7,6 +7,8 @@ A TCP server that plays a railway tamper on a made-up line of crooked track. Cal
 
 `--seed N` picks another line, `--ties N` sets its length (2,000 by default, and up to 20,000), and `--ramp MM` sets how much neighboring ties' moves may differ (1.0 by default). All callers share one machine. Nothing is saved, and there's no sign-in, so listen only where you trust them all.
 
+128 MB of memory is enough for the longest line and its reports. A server that's short of memory may answer `full` to a new job, or to a request whose reply could be long, but a STOP or a mark goes through.
+
 ## An example
 Connect with any client that sends lines. What you type follows `>`.
 
@@ -74,6 +76,7 @@ These hold for every sequence of commands. Nothing but a command can change the 
 - TARGET and FORGET leave the track, the marks and the jobs alone, and no other command changes a target.
 - When a job is planned, no other plan within these rules would lift any tie further.
 - A job that's under way is never refused a step or a stop. It's over after a stop, whose run-out falls as fast as the limit allows, and goes no further.
+- Once it has been read, a STOP or a mark always reaches the machine, and never waits for memory.
 - Only STEP and STOP move the track. They give a row for each tie that the machine passed, with the move that the tie had and whether the tools plunged there.
 
 **Reports**
@@ -82,7 +85,7 @@ These hold for every sequence of commands. Nothing but a command can change the 
 - Once a job has ended, its report is never rewritten.
 
 ## Where the proofs stop
-They begin with a request that has been parsed, and end with the values in its reply. They're about calls that return. Overflow and indexes are checked at run time, and a panic ends one connection, and leaves the machine as it was. A server that's out of memory or connections can turn away any request with `full`, even a STOP. The machine then waits where it is.
+They begin with a request that has been parsed, and end with the values in its reply. They're about calls that return. Overflow and indexes are checked at run time, and a panic ends one connection, and leaves the machine as it was. A server that has no room for another connection turns it away with `full`, whatever it came to ask. The machine then waits where it is.
 
 ## What's only tested
 - Parsing requests, writing values as text, and sending replies. That includes all that MEASURE and STATUS show.
@@ -90,6 +93,7 @@ They begin with a request that has been parsed, and end with the values in its r
 - The made-up line, bumps, and a report's `ties_short` and summary of bumps.
 - That shifts are as full as they can be, and that a mark during a job is only refused when it has to be, and takes no more from the job than it must.
 - Whether a shortfall is put down to `ramp` or to `stopped`, and that the last 20 reports stay on hand.
+- That a job is only started if there's enough memory to end it.
 - Callers who act at once, and connections that are cut off or silent.
 
-Two tests send random requests, at random ramp limits. One checks the rules from the replies alone. The other compares every reply of the whole server with that of a plain model, src/model.tests. A script runs the built server on the longest line.
+Two tests send random requests, at random ramp limits. One checks the rules from the replies alone. The other compares every reply of the whole server with that of a plain model, src/model.tests. Two scripts run the built server on the longest line, one of them with too little memory.

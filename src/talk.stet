@@ -4,13 +4,17 @@ import shared_state
 import server/config
 import server/listener
 import ./commands
+import ./line { Span }
 import ./machine { does_no_harm }
 import ./protocol { Command, Query }
 import ./refusal { Refusal }
 import ./state { Shared, State }
 
 const max_request_size = 256
-const memory_per_row = 500  // Building a reply takes about this many bytes for each of its rows.
+const memory_per_row = 500  // Building a reply or a report takes about this many bytes a row.
+
+// A change copies the machine twice, and every tie may yet be given a target.
+const working_memory = 400 * line.max_ties
 
 pub const options: listener.Options = listener.Options {
   idle_timeout: 10m,
@@ -50,10 +54,17 @@ fn respond(edit connection: listener.Connection, text: [u8]) -> Text {
   request = protocol.parse(text)
   rows = request.rows_to_wait_for()
   if rows > 0 { connection.reserve_memory(memory_per_row * rows) }
+  if request is :command(:plan(span) | :smooth(span, _)) { check_room_to_end_job(span) }
   match request {
     :query(query) => look_up(query)
     :command(command) => carry_out(command)
   }
+}
+
+// Ending a job files a report, with a row for each of its ties.
+fn check_room_to_end_job(span: Span) {
+  needed = working_memory + memory_per_row * min(span.size(), line.max_ties)
+  if not config.has_memory_for_growth(needed) { fail Refusal.full }
 }
 
 fn look_up(query: Query) -> Text {

@@ -27,19 +27,24 @@ fn stop_behind_a_crowd(port: net.Port) {
   for reader in take crowd { net.reset(reader) }
 }
 
-// Long jobs leave reports that fill the memory. A job may then be refused, but not left unended.
-fn stop_every_job_that_starts(port: net.Port) {
-  socket = net.connect("127.0.0.1", port)
-  var connection = listener.wrap_outgoing(socket.id(), 30s), jobs = 0
-  while jobs < 25 {
-    connection.send("SMOOTH 0 19999 20\n")
-    if connection.read_line(1000).starts_with("ERR full ") { break }
-    jobs += 1
-    for request in ["STEP {jobs} 50", "STOP {jobs}"] { _ = ask(edit connection, request) }
+// Starts and stops jobs until their reports have filled the memory, and returns how many there
+// were.
+fn fill_with_reports(edit connection: listener.Connection, last_tie: Int) -> Int {
+  for job in 1..=25 {
+    connection.send("SMOOTH 0 {last_tie} 20\n")
+    if connection.read_line(1000).starts_with("ERR full ") { return job - 1 }
+    for request in ["STEP {job} 50", "STOP {job}"] { _ = ask(edit connection, request) }
   }
 
+  panic("the memory never filled")
+}
+
+// A job may be refused for lack of memory, but one that has started can be ended.
+fn stop_every_job_that_starts(port: net.Port) {
+  socket = net.connect("127.0.0.1", port)
+  var connection = listener.wrap_outgoing(socket.id(), 30s)
+  var jobs = fill_with_reports(edit connection, 19_999)
   if jobs < 10 { panic("a job was refused while there was room") }
-  if jobs == 25 { panic("the memory never filled") }
 
   // Short jobs still fit, and once their reports have pushed out the long ones, so does a long job.
   for last in List.filled(20, 99) + [19_999] {
@@ -48,7 +53,22 @@ fn stop_every_job_that_starts(port: net.Port) {
   }
 }
 
+// Targets that are uploaded during a job mustn't take the room that it needs.
+fn stop_after_a_flood_of_targets(port: net.Port) {
+  socket = net.connect("127.0.0.1", port)
+  var connection = listener.wrap_outgoing(socket.id(), 30s)
+  job = fill_with_reports(edit connection, 1_999) + 1
+  for request in ["SMOOTH 0 99 20", "STEP {job} 50"] { _ = ask(edit connection, request) }
+  for tie in 0..20_000 {
+    connection.send("TARGET {tie} 10 0\n")
+    if connection.read_line(1000).starts_with("ERR full ") { break }
+  }
+
+  _ = ask(edit connection, "STOP {job}")
+}
+
 fn main() {
   with_server(memory: "64M", port => stop_behind_a_crowd(port))
   with_server(memory: "64M", port => stop_every_job_that_starts(port))
+  with_server(memory: "20M", port => stop_after_a_flood_of_targets(port))
 }
