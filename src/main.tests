@@ -130,6 +130,21 @@ test "a stopped job's report says what was left, and later work doesn't change i
   })
 }
 
+test "a mark that's made behind the machine isn't blamed for what the ramp held back" {
+  mark = each("OBSTACLE 50 50", "FIX 51 51 1 0 0")
+  with_server(() => {
+    plan_a_lift("a")
+    expect send("a", "STEP 1 3").starts_with("OK 3 ")
+    expect send("a", mark) == "OK 0"
+    for request in ["STEP 1", "STOP 1"] {
+      expect send("a", request).starts_with("OK ")
+      for row in send("a", "REPORT 1").lines()[1..=2] {
+        expect row.ends_with("why=ramp,fixed_point")
+      }
+    }
+  })
+}
+
 test "track can be smoothed without any targets" {
   with_server(() => {
     expect send("a", "SMOOTH 0 200 5").starts_with("ERR off_line ")
