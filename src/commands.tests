@@ -149,12 +149,22 @@ fn expect_targets_accounted_for(rows: [Text], before: [Text]) {
   }
 }
 
+// What became of a tie is settled once the machine has passed it, whatever happens afterward.
+fn expect_settled_rows(report: [Text], earlier_report: [Text], passed: Int) {
+  for index in 0..passed {
+    for key in ["before", "after", "unmade", "why"] {
+      expect field(report[index], key) == field(earlier_report[index], key)
+    }
+  }
+}
+
 test "whatever callers ask for, the rules hold" (seed: u8, ramp: RampLimit, actions: List<Action>) {
   var state = State(Machine(line.make_up(seed, ties), ramp))
   for tie in [0, ties - 1] { _ = ask(edit state, "TARGET {tie} 3 0") }
 
   origin = survey(edit state)
   var accepted_marks = List<Action>(), job = 0, before_job: List<Text>? = none
+  var last_report = List<Text>(), passed = 0
 
   // Every run has a job that gets under way, and ends with none that is.
   for action in with_a_job(actions) {
@@ -178,9 +188,14 @@ test "whatever callers ask for, the rules hold" (seed: u8, ramp: RampLimit, acti
     if action is :plan(..) | :smooth(..) {
       job += 1
       before_job = before
+      passed = 0
     }
 
     report = ask(edit state, "REPORT {job}") else continue
+    expect_settled_rows(report, last_report, passed)
+    passed += rows.size
+    last_report = report
+
     if action is :plan(..) { expect_targets_accounted_for(report, before) }
     if answer(state, :status).contains("machine=idle") and before_job.take() is some(start) {
       expect_gentle_ramps(ramp, start, after)
