@@ -26,7 +26,7 @@
 - A fixed point is refused if one of its ties has already been moved further than it allows.
 - A point on a straight line is found by rounding its rise from the earlier end to a tenth, with a half going to the even tenth. A mean bump is rounded the same way.
 - Beyond either end of the line, a wheel is taken to be level and in line with the last tie.
-- A report blames an obstacle only at a tie that the job didn't move at all, and a fixed point only where the allowance is used up. It doesn't ask whether the mark came before or after the machine passed.
+- A report only blames a mark that was there when the machine reached the tie, and a fixed point only where its allowance is used up.
 - The reports of the last 20 jobs to end are kept.
 - A request that's cut off before the end of its line isn't run.
 - A connection that's silent for 10 minutes is closed.

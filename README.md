@@ -81,7 +81,7 @@ These hold for every sequence of commands. Nothing but a command can change the 
 
 **Reports**
 - A report has a row for each tie of its job, with where the tie lay before, and where the job has left it or will leave it. What was made and what's `unmade` add up to the correction that was wanted.
-- Each shortfall has a cause. It's `downward` just when the tie was wanted lower, `obstacle` only at a marked tie that didn't move, and `fixed_point` only where the allowance is used up. It's never `stopped` in a job that finished.
+- Each shortfall has a cause. It's `downward` just when the tie was wanted lower, `obstacle` only at a marked tie that didn't move, and `fixed_point` only where the allowance is used up. A mark that came after the machine had passed is never blamed. It's never `stopped` in a job that finished.
 - Once a job has ended, its report is never rewritten.
 
 ## Where the proofs stop

@@ -48,6 +48,7 @@ data Job {
   earlier: List<Pair>,  // how far each tie had been moved before the job
   wanted: List<Pair>,
   moves: List<Pair>,
+  worked: Map<Int, Tie> = Map(),  // each tie that the machine has passed, as it was then
   plan_when_stopped: List<Pair>? = none,
 }
 
@@ -252,10 +253,11 @@ fn Model.stop(edit self, number: Int) -> Text {
 
 // Works the ties before `goal`. The job is over once it has worked `last`.
 fn Model.work(edit self, goal: Int, last: Int) -> Text {
-  job = copy @job else panic("a job is under way")
+  var job = copy @job else panic("a job is under way")
   var rows = List<Text>()
   for tie in @next..goal {
     move = job.moves[tie]
+    job.worked[tie] = @ties[tie]
     @ties[tie].moved = plus(@ties[tie].moved, move)
     if move != [0, 0] { @ties[tie].plunges += 1 }
     rows.push(
@@ -264,6 +266,7 @@ fn Model.work(edit self, goal: Int, last: Int) -> Text {
   }
 
   @next = goal
+  @job = job
   if goal > last {
     @reports.push(
       @describe(job, if job.plan_when_stopped is none { "finished" } else { "stopped" })
@@ -311,8 +314,9 @@ fn Model.why(self, job: Job, axis: Int, tie: Int) -> Text {
   more = made + (job.wanted[tie][axis] - made).sign()
   if more == made { return "-" }
   if axis == 0 and more < 0 { return "downward" }
-  if @ties[tie].has_obstacle and job.moves[tie] == [0, 0] { return "obstacle" }
-  if not @ties[tie].has_room(axis, job.earlier[tie][axis] + more) { return "fixed_point" }
+  found = job.worked.get(tie) else @ties[tie]
+  if found.has_obstacle { return "obstacle" }
+  if not found.has_room(axis, job.earlier[tie][axis] + more) { return "fixed_point" }
   if job.plan_when_stopped is some(plan) and plan[tie][axis] != made { "stopped" } else { "ramp" }
 }
 

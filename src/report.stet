@@ -2,12 +2,13 @@
 import ./geometry { Offset }
 import ./line { Span }
 import ./machine { Machine }
-import ./tie { Tie, is_part_of }
+import ./tie { Tie, is_part_of, is_safe_change, permits }
 
 // What the machine was asked to do. The lists have an item for each tie of the span.
 pub data Job {
   span: Span,
   wanted: List<Offset>,
+  ties: List<Tie>,  // as the machine found them, or will, so without any marks that came too late
   dropped_plan: List<Offset>? = none,  // the moves as they stood when the job was stopped
 }
 
@@ -48,14 +49,45 @@ pub spec fn is_job_of(job: Job, machine: Machine) -> Bool {
     }
 }
 
+// The job knows of every mark that's ahead of the machine, and of none that isn't really there.
+pub spec fn knows_its_ties(job: Job, machine: Machine) -> Bool {
+  job.span.last < machine.ties.size
+    and job.ties.size == job.span.last - job.span.first + 1
+    and every tie in job.span.first..=job.span.last {
+      known = job.ties[tie - job.span.first]
+      is_safe_change(known, machine.ties[tie])
+        and permits(known, machine.lifts.moves[tie], machine.shifts.moves[tie])
+        and (tie < machine.next or known == machine.ties[tie])
+    }
+}
+
+// They differ at most in what they know of the ties from `next` on.
+pub spec fn is_same_job(job: Job, other: Job, next: Int) -> Bool {
+  job.span == other.span
+    and job.wanted == other.wanted
+    and job.dropped_plan == other.dropped_plan
+    and job.ties.size == other.ties.size
+    and every index in 0..job.ties.size {
+      job.span.first + index >= next or job.ties[index] == other.ties[index]
+    }
+}
+
+// A mark that's behind the machine came too late to hold anything back, so the job ignores it.
+pub fn Job.note_marks_ahead(edit self, machine: Machine) {
+  for tie in max(machine.next, @span.first)..@span.last + 1 {
+    @ties[tie - @span.first] = machine.ties[tie]
+  }
+}
+
 pub spec fn is_true_report(report: Report, job: Job, machine: Machine) -> Bool {
   report.rows.size == job.wanted.size
+    and report.rows.size == job.ties.size
     and (report.outcome is :working) == (machine.next < machine.end)
     and every index, row in report.rows {
       row.tie == job.span.first + index
         and row.tie < machine.ties.size
         and has_true_positions(row, job.wanted[index], machine)
-        and has_true_causes(row, machine.ties[row.tie], report.outcome)
+        and has_true_causes(row, job.ties[index], report.outcome)
     }
 }
 
@@ -77,7 +109,7 @@ spec fn has_true_positions(row: Row, wanted: Offset, machine: Machine) -> Bool {
     and after.right - before.right + row.unmade.right == wanted.right
 }
 
-// Every shortfall has a cause, and nothing is blamed that isn't there.
+// Every shortfall has a cause, and nothing is blamed that wasn't there when the machine came.
 spec fn has_true_causes(row: Row, tie: Tie, outcome: Outcome) -> Bool {
   is_obstructed = tie.has_obstacle and row.after.position == row.before.position
   lift = row.after.position.up - tie.origin.up
@@ -108,7 +140,7 @@ spec fn has_true_causes(row: Row, tie: Tie, outcome: Outcome) -> Bool {
 // The job has to be the machine's latest. While it's under way, "after" is what its plan will
 // leave.
 pub fn Report.of(job: Job, machine: Machine) -> Report {
-  proved require is_job_of(job, machine)
+  proved require is_job_of(job, machine) and knows_its_ties(job, machine)
   claim is_true_report(result, job, machine)
 
   before = machine.track_before_job()
@@ -123,8 +155,8 @@ pub fn Report.of(job: Job, machine: Machine) -> Report {
       before: geometry_at(before, tie),
       after: geometry_at(after, tie),
       unmade: wanted.minus(made),
-      lift_cause: lift_cause(machine.ties[tie], after[tie], wanted, planned, made),
-      shift_cause: shift_cause(machine.ties[tie], after[tie], wanted, planned, made),
+      lift_cause: lift_cause(job.ties[index], after[tie], wanted, planned, made),
+      shift_cause: shift_cause(job.ties[index], after[tie], wanted, planned, made),
     }
   })
 
@@ -140,7 +172,7 @@ fn lift_cause(tie: Tie, after: Offset, wanted: Offset, planned: Offset, made: Of
   if made.up == wanted.up { return none }
   if wanted.up < 0 { return :downward }
   is_at_allowance = tie.allowance?.up == after.up - tie.origin.up
-  cause(tie, made, is_at_allowance, is_as_planned: made.up == planned.up)
+  cause(tie, is_at_allowance, is_as_planned: made.up == planned.up)
 }
 
 fn shift_cause(tie: Tie, after: Offset, wanted: Offset, planned: Offset, made: Offset) -> Cause? {
@@ -152,12 +184,11 @@ fn shift_cause(tie: Tie, after: Offset, wanted: Offset, planned: Offset, made: O
     tie.allowance?.left == -total
   }
 
-  cause(tie, made, is_at_allowance, is_as_planned: made.right == planned.right)
+  cause(tie, is_at_allowance, is_as_planned: made.right == planned.right)
 }
 
-fn cause(tie: Tie, made: Offset, is_at_allowance: Bool, is_as_planned: Bool) -> Cause {
-  // A tie that moved in either direction was only marked after the machine had passed it.
-  if tie.has_obstacle and made == Offset {} { return :obstacle }
+fn cause(tie: Tie, is_at_allowance: Bool, is_as_planned: Bool) -> Cause {
+  if tie.has_obstacle { return :obstacle }
   if is_at_allowance { return :fixed_point }
   if is_as_planned { :ramp } else { :stopped }
 }

@@ -10,7 +10,7 @@ fn started(wanted: Offset) -> (Job, Machine) {
     right: 15,
   }))
 
-  job = Job { span: Span { first: 0, last: 8 }, wanted: List.filled(9, wanted) }
+  job = Job { span: Span { first: 0, last: 8 }, wanted: List.filled(9, wanted), ties: machine.ties }
   machine.start(job.span, job.wanted)
   (job, machine)
 }
@@ -49,10 +49,11 @@ test "the plan's report is what the job then leaves" {
 }
 
 test "a cable that's marked behind the machine isn't blamed" {
-  (job, planned) = started(Offset { up: 20 })
-  var machine = planned
+  (asked, planned) = started(Offset { up: 20 })
+  var job = asked, machine = planned
   machine.work(3)
   machine.add_mark(Span { first: 1, last: 1 }, :obstacle)
+  job.note_marks_ahead(machine)
   expect Report.of(job, machine).rows[1].lift_cause == :ramp
 }
 
@@ -60,12 +61,14 @@ test "a cable that's marked behind the machine isn't blamed if the tie was only 
   // The first job uses up the ramp in one direction, so the second only moves tie 1 in the other.
   first = each(Offset { up: 20 }, Offset { right: 20 })
   var machine = Machine(List.filled(3, Offset {}), 10)
-  job = Job { span: Span { first: 0, last: 2 }, wanted: List.filled(3, Offset { up: 5, right: 5 }) }
-  machine.start(job.span, List.filled(3, first))
+  span = Span { first: 0, last: 2 }
+  machine.start(span, List.filled(3, first))
   machine.work(3)
+  var job = Job { span, wanted: List.filled(3, Offset { up: 5, right: 5 }), ties: machine.ties }
   machine.start(job.span, job.wanted)
   machine.work(2)
   machine.add_mark(Span { first: 1, last: 1 }, :obstacle)
+  job.note_marks_ahead(machine)
   row = Report.of(job, machine).rows[1]
   expect names([row.lift_cause, row.shift_cause]) == if first.up > 0 { "ramp -" } else { "- ramp" }
 }

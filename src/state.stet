@@ -5,7 +5,7 @@ import ./geometry { Offset, Tenths }
 import ./line { Span }
 import ./machine { Machine, does_no_harm, has_fullest_lifts, only_runs_out }
 import ./refusal { Refusal }
-import ./report { Job, Report, is_job_of, is_true_report }
+import ./report { Job, Report, is_job_of, is_same_job, is_true_report, knows_its_ties }
 import ./smoothing
 import ./targets { Targets }
 import ./tie { Mark }
@@ -27,6 +27,7 @@ pub type State {
 
   // **Only what was asked for.** However a job is stepped, stopped or tapered afresh.
   claim if @under_way is some(job) { is_job_of(job, @machine) }
+  claim if @under_way is some(job) { knows_its_ties(job, @machine) }
 
   // No command gets round the machine's rules, as it could by replacing the machine.
   claim every method { does_no_harm(old @machine, @machine) }
@@ -45,10 +46,16 @@ pub fn State.new(take machine: Machine) -> State {
 
 // Both have the same job, at the same tie, and the same reports.
 pub spec fn State.has_same_jobs_as(self, other: State) -> Bool {
+  is_same_under_way = match (@under_way, other.under_way) {
+    (some(job), some(other_job)) => is_same_job(job, other_job, @machine.next)
+    (none, none) => true
+    else => false
+  }
+
   @machine.next == other.machine.next
     and @machine.end == other.machine.end
     and @latest_job == other.latest_job
-    and @under_way == other.under_way
+    and is_same_under_way
     and identical(@reports, other.reports)
 }
 
@@ -64,6 +71,7 @@ pub spec fn State.keeps_reports_of(self, before: State) -> Bool {
 
 pub fn State.add_mark(edit self, span: Span, mark: Mark) {
   @machine.edit_value(machine => machine.add_mark(span, mark))
+  if edit @under_way is some(current) { current.edit_value(job => job.note_marks_ahead(@machine)) }
 }
 
 // Starts a job that brings the track toward its targets.
@@ -98,7 +106,7 @@ fn State.start_job(edit self, span: Span, aims: [Offset]) {
   wanted = List.filled_by(aims.size, index => aims[index].minus(track[span.first + index]))
   @machine.edit_value(machine => machine.start(span, wanted))
   @latest_job += 1
-  @under_way = Frozen.of(Job { span, wanted })
+  @under_way = Frozen.of(Job { span, wanted, ties: @machine.ties[span.first..=span.last] })
 }
 
 // Works this many ties, or as many as the job has left.
