@@ -31,7 +31,11 @@ pub fn run(edit state: State, command: Command) -> Text {
     identical(state.targets, old state.targets)
   }
 
-  claim if succeeds and command is :target(tie, position) { state.targets.get(tie) == position }
+  claim if succeeds and command is :target(tie, position) {
+    state.targets.get(tie) == position and every other: Size {
+      other == tie or state.targets.get(other) == (old state.targets).get(other)
+    }
+  }
 
   // **Marks.** One that's acknowledged is on every tie that it names.
   claim if command is :mark(span, mark) {
@@ -51,6 +55,13 @@ pub fn run(edit state: State, command: Command) -> Text {
     }
   }
 
+  claim if succeeds and command is :plan(span) { (old state.targets).aims(span) returns _ }
+
+  // A new job never takes the place of one that's under way, and has the next number.
+  claim if succeeds and command is :plan(_) | :smooth(..) {
+    not old state.machine.is_working() and state.latest_job == old state.latest_job + 1
+  }
+
   claim if succeeds and command is :smooth(span, raise) {
     state.is_planned_for(span, smoothing.aims((old state.machine).track(), span, raise))
   }
@@ -61,6 +72,18 @@ pub fn run(edit state: State, command: Command) -> Text {
     is_worked(old state.machine, state.machine)
       and result == ok(progress(state), work_rows(state.machine, old state.machine.next))
       and state.is_accounted_for(old state)
+  }
+
+  // A request only drives the job that it names, and only while that's under way.
+  claim if succeeds and command is :step(job, _) | :stop(job) {
+    job == old state.latest_job and old state.machine.is_working()
+  }
+
+  // Stepping leaves the plan alone, so a report's "after" is what the job goes on to leave.
+  claim if command is :step(..) {
+    state.machine.lifts == old state.machine.lifts
+      and state.machine.shifts == old state.machine.shifts
+      and state.machine.end == old state.machine.end
   }
 
   // A job that's under way can always be stepped.
