@@ -71,7 +71,7 @@ pub fn run(edit state: State, command: Command) -> Text {
   claim if succeeds and command is :step(..) | :stop(_) {
     is_worked(old state.machine, state.machine)
       and result == ok(progress(state), work_rows(state.machine, old state.machine.next))
-      and state.is_accounted_for(old state)
+      and state.is_accounted_for(old state, if command is :stop(_) { :stopped } else { :finished })
   }
 
   // A request only drives the job that it names, and only while that's under way.

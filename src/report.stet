@@ -9,7 +9,6 @@ pub data Job {
   span: Span,
   wanted: List<Offset>,
   ties: List<Tie>,  // as the machine found them, or will, so without any marks that came too late
-  dropped_plan: List<Offset>? = none,  // the moves as they stood when the job was stopped
 }
 
 pub type Outcome = working | finished | stopped
@@ -65,7 +64,6 @@ pub spec fn knows_its_ties(job: Job, machine: Machine) -> Bool {
 pub spec fn is_same_job(job: Job, other: Job, next: Int) -> Bool {
   job.span == other.span
     and job.wanted == other.wanted
-    and job.dropped_plan == other.dropped_plan
     and job.ties.size == other.ties.size
     and every index in 0..job.ties.size {
       job.span.first + index >= next or job.ties[index] == other.ties[index]
@@ -138,8 +136,8 @@ spec fn has_true_causes(row: Row, tie: Tie, outcome: Outcome) -> Bool {
 }
 
 // The job has to be the machine's latest. While it's under way, "after" is what its plan will
-// leave.
-pub fn Report.of(job: Job, machine: Machine) -> Report {
+// leave. If it was stopped, `dropped_plan` has the span's moves as they stood then.
+pub fn Report.of(job: Job, machine: Machine, dropped_plan: List<Offset>? = none) -> Report {
   proved require is_job_of(job, machine) and knows_its_ties(job, machine)
   claim is_true_report(result, job, machine)
 
@@ -149,7 +147,7 @@ pub fn Report.of(job: Job, machine: Machine) -> Report {
     tie = job.span.first + index
     wanted = job.wanted[index]
     made = machine.move_at(tie)
-    planned = if job.dropped_plan is some(plan) { plan[index] } else { made }
+    planned = if dropped_plan is some(plan) { plan[index] } else { made }
     Row {
       tie,
       before: geometry_at(before, tie),
@@ -161,7 +159,7 @@ pub fn Report.of(job: Job, machine: Machine) -> Report {
   })
 
   if machine.is_working() { return Report { outcome: :working, rows } }
-  Report { outcome: if job.dropped_plan is none { :finished } else { :stopped }, rows }
+  Report { outcome: if dropped_plan is none { :finished } else { :stopped }, rows }
 }
 
 fn geometry_at(track: [Offset], tie: Size) -> Geometry {

@@ -5,7 +5,7 @@ import ./geometry { Offset, Tenths }
 import ./line { Span }
 import ./machine { Machine, does_no_harm, has_fullest_lifts, only_runs_out }
 import ./refusal { Refusal }
-import ./report { Job, Report, is_job_of, is_same_job, is_true_report, knows_its_ties }
+import ./report { Job, Outcome, Report, is_job_of, is_same_job, is_true_report, knows_its_ties }
 import ./smoothing
 import ./targets { Targets }
 import ./tie { Mark }
@@ -116,7 +116,7 @@ pub fn State.step(edit self, job: Int, ties: Size) {
     @machine.next == min(old @machine.next + ties, old @machine.end)
   }
 
-  claim if succeeds { @is_accounted_for(old self) }
+  claim if succeeds { @is_accounted_for(old self, :finished) }
 
   @check_under_way(job)
   @machine.edit_value(machine => machine.work(ties))
@@ -128,39 +128,40 @@ pub fn State.stop(edit self, job: Int) {
   // **Stopping.** A job can be stopped at any tie.
   claim succeeds == (old self).is_under_way(job)
   claim if succeeds {
-    @machine.next == @machine.end and @is_accounted_for(old self)
+    @machine.next == @machine.end and @is_accounted_for(old self, :stopped)
   }
 
   claim if succeeds { only_runs_out(@machine, old @machine.next) }
 
   @check_under_way(job)
-  edit current = @under_way else panic("the machine is working")
+  current = @under_way else panic("the machine is working")
   plan = List.filled_by(current.wanted.size, index => @machine.move_at(current.span.first + index))
-  current.edit_value(stopped => { stopped.dropped_plan = plan })
   @machine.edit_value(machine => {
     machine.cut_short()
     machine.work(machine.ties.size)
   })
 
-  @file_report()
+  @file_report(dropped_plan: plan)
 }
 
-// The job that was under way is still as it was asked for, or else its true report has been filed.
-pub spec fn State.is_accounted_for(self, before: State) -> Bool {
+// The job that was under way is still as it was asked for, or else its true report has been filed
+// with this outcome.
+pub spec fn State.is_accounted_for(self, before: State, outcome: Outcome) -> Bool {
   job = before.under_way else return false
   if @latest_job != before.latest_job { return false }
   if @machine.next < @machine.end { return @under_way == before.under_way }
   @under_way is none
     and is_job_of(job, @machine)
     and @reports.get(@latest_job) is some(report)
+    and report.outcome == outcome
     and is_true_report(report, job, @machine)
 }
 
-fn State.file_report(edit self) {
+fn State.file_report(edit self, dropped_plan: List<Offset>? = none) {
   proved require not @machine.is_working()
 
   job = @under_way.take() else panic("a job has just ended")
-  @reports.put(@latest_job, Report.of(job, @machine))
+  @reports.put(@latest_job, Report.of(job, @machine, dropped_plan))
   @reports.remove(@latest_job - kept_reports)
 }
 
