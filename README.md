@@ -73,7 +73,8 @@ These hold for every sequence of commands. Nothing but a command can change the 
 **Commands**
 - A command that's refused changes nothing.
 - A mark that's acknowledged is put on every tie that it names, and on no other, and restricts no more than it says. Between jobs, a mark on the line is only refused if it's a fixed point that a tie is already beyond.
-- TARGET and FORGET leave the track, the marks and the jobs alone, and no other command changes a target.
+- TARGET and FORGET leave the track, the marks and the jobs alone, and no other command changes a target. TARGET only changes the one that it names.
+- A job only starts when none is under way, and gets the next number. STEP and STOP only drive the job that they name, and STEP never changes its plan.
 - When a job is planned, no other plan within these rules would lift any tie further.
 - A job that's under way is never refused a step or a stop. It's over after a stop, whose run-out falls as fast as the limit allows, and goes no further.
 - Once it has been read, a STOP or a mark always reaches the machine, and never waits for memory.
@@ -82,7 +83,7 @@ These hold for every sequence of commands. Nothing but a command can change the 
 **Reports**
 - A report has a row for each tie of its job, with where the tie lay before, and where the job has left it or will leave it. What was made and what's `unmade` add up to the correction that was wanted.
 - Each shortfall has a cause. It's `downward` just when the tie was wanted lower, `obstacle` only at a marked tie that didn't move, and `fixed_point` only where the allowance is used up. A mark that came after the machine had passed is never blamed. It's never `stopped` in a job that finished.
-- Once a job has ended, its report is never rewritten.
+- Once a job has ended, its report says truly whether it finished or was stopped, and is never rewritten.
 
 ## Where the proofs stop
 They begin with a request that has been parsed, and end with the values in its reply. They're about calls that return. Overflow and indexes are checked at run time, and a panic ends one connection, and leaves the machine as it was. A server that has no room for another connection turns it away with `full`, whatever it came to ask. The machine then waits where it is.

@@ -35,7 +35,7 @@ const rear_wheel = 8
 const front_wheel = 16
 
 // Where the straight reference between the machine's wheels passes a tie. Beyond either end of the
-// line, the track is taken to run straight on from its last tie.
+// line, a wheel is taken to be level and in line with the last tie.
 pub fn reference(track: [Offset], tie: Size) -> Offset {
   require tie < track.size
 
