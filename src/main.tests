@@ -145,6 +145,53 @@ test "a mark that's made behind the machine isn't blamed for what the ramp held 
   })
 }
 
+// A fresh server with the default options, where ties 100 to 300 are wanted at 10 mm up.
+fn with_targets(scenario: fn()) {
+  with_options([], () => {
+    send_all(["TARGET 100 10 0", "TARGET 300 10 0"])
+    scenario()
+  })
+}
+
+// Job 1 is working toward those targets, and its next tie is 200.
+fn with_job_under_way(scenario: fn()) {
+  with_targets(() => {
+    send_all(["PLAN 100 300", "STEP 1 100"])
+    scenario()
+  })
+}
+
+fn send_all(requests: [Str]) {
+  for request in requests { expect send("a", request).starts_with("OK ") }
+}
+
+test "a cable that's found just ahead keeps the tools out of a stop's run-out" {
+  with_job_under_way(() => {
+    expect send("a", "OBSTACLE 205 205") == "OK 0"
+    run_out = send("a", "STOP 1")
+    expect run_out.starts_with("OK 24 ")
+    expect run_out.lines()[5..=7].join("\n") == """
+      tie=204 move=19.2,0.0 tools=plunged
+      tie=205 move=18.2,0.0 tools=raised
+      tie=206 move=17.2,0.0 tools=plunged
+      """
+    expect send("a", "MEASURE 205 205")
+      == "OK 1\ntie=205 at=5.3,0.1 bump=1.9,0.6 moved=18.2,0.0 plunges=0 obstacle=yes"
+  })
+}
+
+test "a cable that's marked in good time leaves no dip in the track" {
+  with_targets(() => {
+    send_all(["OBSTACLE 100 100", "OBSTACLE 200 200", "PLAN 100 300", "STEP 1 201"])
+    report = send("a", "REPORT 1")
+    expect report.lines()[0]
+      == "OK 201 job=1 outcome=finished ties_short=38 mean_bump_before=1.0,0.8 mean_bump_after=1.0,0.2 worst_bump_before=3.6,2.9 worst_bump_after=6.6,2.7"
+    expect report.lines()[1].ends_with(" unmade=18.2,-4.0 why=ramp,ramp")
+    expect report.lines()[101]
+      == "tie=200 before=-14.1,-0.6 after=10.0,0.0 bump_before=0.6,1.1 bump_after=0.0,0.0"
+  })
+}
+
 test "track can be smoothed without any targets" {
   with_server(() => {
     expect send("a", "SMOOTH 0 200 5").starts_with("ERR off_line ")
