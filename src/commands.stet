@@ -46,6 +46,13 @@ pub fn run(edit state: State, command: Command) -> Text {
     }
   }
 
+  // **Obstacles.** One that's on the line is taken wherever the machine is, and changes no move.
+  claim if command is :mark(span, :obstacle) and span.last < old state.machine.ties.size {
+    succeeds
+      and state.machine.lifts == old state.machine.lifts
+      and state.machine.shifts == old state.machine.shifts
+  }
+
   // **Plans.** Between jobs, one that has its aims is accepted, and is planned toward those.
   claim if command is :plan(span) and (old state.targets).aims(span) returns aims {
     if old state.machine.is_working() {

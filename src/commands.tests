@@ -207,6 +207,23 @@ test "whatever callers ask for, the rules hold" (seed: u8, ramp: RampLimit, acti
   expect before_job is none
 }
 
+test "obstacles make no difference to where the track goes" (
+  seed: u8,
+  ramp: RampLimit,
+  actions: List<Action>,
+) {
+  var state = State(Machine(line.make_up(seed, ties), ramp))
+  for tie in [0, ties - 1] { _ = ask(edit state, "TARGET {tie} 3 0") }
+
+  var never_told = copy state
+  for action in with_a_job(actions) {
+    request = action.request(state.latest_job)
+    is_accepted = ask(edit state, request) is not none
+    expect is_accepted == (action is :obstacle(_) or ask(edit never_told, request) is not none)
+    expect state.machine.track() == never_told.machine.track()
+  }
+}
+
 fn with_a_job(actions: [Action]) -> List<Action> {
   opening: List<Action> = [:plan(0, 0), :step(5)]
   closing: List<Action> = [:stop]
