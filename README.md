@@ -51,14 +51,14 @@ Ties are numbered from 0, and `first last` includes both. Distances are millimet
 | `TARGET tie up right` | Sets the position that's wanted at a tie. Ties between two targets aim for the straight line that joins them. |
 | `FORGET first last` | Removes targets. |
 | `FIX first last up left right` | Marks a fixed point, such as a bridge or a platform. These ties may move no further than this from where they lay when the server started. |
-| `OBSTACLE first last` | Marks cables or the like. These ties won't be tamped or moved. |
+| `OBSTACLE first last` | Marks cables or the like, wherever the machine is. The tools stay out of these ties from then on, but the ties still move with the rails. To hold one still, use `FIX first last 0 0 0`. |
 | `PLAN first last` | Starts a job toward the targets, and gives its number. The job has to lie between two targets. |
 | `SMOOTH first last raise` | Starts a job that needs no targets. Each tie aims for the line between the wheels, plus `raise`, which helps to level out humps. |
 | `STEP job [ties]` | Advances by one tie, or by this many, up to the job's end. |
 | `STOP job` | Ends the job early. The machine goes on just far enough to ramp down. |
 | `REPORT job` | Gives each tie's position and bump before and after. Until the job ends, "after" is what its plan will leave. |
 
-Where a correction falls short, its row has `unmade`, and `why` for the lift and the shift: `downward`, `obstacle`, `fixed_point`, `ramp`, `stopped`, or `-` if that part was made.
+Where a correction falls short, its row has `unmade`, and `why` for the lift and the shift: `downward`, `fixed_point`, `ramp`, `stopped`, or `-` if that part was made.
 
 ## What's proved
 These hold for every sequence of commands. Nothing but a command can change the state, and one that's acknowledged has been carried out just as it was read.
@@ -66,7 +66,7 @@ These hold for every sequence of commands. Nothing but a command can change the 
 **The track**
 - No tie is ever lowered.
 - No tie is ever beyond its allowance, and an allowance is never widened or lost.
-- Once a tie is marked with an obstacle, it stays marked, it's never moved and the tools never plunge there.
+- An obstacle on the line is always accepted, wherever the machine is, and leaves the plan as it was. Its ties stay marked, and the tools never plunge there again.
 - When a job has ended, early or not, neighboring ties' moves differ by no more than the ramp limit that the server was started with. That goes for the job's own moves, and for the total of all jobs.
 - No tie moves further than the correction that was wanted for it, or the other way, or at all if it's outside the job. That correction is the tie's aim, less where it lay when the job was planned.
 
@@ -82,7 +82,7 @@ These hold for every sequence of commands. Nothing but a command can change the 
 
 **Reports**
 - A report has a row for each tie of its job, with where the tie lay before, and where the job has left it or will leave it. What was made and what's `unmade` add up to the correction that was wanted.
-- Each shortfall has a cause. It's `downward` just when the tie was wanted lower, `obstacle` only at a marked tie that didn't move, and `fixed_point` only where the allowance is used up. A mark that came after the machine had passed is never blamed. It's never `stopped` in a job that finished.
+- Each shortfall has a cause. It's `downward` just when the tie was wanted lower, and `fixed_point` only where the allowance is used up. A mark that came after the machine had passed is never blamed. It's never `stopped` in a job that finished.
 - Once a job has ended, its report says truly whether it finished or was stopped, and is never rewritten.
 
 ## Where the proofs stop
@@ -93,6 +93,7 @@ They begin with a request that has been parsed, and end with the values in its r
 - Finding each tie's aim, from the targets or by smoothing, and which targets FORGET removes.
 - The made-up line, bumps, and a report's `ties_short` and summary of bumps.
 - That shifts are as full as they can be, and that a mark during a job is only refused when it has to be, and takes no more from the job than it must.
+- That an obstacle takes nothing from the shifts of a job that's planned later.
 - Whether a shortfall is put down to `ramp` or to `stopped`, and that the last 20 reports stay on hand.
 - That a job is only started if there's enough memory to end it.
 - Callers who act at once, and connections that are cut off or silent.

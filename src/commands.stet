@@ -176,8 +176,9 @@ fn work_rows(machine: Machine, from: Size) -> List<Text> {
   }
 
   List.filled_by(machine.next - from, index => {
-    move = machine.move_at(from + index)
-    work_row(from + index, move, has_plunged: move != Offset {})
+    tie = from + index
+    move = machine.move_at(tie)
+    work_row(tie, move, has_plunged: machine.ties[tie].takes_plunge(move))
   })
 }
 

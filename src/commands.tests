@@ -84,7 +84,6 @@ fn expect_mark_honored(mark: Action, origin: [Text], before: [Text], after: [Tex
     for tie in stretch.first..=stretch.last() {
       expect field(after[tie], "obstacle") == "yes"
       expect field(after[tie], "plunges") == field(before[tie], "plunges")
-      expect pair(after[tie], "at") == pair(before[tie], "at")
     }
   }
 

@@ -35,7 +35,7 @@ pub type Machine {
   // **Ramps.** However a job ended, the track has no ramp that's steeper than the limit.
   claim if @next == @end { has_gentle_ramps(@ties, @lifts.ramp) }
 
-  // **No harm to any tie.** Nothing lowers one, disturbs an obstacle, or loosens a mark.
+  // **No harm to any tie.** Nothing lowers one, plunges at an obstacle, or loosens a mark.
   claim every method { does_no_harm(old self, self) }
 
   // Once a job has been planned, its moves can only shrink.
@@ -212,11 +212,13 @@ pub fn Machine.cut_short(edit self) {
   while @end > @next and @lifts.moves[@end - 1] == 0 and @shifts.moves[@end - 1] == 0 { @end -= 1 }
 }
 
-// Marks some ties. If a job is under way, the rest of it is tapered afresh to respect the mark.
+// Marks some ties. If a job is under way, the rest of it is tapered afresh to respect a fixed
+// point.
 pub fn Machine.add_mark(edit self, span: Span, mark: Mark) {
   claim @next == old @next and @end == old @end
   claim if fails { self == old self } else { is_marked(old self, self, span, mark) }
   claim if must_accept(old self, span, mark) { succeeds }
+  claim if mark is :obstacle { @lifts == old @lifts and @shifts == old @shifts }
 
   @check_on_line(span)
   ties = with_mark(@ties, span, mark)
@@ -249,10 +251,12 @@ pub spec fn is_marked(before: Machine, after: Machine, span: Span, mark: Mark) -
     }
 }
 
-// Between jobs, a mark can go anywhere on the line, unless a tie is already beyond its allowance.
+// An obstacle can go anywhere on the line. Between jobs, so can a fixed point, unless a tie is
+// already beyond its allowance.
 pub spec fn must_accept(machine: Machine, span: Span, mark: Mark) -> Bool {
-  if machine.next < machine.end or span.last >= machine.ties.size { return false }
+  if span.last >= machine.ties.size { return false }
   :fixed_point(allowance) = mark else return true
+  if machine.next < machine.end { return false }
   every tie in span.first..=span.last { allowance.covers(machine.ties[tie].moved) }
 }
 

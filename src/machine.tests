@@ -90,10 +90,12 @@ fn allowing(up: Size, left: Size, right: Size) -> Mark {
   :fixed_point(tie.Allowance { up, left, right })
 }
 
-test "a job tapers down to a bridge's allowance, and to nothing at a cable" {
+const held_still: Mark = allowing(up: 0, left: 0, right: 0)
+
+test "a job tapers down to a bridge's allowance, and to nothing at a tie that's held still" {
   var machine = on_straight_track(14)
   machine.add_mark(Span { first: 4, last: 5 }, allowing(up: 15, left: 5, right: 99))
-  machine.add_mark(only(10), :obstacle)
+  machine.add_mark(only(10), held_still)
   machine.start_evenly(0, 13, Offset { up: 40, right: -20 })
   machine.finish()
   expect machine.levels() == [0, 10, 20, 25, 15, 15, 25, 30, 20, 10, 0, 10, 10, 0]
@@ -101,16 +103,26 @@ test "a job tapers down to a bridge's allowance, and to nothing at a cable" {
   expect machine.ties[10].plunges == 0
 }
 
-test "a cable that's found during a job is avoided if there's room to ramp down" {
+test "a tie can be held still during a job if there's room to ramp down" {
   var machine = on_straight_track(12)
   machine.start_evenly(0, 11, Offset { up: 30 })
   for _ in 0..4 { machine.advance() }
 
-  expect machine.add_mark(only(each(4, 5)), :obstacle) fails :too_close
-  machine.add_mark(only(6), :obstacle)
+  expect machine.add_mark(only(each(4, 5)), held_still) fails :too_close
+  machine.add_mark(only(6), held_still)
   machine.add_mark(only(3), :obstacle)  // This one is behind the machine.
   machine.finish()
   expect machine.levels() == [0, 10, 20, 30, 20, 10, 0, 10, 20, 20, 10, 0]
+}
+
+test "a cable at the very next tie is taken, and the job goes on over it with the tools raised" {
+  var machine = on_straight_track(9)
+  machine.start_evenly(0, 8, Offset { up: 30 })
+  machine.work(4)
+  machine.add_mark(Span { first: 3, last: 5 }, :obstacle)
+  machine.finish()
+  expect machine.levels() == [0, 10, 20, 30, 30, 30, 20, 10, 0]
+  expect machine.ties.map(tie => tie.plunges) == [0, 1, 1, 1, 0, 0, 1, 1, 0]
 }
 
 test "a shift can be too close to a new platform, as a lift can" {

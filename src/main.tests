@@ -246,18 +246,31 @@ test "callers who step at once each get a different tie" {
   })
 }
 
-test "a cable that's marked as another caller steps is either refused or avoided" {
+test "a cable that's marked ahead as another caller steps is always avoided" {
   with_server(() => {
     plan_a_lift("a")
     requests = ["STEP 1 6", "OBSTACLE 57 57"]
+    replies = simulate(only: [], () => tasks.map(requests, request => send(request, request)))
+    expect replies[1] == "OK 0"
+    expect send("a", "STEP 1 999").starts_with("OK 5 ")
+
+    tie = send("a", "MEASURE 57 57")
+    expect tie.contains("moved=3.0,0.0 plunges=0") and tie.ends_with("obstacle=yes")
+  })
+}
+
+test "a fixed point that's marked as another caller steps is either refused or honored" {
+  with_server(() => {
+    plan_a_lift("a")
+    requests = ["STEP 1 6", "FIX 57 57 0 0 0"]
     replies = simulate(only: [], () => tasks.map(requests, request => send(request, request)))
     expect send("a", "STEP 1 999").starts_with("OK 5 ")
 
     tie = send("a", "MEASURE 57 57")
     if replies[1] == "OK 0" {
-      expect tie.contains("moved=0.0,0.0 plunges=0") and tie.ends_with("obstacle=yes")
+      expect tie.ends_with("moved=0.0,0.0 plunges=0 allowance=0.0,0.0,0.0")
     } else {
-      expect replies[1].starts_with("ERR too_close ") and not tie.contains("obstacle")
+      expect replies[1].starts_with("ERR too_close ") and tie.ends_with("allowance=99.0,0.0,0.0")
     }
   })
 }

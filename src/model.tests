@@ -89,10 +89,7 @@ fn Model.carry_out(edit self, request: Request) -> Text {
       for tie in @stretch(first, last) { @ties[tie].fix([up, left, right]) }
       @taper_afresh()
     }
-    :obstacle(first, last) => {
-      for tie in @stretch(first, last) { @ties[tie].has_obstacle = true }
-      @taper_afresh()
-    }
+    :obstacle(first, last) => for tie in @stretch(first, last) { @ties[tie].has_obstacle = true }
     :plan(first, last) => return @start(first, @stretch(first, last).map(tie => @aim(tie)))
     :smooth(first, last, raise) => {
       var track = @track()
@@ -205,9 +202,7 @@ fn Model.is_safe(self, job: Job, axis: Int, from: Int, first_move: Int) -> Bool 
   while move != 0 {
     most = job.moves[tie][axis]
     if move * most < 0 or move.abs() > most.abs() or (axis == 0 and move < 0) { return false }
-    if @ties[tie].has_obstacle or not @ties[tie].has_room(axis, job.earlier[tie][axis] + move) {
-      return false
-    }
+    if not @ties[tie].has_room(axis, job.earlier[tie][axis] + move) { return false }
 
     tie += 1
     move = @least_move(job, axis, tie, move)
@@ -259,10 +254,9 @@ fn Model.work(edit self, goal: Int, last: Int) -> Text {
     move = job.moves[tie]
     job.worked[tie] = @ties[tie]
     @ties[tie].moved = plus(@ties[tie].moved, move)
-    if move != [0, 0] { @ties[tie].plunges += 1 }
-    rows.push(
-      "tie={tie} move={pair(move)} tools={if move == [0, 0] { "raised" } else { "plunged" }}"
-    )
+    tools = if move == [0, 0] or @ties[tie].has_obstacle { "raised" } else { "plunged" }
+    if tools == "plunged" { @ties[tie].plunges += 1 }
+    rows.push("tie={tie} move={pair(move)} tools={tools}")
   }
 
   @next = goal
@@ -315,7 +309,6 @@ fn Model.why(self, job: Job, axis: Int, tie: Int) -> Text {
   if more == made { return "-" }
   if axis == 0 and more < 0 { return "downward" }
   found = job.worked.get(tie) else @ties[tie]
-  if found.has_obstacle { return "obstacle" }
   if not found.has_room(axis, job.earlier[tie][axis] + more) { return "fixed_point" }
   if job.plan_when_stopped is some(plan) and plan[tie][axis] != made { "stopped" } else { "ramp" }
 }

@@ -16,7 +16,6 @@ pub type Outcome = working | finished | stopped
 // Why a correction wasn't made in full.
 pub type Cause =
   | downward     // The tie is above where it's wanted, and the machine can't lower it.
-  | obstacle     // The tie has an obstacle.
   | fixed_point  // The tie has used all of its allowance.
   | ramp         // The tie is on a taper toward the job's end, or toward a tie that moves less.
   | stopped      // The job was ended early.
@@ -109,16 +108,14 @@ spec fn has_true_positions(row: Row, wanted: Offset, machine: Machine) -> Bool {
 
 // Every shortfall has a cause, and nothing is blamed that wasn't there when the machine came.
 spec fn has_true_causes(row: Row, tie: Tie, outcome: Outcome) -> Bool {
-  is_obstructed = tie.has_obstacle and row.after.position == row.before.position
   lift = row.after.position.up - tie.origin.up
   shift = row.after.position.right - tie.origin.right
   is_lift_true = match row.lift_cause {
     none => row.unmade.up == 0
     some(:downward) => row.unmade.up < 0
-    some(:obstacle) => row.unmade.up > 0 and is_obstructed
     some(:fixed_point) => row.unmade.up > 0 and tie.allowance?.up == lift
     some(:stopped) => row.unmade.up > 0 and outcome is not :finished
-    some(:ramp) => row.unmade.up > 0 and not is_obstructed and tie.allowance?.up != lift
+    some(:ramp) => row.unmade.up > 0 and tie.allowance?.up != lift
   }
 
   is_at_side = tie.allowance is some(allowance)
@@ -126,10 +123,9 @@ spec fn has_true_causes(row: Row, tie: Tie, outcome: Outcome) -> Bool {
   is_shift_true = match row.shift_cause {
     none => row.unmade.right == 0
     some(:downward) => false
-    some(:obstacle) => row.unmade.right != 0 and is_obstructed
     some(:fixed_point) => row.unmade.right != 0 and is_at_side
     some(:stopped) => row.unmade.right != 0 and outcome is not :finished
-    some(:ramp) => row.unmade.right != 0 and not is_obstructed and not is_at_side
+    some(:ramp) => row.unmade.right != 0 and not is_at_side
   }
 
   is_lift_true and is_shift_true
@@ -170,7 +166,7 @@ fn lift_cause(tie: Tie, after: Offset, wanted: Offset, planned: Offset, made: Of
   if made.up == wanted.up { return none }
   if wanted.up < 0 { return :downward }
   is_at_allowance = tie.allowance?.up == after.up - tie.origin.up
-  cause(tie, is_at_allowance, is_as_planned: made.up == planned.up)
+  cause(is_at_allowance, is_as_planned: made.up == planned.up)
 }
 
 fn shift_cause(tie: Tie, after: Offset, wanted: Offset, planned: Offset, made: Offset) -> Cause? {
@@ -182,11 +178,10 @@ fn shift_cause(tie: Tie, after: Offset, wanted: Offset, planned: Offset, made: O
     tie.allowance?.left == -total
   }
 
-  cause(tie, is_at_allowance, is_as_planned: made.right == planned.right)
+  cause(is_at_allowance, is_as_planned: made.right == planned.right)
 }
 
-fn cause(tie: Tie, is_at_allowance: Bool, is_as_planned: Bool) -> Cause {
-  if tie.has_obstacle { return :obstacle }
+fn cause(is_at_allowance: Bool, is_as_planned: Bool) -> Cause {
   if is_at_allowance { return :fixed_point }
   if is_as_planned { :ramp } else { :stopped }
 }

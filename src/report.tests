@@ -1,9 +1,11 @@
 import ./tie { Allowance }
 
-// Starts a job on 9 ties of straight track, with a cable at tie 6 and a platform at ties 2 and 3.
+// Starts a job on 9 ties of straight track, with a platform at ties 2 and 3, a cable at ties 5 and
+// 6, and tie 6 held still.
 fn started(wanted: Offset) -> (Job, Machine) {
   var machine = Machine(List.filled(9, Offset { up: -7, right: 3 }), 10)
-  machine.add_mark(Span { first: 6, last: 6 }, :obstacle)
+  machine.add_mark(Span { first: 5, last: 6 }, :obstacle)
+  machine.add_mark(Span { first: 6, last: 6 }, :fixed_point(Allowance { up: 0, left: 0, right: 0 }))
   machine.add_mark(Span { first: 2, last: 3 }, :fixed_point(Allowance {
     up: 12,
     left: 0,
@@ -22,8 +24,9 @@ test "each correction that isn't made has its size and its cause" {
   report = Report.of(job, machine)
   expect report.rows.map(row => row.unmade.up) == [20, 10, 8, 8, 0, 10, 20, 10, 20]
   expect names(report.rows.map(row => row.lift_cause))
-    == "ramp ramp fixed_point fixed_point - ramp obstacle ramp ramp"
-  expect names(report.rows.map(row => row.shift_cause)) == "ramp ramp - - - ramp obstacle ramp ramp"
+    == "ramp ramp fixed_point fixed_point - ramp fixed_point ramp ramp"
+  expect names(report.rows.map(row => row.shift_cause))
+    == "ramp ramp - - - ramp fixed_point ramp ramp"
   expect report.ties_short() == 8
 }
 
@@ -32,7 +35,7 @@ test "a platform is only blamed for a shift toward it, and lowering is never mad
   rows = Report.of(job, machine).rows
   expect rows.all(row => row.lift_cause == :downward and row.unmade.up == -1)
   expect names(rows.map(row => row.shift_cause))
-    == "ramp - fixed_point fixed_point - - obstacle - ramp"
+    == "ramp - fixed_point fixed_point - - fixed_point - ramp"
 }
 
 test "the plan's report is what the job then leaves" {

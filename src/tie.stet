@@ -28,9 +28,8 @@ pub spec fn is_safe_change(before: Tie, after: Tie) -> Bool {
   // **Never downward.**
   after.origin == before.origin
     and after.moved.up >= before.moved.up
-    // **Obstacles.** The tools stay out, the tie stays put, and the mark stays on.
-    and (not before.has_obstacle
-      or (after.has_obstacle and after.plunges == before.plunges and after.moved == before.moved))
+    // **Obstacles.** The tools stay out, and the mark stays on.
+    and (not before.has_obstacle or (after.has_obstacle and after.plunges == before.plunges))
     and is_no_wider(after.allowance, before.allowance)
 }
 
@@ -45,7 +44,6 @@ pub fn Tie.new(origin: Offset) -> Tie { Tie { origin } }
 pub fn Tie.position(self) -> Offset { @origin.plus(@moved) }
 
 pub spec fn permits(tie: Tie, lift: Int, shift: Int) -> Bool {
-  if tie.has_obstacle { return lift == 0 and shift == 0 }
   allowance = tie.allowance else return lift >= 0
   0 <= lift <= allowance.up - tie.moved.up
     and -allowance.left <= tie.moved.right + shift <= allowance.right
@@ -60,7 +58,6 @@ pub fn Tie.limit(self, wanted: Offset) -> Offset {
   claim is_part_of(result.up, wanted.up) and is_part_of(result.right, wanted.right)
   claim if permits(self, wanted.up, wanted.right) { result == wanted }
 
-  if @has_obstacle { return Offset {} }
   lift = max(wanted.up, 0)
   allowance = @allowance else return Offset { up: lift, right: wanted.right }
   Offset {
@@ -69,23 +66,28 @@ pub fn Tie.limit(self, wanted: Offset) -> Offset {
   }
 }
 
-// The tie has had this move, with one plunge unless there was nothing to do, and keeps its marks.
+// The tie has had this move, and keeps its marks. The tools plunged once, unless there was nothing
+// to do or an obstacle was in the way.
 pub spec fn is_tamped(before: Tie, after: Tie, lift: Int, shift: Int) -> Bool {
+  are_tools_raised = (lift == 0 and shift == 0) or before.has_obstacle
   after.moved.up == before.moved.up + lift
     and after.moved.right == before.moved.right + shift
-    and after.plunges == before.plunges + (if lift == 0 and shift == 0 { 0 } else { 1 })
+    and after.plunges == before.plunges + (if are_tools_raised { 0 } else { 1 })
     and after.allowance == before.allowance
     and after.has_obstacle == before.has_obstacle
 }
 
-// Moves the tie, and plunges the tools to pack it there. They stay up if there's no move to make.
+// Whether the tools plunge to pack the tie after this move. At an obstacle, the tie goes with the
+// rails and the tools skip it.
+pub fn Tie.takes_plunge(self, move: Offset) -> Bool { move != Offset {} and not @has_obstacle }
+
+// Moves the tie, and packs it there if the tools may.
 pub fn Tie.tamp(edit self, move: Offset) {
   proved require permits(self, move.up, move.right)
   claim is_tamped(old self, self, move.up, move.right)
 
-  if move == Offset {} { return }
+  if @takes_plunge(move) { @plunges += 1 }
   @moved = @moved.plus(move)
-  @plunges += 1
 }
 
 // A fixed point can't be put on a tie that has already been moved further than it allows.

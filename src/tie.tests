@@ -12,10 +12,10 @@ test "a free tie takes any move but a downward one" {
   expect marked([]).limit(Offset { up: -1, right: 4 }) == Offset { up: 0, right: 4 }
 }
 
-test "a tie with an obstacle takes no move, and no plunge" (wanted: Offset) {
+test "a tie with an obstacle moves like any other, but takes no plunge" (wanted: Offset) {
   var tie = marked([:obstacle])
   tie.tamp(tie.limit(wanted))
-  expect tie.position() == Offset { up: -100, right: 20 } and tie.plunges == 0
+  expect tie.moved == marked([]).limit(wanted) and tie.plunges == 0
 }
 
 test "an allowance is shared by all the moves, and sending it again doesn't renew it" {

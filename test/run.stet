@@ -12,10 +12,10 @@ fn work_the_whole_line(edit connection: listener.Connection) {
   }
 
   steps = ask(edit connection, "STEP 1 20000")[1..]
-  if steps[10_000] != "tie=10000 move=0.0,0.0 tools=raised" { panic("the cable was hit") }
+  if not steps[10_000].ends_with(" tools=raised") { panic("the cable was hit") }
 
   rows = ask(edit connection, "REPORT 1")[1..]
-  if not rows[10_000].contains("why=obstacle,") { panic("the cable wasn't reported") }
+  if not rows[10_000].contains(" after=10.0,0.0 ") { panic("the cable held its tie back") }
   on_target = rows.count(row => row.contains(" after=10.0,0.0 "))
   if on_target < 19_000 { panic("only {on_target} ties reached their targets") }
 }
@@ -41,7 +41,7 @@ fn step_from_many_connections(edit connection: listener.Connection, port: net.Po
   if not ask(edit connection, "STATUS")[0].ends_with("machine=idle") { panic("a tie was missed") }
 }
 
-// A cable along the whole line outlasts the targets, and job 4 leaves every tie alone.
+// A cable along the whole line outlasts the targets, and job 4 lifts it without a plunge.
 fn protect_the_whole_line(edit connection: listener.Connection) {
   for request in ["OBSTACLE 0 19999", "FORGET 0 19999"] { _ = ask(edit connection, request) }
 
@@ -52,7 +52,17 @@ fn protect_the_whole_line(edit connection: listener.Connection) {
 
   if before.any(row => row.contains("target=")) { panic("a target wasn't forgotten") }
   for request in ["SMOOTH 0 19999 1000", "STEP 4 20000"] { _ = ask(edit connection, request) }
-  if ask(edit connection, "MEASURE 0 19999")[1..] != before { panic("the cable was hit") }
+  after = ask(edit connection, "MEASURE 0 19999")[1..]
+  if values(after, "plunges") != values(before, "plunges") { panic("the cable was hit") }
+  if values(after, "at") == values(before, "at") { panic("the cable held the track back") }
+}
+
+// Each row's value for this key.
+fn values(rows: [Text], key: Str) -> List<Text> {
+  rows.map(row => {
+    rest = row.cut_text(" {key}=").1 else panic("a row has no {key}")
+    Text(rest.cut(' ').0)
+  })
 }
 
 fn main() {
