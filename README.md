@@ -60,6 +60,8 @@ Ties are numbered from 0, and `first last` includes both. Distances are millimet
 
 Where a correction falls short, its row has `unmade`, and `why` for the lift and the shift: `downward`, `fixed_point`, `ramp`, `stopped`, or `-` if that part was made.
 
+A row ends with `pack=by_hand` if the job lifted or shifted that tie with the tools raised, or is going to. The report's first line ends with `hand_pack`, which counts those rows.
+
 ## What's proved
 These hold for every sequence of commands. Nothing but a command can change the state, and one that's acknowledged has been carried out just as it was read.
 
@@ -83,6 +85,7 @@ These hold for every sequence of commands. Nothing but a command can change the 
 **Reports**
 - A report has a row for each tie of its job, with where the tie lay before, and where the job has left it or will leave it. What was made and what's `unmade` add up to the correction that was wanted.
 - Each shortfall has a cause. It's `downward` just when the tie was wanted lower, and `fixed_point` only where the allowance is used up. A mark that came after the machine had passed is never blamed. It's never `stopped` in a job that finished.
+- A row is listed for packing by hand just when the job moved its tie without a plunge, or is going to move it at an obstacle.
 - Once a job has ended, its report says truly whether it finished or was stopped, and is never rewritten.
 
 ## Where the proofs stop
@@ -91,7 +94,7 @@ They begin with a request that has been parsed, and end with the values in its r
 ## What's only tested
 - Parsing requests, writing values as text, and sending replies. That includes all that MEASURE and STATUS show.
 - Finding each tie's aim, from the targets or by smoothing, and which targets FORGET removes.
-- The made-up line, bumps, and a report's `ties_short` and summary of bumps.
+- The made-up line, bumps, and a report's `ties_short`, `hand_pack` and summary of bumps.
 - That shifts are as full as they can be, and that a mark during a job is only refused when it has to be, and takes no more from the job than it must.
 - That an obstacle takes nothing from the shifts of a job that's planned later.
 - Whether a shortfall is put down to `ramp` or to `stopped`, and that the last 20 reports stay on hand.

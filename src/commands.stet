@@ -214,6 +214,7 @@ fn report_text(job: Int, report: Report) -> Text {
   summary.add(" mean_bump_after={offset_text(report.mean_bump(row => row.after))}")
   summary.add(" worst_bump_before={offset_text(report.worst_bump(row => row.before))}")
   summary.add(" worst_bump_after={offset_text(report.worst_bump(row => row.after))}")
+  summary.add(" hand_pack={report.ties_to_hand_pack()}")
   ok(summary, report.rows.map(row => row_text(row)))
 }
 
@@ -226,5 +227,6 @@ fn row_text(row: Row) -> Text {
     text.add(" why={row.lift_cause?.name else "-"},{row.shift_cause?.name else "-"}")
   }
 
+  if row.needs_hand_packing { text.add(" pack=by_hand") }
   text
 }

@@ -125,6 +125,10 @@ fn expect_true_report(rows: [Text], before: [Text], after: [Text]) {
       and pair(row, "after") == pair(after[tie], "at")
     expect pair(row, "bump_before") == pair(before[tie], "bump")
     expect pair(row, "bump_after") == pair(after[tie], "bump")
+
+    is_unpacked = pair(after[tie], "at") != pair(before[tie], "at")
+      and number(after[tie], "plunges") == number(before[tie], "plunges")
+    expect row.ends_with(" pack=by_hand") == is_unpacked
     for axis in 0..2 {
       // What's left to do is never against what was done, so the tie didn't overshoot.
       made = pair(row, "after")[axis] - pair(row, "before")[axis]
@@ -151,7 +155,7 @@ fn expect_targets_accounted_for(rows: [Text], before: [Text]) {
 // What became of a tie is settled once the machine has passed it, whatever happens afterward.
 fn expect_settled_rows(report: [Text], earlier_report: [Text], passed: Int) {
   for index in 0..passed {
-    for key in ["before", "after", "unmade", "why"] {
+    for key in ["before", "after", "unmade", "why", "pack"] {
       expect field(report[index], key) == field(earlier_report[index], key)
     }
   }

@@ -114,7 +114,7 @@ test "a stopped job's report says what was left, and later work doesn't change i
 
     report = send("a", "REPORT 1")
     expect report.lines().first_items(4).join("\n") == """
-      OK 11 job=1 outcome=stopped ties_short=11 mean_bump_before=1.5,0.4 mean_bump_after=1.6,0.4 worst_bump_before=2.4,1.1 worst_bump_after=3.0,1.1
+      OK 11 job=1 outcome=stopped ties_short=11 mean_bump_before=1.5,0.4 mean_bump_after=1.6,0.4 worst_bump_before=2.4,1.1 worst_bump_after=3.0,1.1 hand_pack=0
       tie=50 before=-7.9,6.3 after=-7.9,6.3 bump_before=0.4,1.1 bump_after=0.4,1.1 unmade=47.9,-6.3 why=ramp,fixed_point
       tie=51 before=-8.3,6.2 after=-7.3,6.2 bump_before=0.0,0.7 bump_after=1.0,0.7 unmade=47.3,-6.2 why=ramp,fixed_point
       tie=52 before=-8.8,6.3 after=-8.8,6.3 bump_before=-0.6,0.5 bump_after=-0.6,0.5 unmade=48.8,-6.3 why=stopped,fixed_point
@@ -165,6 +165,17 @@ fn send_all(requests: [Str]) {
   for request in requests { expect send("a", request).starts_with("OK ") }
 }
 
+// The ties that a report lists for packing by hand, which its first line has to count.
+fn packed_by_hand(report: Str) -> List<Int> {
+  rows = report.lines().filter(row => row.ends_with(" pack=by_hand"))
+  expect report.lines()[0].ends_with(" hand_pack={rows.size}")
+  rows.map(row => row.cut(' ').0.trim_prefix("tie=").to_int() else panic("a row has no tie"))
+}
+
+fn ties_from(first: Int, last: Int) -> List<Int> {
+  List.filled_by(last - first + 1, i => first + i)
+}
+
 test "a cable that's found just ahead keeps the tools out of a stop's run-out" {
   with_job_under_way(() => {
     expect send("a", "OBSTACLE 205 205") == "OK 0"
@@ -177,6 +188,46 @@ test "a cable that's found just ahead keeps the tools out of a stop's run-out" {
       """
     expect send("a", "MEASURE 205 205")
       == "OK 1\ntie=205 at=5.3,0.1 bump=1.9,0.6 moved=18.2,0.0 plunges=0 obstacle=yes"
+
+    report = send("a", "REPORT 1")
+    expect packed_by_hand(report) == [205]
+    expect report.lines()[106].ends_with(" unmade=4.7,-0.1 why=stopped,stopped pack=by_hand")
+  })
+}
+
+test "a cable under the machine only adds the ties ahead to the report, for packing by hand" {
+  with_job_under_way(() => {
+    before = send("a", "REPORT 1")
+    expect packed_by_hand(before) == []
+    expect send("a", "OBSTACLE 198 260") == "OK 0"
+
+    after = send("a", "REPORT 1")
+    expect packed_by_hand(after) == ties_from(200, 260)
+    expect after.replace(" pack=by_hand", "") == before.replace("hand_pack=0", "hand_pack=61")
+
+    steps = send("a", "STEP 1 200").lines()
+    expect steps[1] == "tie=200 move=24.1,0.6 tools=raised"
+    expect steps[61] == "tie=260 move=18.2,5.0 tools=raised"
+    expect steps[62] == "tie=261 move=18.5,4.9 tools=plunged"
+    expect packed_by_hand(send("a", "REPORT 1")) == ties_from(200, 260)
+  })
+}
+
+test "a stop takes the ties beyond its run-out off the list for packing by hand" {
+  with_job_under_way(() => {
+    send_all(["OBSTACLE 198 260", "STOP 1"])
+    expect packed_by_hand(send("a", "REPORT 1")) == ties_from(200, 223)
+  })
+}
+
+test "a tie that's held still at a cable needs no packing" {
+  with_targets(() => {
+    send_all(["OBSTACLE 200 200", "FIX 200 200 0 0 0", "PLAN 100 300"])
+    expect send("a", "STEP 1 201").lines()[101] == "tie=200 move=0.0,0.0 tools=raised"
+
+    report = send("a", "REPORT 1")
+    expect packed_by_hand(report) == []
+    expect report.lines()[101].ends_with(" unmade=24.1,0.6 why=fixed_point,fixed_point")
   })
 }
 
@@ -185,10 +236,10 @@ test "a cable that's marked in good time leaves no dip in the track" {
     send_all(["OBSTACLE 100 100", "OBSTACLE 200 200", "PLAN 100 300", "STEP 1 201"])
     report = send("a", "REPORT 1")
     expect report.lines()[0]
-      == "OK 201 job=1 outcome=finished ties_short=38 mean_bump_before=1.0,0.8 mean_bump_after=1.0,0.2 worst_bump_before=3.6,2.9 worst_bump_after=6.6,2.7"
+      == "OK 201 job=1 outcome=finished ties_short=38 mean_bump_before=1.0,0.8 mean_bump_after=1.0,0.2 worst_bump_before=3.6,2.9 worst_bump_after=6.6,2.7 hand_pack=1"
     expect report.lines()[1].ends_with(" unmade=18.2,-4.0 why=ramp,ramp")
     expect report.lines()[101]
-      == "tie=200 before=-14.1,-0.6 after=10.0,0.0 bump_before=0.6,1.1 bump_after=0.0,0.0"
+      == "tie=200 before=-14.1,-0.6 after=10.0,0.0 bump_before=0.6,1.1 bump_after=0.0,0.0 pack=by_hand"
   })
 }
 
@@ -198,7 +249,7 @@ test "track can be smoothed without any targets" {
     expect send("a", "SMOOTH 0 199 5") == "OK 0 job=1 machine=working next=0 last=199"
     expect send("a", "STEP 1 200").starts_with("OK 200 job=1 machine=idle\n")
     expect send("a", "REPORT 1").lines()[0]
-      == "OK 200 job=1 outcome=finished ties_short=13 mean_bump_before=1.0,1.0 mean_bump_after=0.7,0.4 worst_bump_before=3.6,2.9 worst_bump_after=4.6,1.9"
+      == "OK 200 job=1 outcome=finished ties_short=13 mean_bump_before=1.0,1.0 mean_bump_after=0.7,0.4 worst_bump_before=3.6,2.9 worst_bump_after=4.6,1.9 hand_pack=0"
   })
 }
 
@@ -256,6 +307,19 @@ test "a cable that's marked ahead as another caller steps is always avoided" {
 
     tie = send("a", "MEASURE 57 57")
     expect tie.contains("moved=3.0,0.0 plunges=0") and tie.ends_with("obstacle=yes")
+  })
+}
+
+test "if a cable is marked just as its tie is worked, the report says what the tools did" {
+  with_server(() => {
+    plan_a_lift("a")
+    requests = ["STEP 1 6", "OBSTACLE 55 56"]
+    replies = simulate(only: [], () => tasks.map(requests, request => send(request, request)))
+    expect replies[1] == "OK 0"
+    send_all(["STOP 1"])
+
+    first_skipped = if replies[0].ends_with("tools=raised") { 55 } else { 56 }
+    expect packed_by_hand(send("a", "REPORT 1")) == ties_from(first_skipped, 56)
   })
 }
 

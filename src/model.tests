@@ -293,12 +293,15 @@ fn Model.describe(self, job: Job, outcome: Str) -> Text {
       row.add(" why={@why(job, 0, tie)},{@why(job, 1, tie)}")
     }
 
+    found = job.worked.get(tie) else @ties[tie]
+    if found.has_obstacle and after[tie] != before[tie] { row.add(" pack=by_hand") }
     rows.push(row)
   }
 
   var summary = "job={@latest_job} outcome={outcome} ties_short={short}"
   summary.add(" mean_bump_before={mean(bumps_before)} mean_bump_after={mean(bumps_after)}")
   summary.add(" worst_bump_before={worst(bumps_before)} worst_bump_after={worst(bumps_after)}")
+  summary.add(" hand_pack={rows.count(row => row.ends_with("by_hand"))}")
   ok(summary, rows)
 }
 

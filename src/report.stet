@@ -1,8 +1,9 @@
-// Works out a job's before and after geometry, and the corrections that it couldn't make.
+// Works out a job's before and after geometry, the corrections that it couldn't make, and the ties
+// that it left unpacked.
 import ./geometry { Offset }
 import ./line { Span }
 import ./machine { Machine }
-import ./tie { Tie, is_part_of, is_safe_change, permits }
+import ./tie { Tie, is_part_of, is_safe_change, permits, plunges_for }
 
 // What the machine was asked to do. The lists have an item for each tie of the span.
 pub data Job {
@@ -29,6 +30,7 @@ pub data Row {
   unmade: Offset,
   lift_cause: Cause?,
   shift_cause: Cause?,
+  needs_hand_packing: Bool,
 }
 
 pub data Report { outcome: Outcome, rows: List<Row> }
@@ -48,14 +50,21 @@ pub spec fn is_job_of(job: Job, machine: Machine) -> Bool {
 }
 
 // The job knows of every mark that's ahead of the machine, and of none that isn't really there.
+// Behind the machine, what it knows of a tie is what the tools went by.
 pub spec fn knows_its_ties(job: Job, machine: Machine) -> Bool {
   job.span.last < machine.ties.size
     and job.ties.size == job.span.last - job.span.first + 1
     and every tie in job.span.first..=job.span.last {
       known = job.ties[tie - job.span.first]
+      lift = machine.lifts.moves[tie]
+      shift = machine.shifts.moves[tie]
       is_safe_change(known, machine.ties[tie])
-        and permits(known, machine.lifts.moves[tie], machine.shifts.moves[tie])
-        and (tie < machine.next or known == machine.ties[tie])
+        and permits(known, lift, shift)
+        and if tie < machine.next {
+          machine.ties[tie].plunges == known.plunges + plunges_for(known, lift, shift)
+        } else {
+          known == machine.ties[tie]
+        }
     }
 }
 
@@ -69,7 +78,7 @@ pub spec fn is_same_job(job: Job, other: Job, next: Int) -> Bool {
     }
 }
 
-// A mark that's behind the machine came too late to hold anything back, so the job ignores it.
+// A mark that's behind the machine came too late to affect the work, so the job ignores it.
 pub fn Job.note_marks_ahead(edit self, machine: Machine) {
   for tie in max(machine.next, @span.first)..@span.last + 1 {
     @ties[tie - @span.first] = machine.ties[tie]
@@ -85,6 +94,7 @@ pub spec fn is_true_report(report: Report, job: Job, machine: Machine) -> Bool {
         and row.tie < machine.ties.size
         and has_true_positions(row, job.wanted[index], machine)
         and has_true_causes(row, job.ties[index], report.outcome)
+        and has_true_packing(row, job.ties[index], machine)
     }
 }
 
@@ -131,6 +141,14 @@ spec fn has_true_causes(row: Row, tie: Tie, outcome: Outcome) -> Bool {
   is_lift_true and is_shift_true
 }
 
+// **Packing by hand.** A tie is listed just when the job has moved it without a plunge, or is going
+// to move it where the tools can't go.
+spec fn has_true_packing(row: Row, found: Tie, machine: Machine) -> Bool {
+  tie = machine.ties[row.tie]
+  is_unpacked = if row.tie < machine.next { tie.plunges == found.plunges } else { tie.has_obstacle }
+  row.needs_hand_packing == (row.after.position != row.before.position and is_unpacked)
+}
+
 // The job has to be the machine's latest. While it's under way, "after" is what its plan will
 // leave. If it was stopped, `dropped_plan` has the span's moves as they stood then.
 pub fn Report.of(job: Job, machine: Machine, dropped_plan: List<Offset>? = none) -> Report {
@@ -151,6 +169,7 @@ pub fn Report.of(job: Job, machine: Machine, dropped_plan: List<Offset>? = none)
       unmade: wanted.minus(made),
       lift_cause: lift_cause(job.ties[index], after[tie], wanted, planned, made),
       shift_cause: shift_cause(job.ties[index], after[tie], wanted, planned, made),
+      needs_hand_packing: made != Offset {} and not job.ties[index].takes_plunge(made),
     }
   })
 
@@ -188,6 +207,8 @@ fn cause(is_at_allowance: Bool, is_as_planned: Bool) -> Cause {
 
 // How many ties are left with a correction still to make.
 pub fn Report.ties_short(self) -> Int { @rows.count(row => row.unmade != Offset {}) }
+
+pub fn Report.ties_to_hand_pack(self) -> Int { @rows.count(row => row.needs_hand_packing) }
 
 // The size of the largest bump in each direction.
 pub fn Report.worst_bump(self, side: fn(Row) -> Geometry) -> Offset {

@@ -38,6 +38,12 @@ test "a platform is only blamed for a shift toward it, and lowering is never mad
     == "ramp - fixed_point fixed_point - - fixed_point - ramp"
 }
 
+test "a tie at a cable is packed by hand if it's lifted or shifted, but not if it's held still" {
+  (job, machine) = started(each(Offset { up: 1 }, Offset { right: -1 }))
+  expect Report.of(job, machine).rows.filter(row => row.needs_hand_packing).map(row => row.tie)
+    == [5]
+}
+
 test "the plan's report is what the job then leaves" {
   (job, planned) = started(Offset { up: 20, right: 12 })
   var machine = copy planned
@@ -51,13 +57,14 @@ test "the plan's report is what the job then leaves" {
   expect report.worst_bump(row => row.after) == Offset { up: 20, right: 12 }
 }
 
-test "a cable that's marked behind the machine isn't blamed" {
+test "a cable that's marked behind the machine isn't blamed, and its tie has been packed" {
   (asked, planned) = started(Offset { up: 20 })
   var job = asked, machine = planned
   machine.work(3)
   machine.add_mark(Span { first: 1, last: 1 }, :obstacle)
   job.note_marks_ahead(machine)
-  expect Report.of(job, machine).rows[1].lift_cause == :ramp
+  row = Report.of(job, machine).rows[1]
+  expect row.lift_cause == :ramp and not row.needs_hand_packing
 }
 
 test "a cable that's marked behind the machine isn't blamed if the tie was only moved one way" {

@@ -66,13 +66,16 @@ pub fn Tie.limit(self, wanted: Offset) -> Offset {
   }
 }
 
-// The tie has had this move, and keeps its marks. The tools plunged once, unless there was nothing
-// to do or an obstacle was in the way.
+// The tools plunge once, unless there's nothing to do or an obstacle is in the way.
+pub spec fn plunges_for(tie: Tie, lift: Int, shift: Int) -> Int {
+  if (lift == 0 and shift == 0) or tie.has_obstacle { 0 } else { 1 }
+}
+
+// The tie has had this move and its plunge, if any, and keeps its marks.
 pub spec fn is_tamped(before: Tie, after: Tie, lift: Int, shift: Int) -> Bool {
-  are_tools_raised = (lift == 0 and shift == 0) or before.has_obstacle
   after.moved.up == before.moved.up + lift
     and after.moved.right == before.moved.right + shift
-    and after.plunges == before.plunges + (if are_tools_raised { 0 } else { 1 })
+    and after.plunges == before.plunges + plunges_for(before, lift, shift)
     and after.allowance == before.allowance
     and after.has_obstacle == before.has_obstacle
 }

@@ -16,6 +16,7 @@ fn work_the_whole_line(edit connection: listener.Connection) {
 
   rows = ask(edit connection, "REPORT 1")[1..]
   if not rows[10_000].contains(" after=10.0,0.0 ") { panic("the cable held its tie back") }
+  if not rows[10_000].ends_with(" pack=by_hand") { panic("the cable's tie wasn't listed") }
   on_target = rows.count(row => row.contains(" after=10.0,0.0 "))
   if on_target < 19_000 { panic("only {on_target} ties reached their targets") }
 }
@@ -54,7 +55,14 @@ fn protect_the_whole_line(edit connection: listener.Connection) {
   for request in ["SMOOTH 0 19999 1000", "STEP 4 20000"] { _ = ask(edit connection, request) }
   after = ask(edit connection, "MEASURE 0 19999")[1..]
   if values(after, "plunges") != values(before, "plunges") { panic("the cable was hit") }
-  if values(after, "at") == values(before, "at") { panic("the cable held the track back") }
+
+  (was_at, is_at) = (values(before, "at"), values(after, "at"))
+  if is_at == was_at { panic("the cable held the track back") }
+  for tie, row in ask(edit connection, "REPORT 4")[1..] {
+    if row.ends_with(" pack=by_hand") != (is_at[tie] != was_at[tie]) {
+      panic("tie {tie} is wrongly listed or left out")
+    }
+  }
 }
 
 // Each row's value for this key.
