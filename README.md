@@ -42,6 +42,8 @@ Connect with any client that sends lines. What you type follows `>`.
 ## The protocol
 A request is a line of words. The reply is `OK n …` followed by n rows, or `ERR reason explanation` (src/refusal.stet lists them). A refused request changes nothing. A line that isn't a command, or is over 256 bytes, also closes the connection.
 
+A FIX that's refused as `too_close` or `already_beyond` has `from=N` before its explanation. That's the lowest of its ties from which the same FIX would be accepted right now, or `none`.
+
 Ties are numbered from 0, and `first last` includes both. Distances are millimeters, to a tenth, and up to 1,000 in a request. A pair is `up,right`, and a position is measured from the design line, which is straight and level. A *bump* is how far a tie lies from the straight line between the machine's wheels, which are 8 ties behind it and 16 ahead.
 
 | Request | What it does |

@@ -1,9 +1,13 @@
 // The machine and the track under it. Whatever moves it's asked for, it makes only safe ones.
 import ./geometry { Offset }
 import ./line { Span }
-import ./profile { Profile, Ramp, fits_in, is_least_from, is_tapered, is_within }
-import ./refusal { Refusal }
-import ./tie { Mark, Tie, adds_only, carries, is_part_of, is_safe_change, is_tamped, permits }
+import ./profile {
+  Profile, Ramp, fits_in, is_least_from, is_same_before, is_tapered, is_way_to_end, is_within,
+}
+import ./refusal { FixRefusal, Refusal }
+import ./tie {
+  Allowance, Mark, Tie, adds_only, carries, is_part_of, is_safe_change, is_tamped, permits,
+}
 
 // The profiles hold the latest job's moves, which have been made at the ties before `next`. The
 // job is over when `next` reaches `end`.
@@ -212,8 +216,6 @@ pub fn Machine.cut_short(edit self) {
   while @end > @next and @lifts.moves[@end - 1] == 0 and @shifts.moves[@end - 1] == 0 { @end -= 1 }
 }
 
-// Marks some ties. If a job is under way, the rest of it is tapered afresh to respect a fixed
-// point.
 pub fn Machine.add_mark(edit self, span: Span, mark: Mark) {
   claim @next == old @next and @end == old @end
   claim if fails { self == old self } else { is_marked(old self, self, span, mark) }
@@ -221,21 +223,100 @@ pub fn Machine.add_mark(edit self, span: Span, mark: Mark) {
   claim if mark is :obstacle { @lifts == old @lifts and @shifts == old @shifts }
 
   @check_on_line(span)
-  ties = with_mark(@ties, span, mark)
+  match mark {
+    :fixed_point(allowance) => @add_fixed_point(span, allowance)
+    :obstacle => @ties = with_mark(@ties, span, mark)
+  }
+}
+
+// If a job is under way, the rest of it is tapered afresh to respect the allowance.
+fn Machine.add_fixed_point(edit self, span: Span, allowance: Allowance) {
+  require span.last < @ties.size
+  claim @next == old @next and @end == old @end
+  claim if fails {
+    self == old self
+  } else {
+    is_marked(old self, self, span, :fixed_point(allowance))
+  }
+
+  claim succeeds == can_honor(old self, span.first, span.last, allowance)
+
+  @check_can_honor(span, allowance)
+  ties = with_mark(@ties, span, :fixed_point(allowance))
   limits = List.filled_by(ties.size, tie => {
     if tie < @next { @move_at(tie) } else { ties[tie].limit(@move_at(tie)) }
   })
 
-  lifts = Profile.fit(@ramp(), @lifts.earlier, limits.map(limit => limit.up))
-  shifts = Profile.fit(@ramp(), @shifts.earlier, limits.map(limit => limit.right))
+  lift_limits = limits.map(limit => limit.up)
+  shift_limits = limits.map(limit => limit.right)
+  lifts = Profile.fit(@ramp(), @lifts.earlier, lift_limits)
+  shifts = Profile.fit(@ramp(), @shifts.earlier, shift_limits)
 
-  // The new taper can't begin behind the machine, where the work has been done.
-  if lifts.moves[..@next] != @lifts.moves[..@next]
-      or shifts.moves[..@next] != @shifts.moves[..@next] {
-    fail Refusal.too_close
+  // There's a way to end the job within the limits, so the new taper leaves what's been done alone.
+  prove every up: [Int] {
+    every right: [Int] {
+      if honors(up, right, self, span.first, span.last, allowance) {
+        is_same_before(lifts.moves, @lifts.moves, @next)
+          and is_same_before(shifts.moves, @shifts.moves, @next)
+      }
+    }
+  } by {
+    prove fits_in(up, lift_limits) and fits_in(right, shift_limits)
+    prove is_same_before(up, lift_limits, @next) and is_same_before(right, shift_limits, @next)
   }
 
+  prove is_same_before(lifts.moves, @lifts.moves, @next)
+    and is_same_before(shifts.moves, @shifts.moves, @next)
   self = Machine { ties, lifts, shifts, next: @next, end: @end }
+}
+
+// These ties are within the allowance now, and there's a way to end the job that keeps them so.
+pub spec fn can_honor(machine: Machine, first: Int, last: Int, allowance: Allowance) -> Bool {
+  any lifts: [Int] {
+    any shifts: [Int] { honors(lifts, shifts, machine, first, last, allowance) }
+  }
+}
+
+spec fn honors(
+  lifts: [Int],
+  shifts: [Int],
+  machine: Machine,
+  first: Int,
+  last: Int,
+  allowance: Allowance,
+) -> Bool {
+  0 <= first
+    and last < machine.ties.size
+    and is_way_to_end(lifts, machine.lifts, machine.next)
+    and is_way_to_end(shifts, machine.shifts, machine.next)
+    and every tie in first..=last {
+      allowance.covers(machine.ties[tie].moved)
+        and machine.lifts.earlier[tie] + lifts[tie] <= allowance.up
+        and -allowance.left <= machine.shifts.earlier[tie] + shifts[tie] <= allowance.right
+    }
+}
+
+// No way of ending the job moves a tie less than a stop would. So a tie can be kept within an
+// allowance just when it's within it now, and still would be after a stop.
+fn Machine.check_can_honor(self, span: Span, allowance: Allowance) {
+  require span.last < @ties.size
+  claim succeeds == can_honor(self, span.first, span.last, allowance)
+
+  var lifts = copy @lifts, shifts = copy @shifts
+  lifts.run_out(@next)
+  shifts.run_out(@next)
+  for tie in reverse span.first..span.last + 1 {
+    after_stop = Offset { up: lifts.total_at(tie), right: shifts.total_at(tie) }
+    if allowance.covers(@ties[tie].moved) and allowance.covers(after_stop) { continue }
+
+    is_within_now = @ties[span.first..=tie].all(each => allowance.covers(each.moved))
+    fail FixRefusal {
+      reason: if is_within_now { :too_close } else { :already_beyond },
+      from: if tie < span.last { tie + 1 } else { none },
+    }
+  }
+
+  prove honors(lifts.moves, shifts.moves, self, span.first, span.last, allowance)
 }
 
 // The mark has been put on every tie of the span, and on no other.
@@ -262,8 +343,8 @@ pub spec fn must_accept(machine: Machine, span: Span, mark: Mark) -> Bool {
 
 fn with_mark(ties: [Tie], span: Span, mark: Mark) -> List<Tie> {
   require span.last < ties.size
+  proved require every tie in span.first..=span.last { ties[tie].accepts(mark) }
 
-  if not ties[span.first..=span.last].all(tie => tie.accepts(mark)) { fail Refusal.already_beyond }
   var marked = copy ties
   for tie in span.first..span.last + 1 { marked[tie].add_mark(mark) }
 

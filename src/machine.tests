@@ -108,7 +108,11 @@ test "a tie can be held still during a job if there's room to ramp down" {
   machine.start_evenly(0, 11, Offset { up: 30 })
   for _ in 0..4 { machine.advance() }
 
-  expect machine.add_mark(only(each(4, 5)), held_still) fails :too_close
+  expect machine.add_mark(only(each(4, 5)), held_still) fails FixRefusal {
+    reason: :too_close,
+    from: none,
+  }
+
   machine.add_mark(only(6), held_still)
   machine.add_mark(only(3), :obstacle)  // This one is behind the machine.
   machine.finish()
@@ -130,7 +134,11 @@ test "a shift can be too close to a new platform, as a lift can" {
   machine.start_evenly(0, 11, Offset { right: 30 })
   for _ in 0..4 { machine.advance() }
 
-  expect machine.add_mark(only(4), allowing(up: 0, left: 0, right: 19)) fails :too_close
+  expect machine.add_mark(only(4), allowing(up: 0, left: 0, right: 19)) fails FixRefusal {
+    reason: :too_close,
+    from: none,
+  }
+
   machine.add_mark(only(4), allowing(up: 0, left: 0, right: 20))
   machine.finish()
   expect machine.alignment() == [0, 10, 20, 30, 20, 30, 30, 30, 30, 20, 10, 0]
@@ -141,7 +149,11 @@ test "a fixed point is refused whole if one of its ties is already beyond it" {
   machine.start_evenly(0, 4, Offset { up: 30 })
   machine.finish()
   span = Span { first: 0, last: 4 }
-  expect machine.add_mark(span, allowing(up: 19, left: 0, right: 0)) fails :already_beyond
+  expect machine.add_mark(span, allowing(up: 19, left: 0, right: 0)) fails FixRefusal {
+    reason: :already_beyond,
+    from: some(3),
+  }
+
   expect machine.ties.all(tie => tie.allowance is none)
   expect machine.add_mark(only(5), :obstacle) fails :off_line
 }

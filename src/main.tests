@@ -243,6 +243,29 @@ test "a cable that's marked in good time leaves no dip in the track" {
   })
 }
 
+test "a fixed point that's refused says which tie it would be accepted from" {
+  with_job_under_way(() => {
+    before = [send("a", "MEASURE 100 300"), send("a", "REPORT 1")]
+    expect send("a", "FIX 205 260 0 0 0")
+      == "ERR too_close from=224 the machine is too close to ramp down in time, so nothing was marked"
+    expect send("a", "FIX 190 260 0 0 0").starts_with("ERR already_beyond from=224 the track ")
+    expect send("a", "FIX 205 210 0 0 0").starts_with("ERR too_close from=none the machine ")
+    expect send("a", "FIX 205 260 15 15 15").starts_with("ERR too_close from=209 ")
+    expect send("a", "FIX 223 224 0 0 0").starts_with("ERR too_close from=224 ")
+    expect [send("a", "MEASURE 100 300"), send("a", "REPORT 1")] == before
+    expect send("a", "FIX 224 260 0 0 0") == "OK 0"
+  })
+}
+
+test "between jobs, a fixed point is accepted from just past the last tie that's beyond it" {
+  with_targets(() => {
+    send_all(["PLAN 100 300", "STEP 1 201"])
+    expect send("a", "FIX 280 320 5 5 5").starts_with("ERR already_beyond from=295 ")
+    expect send("a", "FIX 0 320 5 5 5").starts_with("ERR already_beyond from=295 ")
+    expect send("a", "FIX 295 320 5 5 5") == "OK 0"
+  })
+}
+
 test "track can be smoothed without any targets" {
   with_server(() => {
     expect send("a", "SMOOTH 0 200 5").starts_with("ERR off_line ")
@@ -427,7 +450,12 @@ fn random_request(edit rng: random.Rng, model: Model, ties: Int) -> Request {
 
 fn expect_agreement(edit model: Model, request: Request) {
   reply = send("a", request.line())
-  shown = if reply.starts_with("ERR ") { reply.words().list()[..2].join(" ") } else { reply }
+  shown = match reply.words().list() {
+    ["ERR", reason, from, ..] if from.starts_with("from=") => "ERR {reason} {from}"
+    ["ERR", reason, ..] => "ERR {reason}"
+    else => reply
+  }
+
   expect "{request.line()}\n{shown}" == "{request.line()}\n{model.reply(request)}"
 }
 

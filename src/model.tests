@@ -72,9 +72,28 @@ pub fn Model.is_working(self) -> Bool { @job is not none }
 // The whole reply, but for a refusal's explanation.
 pub fn Model.reply(edit self, request: Request) -> Text {
   var draft = copy self
-  reply = draft.carry_out(request) catch refused { return "ERR {refused.reason}" }
+  reply = draft.carry_out(request) catch refused {
+    if refused.reason is "too_close" | "already_beyond" {
+      return "ERR {refused.reason} from={@first_accepted(request)}"
+    }
+
+    return "ERR {refused.reason}"
+  }
+
   self = draft
   reply
+}
+
+// Tries a fixed point from each of its ties in turn.
+fn Model.first_accepted(self, request: Request) -> Text {
+  :fix(first, last, up, left, right) = request else panic("only a FIX is refused like that")
+  for from in first..=last {
+    var draft = copy self
+    _ = draft.carry_out(:fix(from, last, up, left, right)) catch _ { continue }
+    return "{from}"
+  }
+
+  "none"
 }
 
 fn Model.carry_out(edit self, request: Request) -> Text {

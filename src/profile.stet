@@ -45,6 +45,23 @@ pub spec fn is_fullest(moves: [Int], limits: [Int], earlier: [Int], ramp: Int) -
   }
 }
 
+pub spec fn is_same_before(moves: [Int], other: [Int], next: Int) -> Bool {
+  moves.size == other.size and every tie in 0..min(next, moves.size) { moves[tie] == other[tie] }
+}
+
+// The moves begin with their full limits, for as many ties as any taper within the limits does.
+pub spec fn begins_in_full(moves: [Int], limits: [Int], earlier: [Int], ramp: Int) -> Bool {
+  every other: [Int] {
+    every next in 0..=limits.size {
+      if fits_in(other, limits)
+          and is_tapered(other, earlier, ramp)
+          and is_same_before(other, limits, next) {
+        is_same_before(moves, limits, next)
+      }
+    }
+  }
+}
+
 // How far a tie's move may be above or below the one before it. An earlier job's ramp uses up some
 // of the limit, but neither of these is ever negative.
 data Slack { rise: Tenths, fall: Tenths }
@@ -63,6 +80,7 @@ pub fn Profile.fit(ramp: Ramp, take earlier: List<Tenths>, limits: [Tenths]) -> 
 
   // Moves that already keep to the ramp are made in full.
   claim if is_tapered(limits, old earlier, ramp) { result.moves == limits }
+  claim begins_in_full(result.moves, limits, old earlier, ramp)
 
   moves = ramp_up(earlier, ramp, ramp_down(earlier, ramp, limits))
   Profile { ramp, earlier, moves }
@@ -82,6 +100,10 @@ fn ramp_down(earlier: [Tenths], ramp: Ramp, limits: [Tenths]) -> List<Tenths> {
   proved require earlier.size == limits.size and is_gentle(earlier, ramp)
   claim fits_in(result, limits) and is_fullest(result, limits, earlier, ramp)
   claim every tie in 1..result.size { can_follow_at(result, earlier, ramp, tie) }
+  claim every other: [Int] {
+    if fits_in(other, limits) and is_tapered(other, earlier, ramp) { fits_in(other, result) }
+  }
+
   claim if is_tapered(limits, earlier, ramp) { result == limits }
 
   var moves = copy limits
@@ -99,7 +121,7 @@ fn ramp_up(earlier: [Tenths], ramp: Ramp, limits: [Tenths]) -> List<Tenths> {
   proved require earlier.size == limits.size and is_gentle(earlier, ramp)
   proved require every tie in 1..limits.size { can_follow_at(limits, earlier, ramp, tie) }
   claim fits_in(result, limits) and is_fullest(result, limits, earlier, ramp)
-  claim is_tapered(result, earlier, ramp)
+  claim is_tapered(result, earlier, ramp) and begins_in_full(result, limits, earlier, ramp)
   claim if is_tapered(limits, earlier, ramp) { result == limits }
 
   var moves = copy limits
@@ -122,12 +144,27 @@ pub spec fn is_least_from(moves: [Int], earlier: [Int], ramp: Int, from: Int) ->
   }
 }
 
+// The job could have these moves instead, with the machine at `next`. They keep to the ramp and to
+// what's been done, and none is larger. The line's first tie has no move to give up.
+pub spec fn is_way_to_end(moves: [Int], profile: Profile, next: Int) -> Bool {
+  fits_in(moves, profile.moves)
+    and is_tapered(moves, profile.earlier, profile.ramp)
+    and is_same_before(moves, profile.moves, max(next, 1))
+}
+
+// How far a tie will have been moved, by this job and the earlier ones.
+pub fn Profile.total_at(self, tie: Size) -> Tenths { @earlier[tie] + @moves[tie] }
+
 // Replaces the moves from a tie onward with the steepest ramp down to nothing that the limit
 // allows.
 pub fn Profile.run_out(edit self, from: Size) {
   claim @ramp == old @ramp and @earlier == old @earlier and fits_in(@moves, old @moves)
   claim every tie in 0..min(from, @moves.size) { @moves[tie] == (old @moves)[tie] }
   claim is_least_from(@moves, @earlier, @ramp, from)
+  claim is_way_to_end(@moves, old self, from)
+  claim every other: [Int] {
+    if is_way_to_end(other, old self, from) { fits_in(@moves, other) }
+  }
 
   for tie in max(from, 1)..@moves.size {
     slack = slack_at(@earlier, @ramp, tie)

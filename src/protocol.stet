@@ -1,7 +1,7 @@
 // Reads requests, and writes the parts of replies. README.md describes the protocol.
 import ./geometry { Offset, Tenths }
 import ./line { Span }
-import ./refusal { Refusal }
+import ./refusal { FixRefusal, Refusal }
 import ./tie { Allowance, Clearance, Mark }
 
 pub type Millimeters = Decimal(1)
@@ -109,3 +109,8 @@ pub fn ok(summary: Str = "", rows: [Text] = []) -> Text {
 }
 
 pub fn refused(reason: Refusal) -> Text { "ERR {reason.name} {reason.explanation}\n" }
+
+pub fn fix_refused(refusal: FixRefusal) -> Text {
+  from = if refusal.from is some(tie) { "{tie}" } else { "none" }
+  "ERR {refusal.reason.name} from={from} {refusal.reason.explanation}\n"
+}

@@ -8,8 +8,14 @@ pub table Refusal | explanation: Str {
   report_gone     | "only the reports of the latest jobs are kept"
   job_over        | "that job has ended"
   no_targets      | "the job has to lie between two targets"
-  too_close       | "the machine is too close to ramp down in time, so nothing was marked"
-  already_beyond  | "the track has already been moved further than that, so nothing was marked"
   too_long        | "the request is too long"
   full            | "the server has no room, so try again later"
 }
+
+pub table FixReason | explanation: Str {
+  too_close         | "the machine is too close to ramp down in time, so nothing was marked"
+  already_beyond    | "the track has already been moved further than that, so nothing was marked"
+}
+
+// Why a fixed point was refused, and the lowest of its ties from which it would be accepted.
+pub data FixRefusal { reason: FixReason, from: Size? }
