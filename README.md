@@ -76,7 +76,8 @@ These hold for every sequence of commands. Nothing but a command can change the 
 
 **Commands**
 - A command that's refused changes nothing.
-- A mark that's acknowledged is put on every tie that it names, and on no other, and restricts no more than it says. Between jobs, a mark on the line is only refused if it's a fixed point that a tie is already beyond.
+- A mark that's acknowledged is put on every tie that it names, and on no other, and restricts no more than it says.
+- A fixed point on the line is refused just when one of its ties is `already_beyond` it, or else the machine is `too_close`: no way of making the job's remaining moves smaller would keep to both the allowance and the ramp. The refusal's `from` is the lowest of its ties from which it would be accepted, and is `none` only if there's no such tie.
 - TARGET and FORGET leave the track, the marks and the jobs alone, and no other command changes a target. TARGET only changes the one that it names.
 - A job only starts when none is under way, and gets the next number. STEP and STOP only drive the job that they name, and STEP never changes its plan.
 - When a job is planned, no other plan within these rules would lift any tie further.
@@ -97,7 +98,7 @@ They begin with a request that has been parsed, and end with the values in its r
 - Parsing requests, writing values as text, and sending replies. That includes all that MEASURE and STATUS show.
 - Finding each tie's aim, from the targets or by smoothing, and which targets FORGET removes.
 - The made-up line, bumps, and a report's `ties_short`, `hand_pack` and summary of bumps.
-- That shifts are as full as they can be, and that a mark during a job is only refused when it has to be, and takes no more from the job than it must.
+- That shifts are as full as they can be, and that a fixed point during a job takes no more from the job than it must.
 - That an obstacle takes nothing from the shifts of a job that's planned later.
 - Whether a shortfall is put down to `ramp` or to `stopped`, and that the last 20 reports stay on hand.
 - That a job is only started if there's enough memory to end it.

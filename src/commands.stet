@@ -1,8 +1,12 @@
 // Carries out each request, and words its reply. Nothing here waits.
 import ./geometry { Offset }
 import ./line { Span }
-import ./machine { Machine, does_no_harm, is_marked, is_worked, must_accept, only_runs_out }
+import ./machine {
+  Machine, can_honor, does_no_harm, is_marked, is_true_refusal, is_worked, must_accept,
+  only_runs_out,
+}
 import ./protocol { Command, Query, distance_text, offset_text, ok }
+import ./refusal { FixRefusal }
 import ./report { Report, Row }
 import ./smoothing
 import ./state { State }
@@ -51,6 +55,16 @@ pub fn run(edit state: State, command: Command) -> Text {
     succeeds
       and state.machine.lifts == old state.machine.lifts
       and state.machine.shifts == old state.machine.shifts
+  }
+
+  // **Fixed points.** One is only refused if it has to be, and then says where it could begin.
+  claim if command is :mark(span, :fixed_point(allowance))
+      and span.last < old state.machine.ties.size {
+    if can_honor(old state.machine, span.first, span.last, allowance) {
+      succeeds
+    } else {
+      fails FixRefusal(refusal) and is_true_refusal(refusal, old state.machine, span, allowance)
+    }
   }
 
   // **Plans.** Between jobs, one that has its aims is accepted, and is planned toward those.

@@ -221,6 +221,11 @@ pub fn Machine.add_mark(edit self, span: Span, mark: Mark) {
   claim if fails { self == old self } else { is_marked(old self, self, span, mark) }
   claim if must_accept(old self, span, mark) { succeeds }
   claim if mark is :obstacle { @lifts == old @lifts and @shifts == old @shifts }
+  claim if mark is :fixed_point(allowance) and span.last < @ties.size {
+    succeeds == can_honor(old self, span.first, span.last, allowance)
+      and (succeeds
+        or (fails FixRefusal(refusal) and is_true_refusal(refusal, old self, span, allowance)))
+  }
 
   @check_on_line(span)
   match mark {
@@ -240,6 +245,9 @@ fn Machine.add_fixed_point(edit self, span: Span, allowance: Allowance) {
   }
 
   claim succeeds == can_honor(old self, span.first, span.last, allowance)
+  claim if fails {
+    fails FixRefusal(refusal) and is_true_refusal(refusal, old self, span, allowance)
+  }
 
   @check_can_honor(span, allowance)
   ties = with_mark(@ties, span, :fixed_point(allowance))
@@ -296,11 +304,33 @@ spec fn honors(
     }
 }
 
+// It has the right reason, and the lowest tie from which the rest of the span can be honored.
+pub spec fn is_true_refusal(
+  refusal: FixRefusal,
+  machine: Machine,
+  span: Span,
+  allowance: Allowance,
+) -> Bool {
+  if span.last >= machine.ties.size { return false }
+  is_within_now = every tie in span.first..=span.last { allowance.covers(machine.ties[tie].moved) }
+  if (refusal.reason is :too_close) != is_within_now { return false }
+  from = refusal.from else return every first in span.first..=span.last {
+    not can_honor(machine, first, span.last, allowance)
+  }
+
+  span.first < from <= span.last
+    and can_honor(machine, from, span.last, allowance)
+    and every first in span.first..from { not can_honor(machine, first, span.last, allowance) }
+}
+
 // No way of ending the job moves a tie less than a stop would. So a tie can be kept within an
 // allowance just when it's within it now, and still would be after a stop.
 fn Machine.check_can_honor(self, span: Span, allowance: Allowance) {
   require span.last < @ties.size
   claim succeeds == can_honor(self, span.first, span.last, allowance)
+  claim if fails {
+    fails FixRefusal(refusal) and is_true_refusal(refusal, self, span, allowance)
+  }
 
   var lifts = copy @lifts, shifts = copy @shifts
   lifts.run_out(@next)
@@ -309,6 +339,7 @@ fn Machine.check_can_honor(self, span: Span, allowance: Allowance) {
     after_stop = Offset { up: lifts.total_at(tie), right: shifts.total_at(tie) }
     if allowance.covers(@ties[tie].moved) and allowance.covers(after_stop) { continue }
 
+    prove honors(lifts.moves, shifts.moves, self, tie + 1, span.last, allowance)
     is_within_now = @ties[span.first..=tie].all(each => allowance.covers(each.moved))
     fail FixRefusal {
       reason: if is_within_now { :too_close } else { :already_beyond },
