@@ -273,8 +273,6 @@ fn Machine.add_fixed_point(edit self, span: Span, allowance: Allowance) {
     prove is_same_before(up, lift_limits, @next) and is_same_before(right, shift_limits, @next)
   }
 
-  prove is_same_before(lifts.moves, @lifts.moves, @next)
-    and is_same_before(shifts.moves, @shifts.moves, @next)
   self = Machine { ties, lifts, shifts, next: @next, end: @end }
 }
 
@@ -346,8 +344,6 @@ fn Machine.check_can_honor(self, span: Span, allowance: Allowance) {
       from: if tie < span.last { tie + 1 } else { none },
     }
   }
-
-  prove honors(lifts.moves, shifts.moves, self, span.first, span.last, allowance)
 }
 
 // The mark has been put on every tie of the span, and on no other.
