@@ -25,8 +25,23 @@ fn work_the_whole_line(edit connection: listener.Connection) {
 fn stop_halfway(edit connection: listener.Connection) {
   _ = ask(edit connection, "SMOOTH 0 19999 1000")
   _ = ask(edit connection, "STEP 2 5000")
+  from = refused_from(edit connection, "FIX 0 19999 500 1000 1000")
   if ask(edit connection, "STOP 2").size < 990 { panic("the run-out is too steep") }
   if not ask(edit connection, "REPORT 2")[0].contains("outcome=stopped") { panic("it didn't stop") }
+
+  // The fixed point could have begun where the run-out came down to its allowance.
+  lifts = values(ask(edit connection, "MEASURE {from - 1} {from}")[1..], "moved")
+    .map(moved => moved.cut(',').0.to_float() else panic("a lift isn't a number"))
+  if not lifts[0] > 500.0 >= lifts[1] { panic("tie {from} isn't the first that can be protected") }
+}
+
+// Sends a FIX that has to be refused promptly, and returns the tie that it could begin at.
+fn refused_from(edit connection: listener.Connection, request: Str) -> Int {
+  sent = Clock.monotonic()
+  connection.send("{request}\n")
+  reply = connection.read_line(1000).utf8_lossy()
+  if Clock.monotonic() - sent > 2s { panic("the refusal was slow") }
+  values([reply], "from")[0].to_int() else panic("no tie can be protected")
 }
 
 // In job 3, each of 100 callers steps once.

@@ -53,7 +53,7 @@ fn stop_every_job_that_starts(port: net.Port) {
   }
 }
 
-// Targets that are uploaded during a job mustn't take the room that it needs.
+// Targets that are uploaded during a job mustn't take the room that it needs, or keep out a cable.
 fn stop_after_a_flood_of_targets(port: net.Port) {
   socket = net.connect("127.0.0.1", port)
   var connection = listener.wrap_outgoing(socket.id(), 30s)
@@ -64,7 +64,7 @@ fn stop_after_a_flood_of_targets(port: net.Port) {
     if connection.read_line(1000).starts_with("ERR full ") { break }
   }
 
-  _ = ask(edit connection, "STOP {job}")
+  for request in ["OBSTACLE 0 19999", "STOP {job}"] { _ = ask(edit connection, request) }
 }
 
 fn main() {
