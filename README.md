@@ -1,6 +1,6 @@
 # Track tamping machine
 
-A TCP server that plays a railway tamper on a made-up line of crooked track. Callers upload targets, fixed points and obstacles. The machine works out the lifts and shifts that it can make, tapers them, and advances one tie at a time. It reports the geometry before and after, and every correction that it couldn't make.
+A TCP server that plays a railway tamper on a made-up line of crooked track. Callers upload targets, fixed points and obstacles. The machine works out the lifts and shifts that it can make, tapers them, and advances one tie at a time. It reports the geometry before and after, every correction that it couldn't make, and every tie that's left to pack by hand.
 
     stet build
     tmp/main --listen 127.0.0.1:7412
@@ -21,8 +21,6 @@ Connect with any client that sends lines. What you type follows `>`.
     OK 0
     > FIX 53 54 1.5 0 10
     OK 0
-    > OBSTACLE 58 58
-    OK 0
     > PLAN 50 60
     OK 0 job=1 machine=working next=50 last=60
     > STEP 1 3
@@ -30,13 +28,17 @@ Connect with any client that sends lines. What you type follows `>`.
     tie=50 move=0.0,0.0 tools=raised
     tie=51 move=1.0,-0.2 tools=plunged
     tie=52 move=2.0,-0.3 tools=plunged
+    > FIX 53 60 0 0 0
+    ERR too_close from=54 the machine is too close to ramp down in time, so nothing was marked
+    > OBSTACLE 53 53
+    OK 0
     > STOP 1
     OK 1 job=1 machine=idle
-    tie=53 move=1.0,0.0 tools=plunged
+    tie=53 move=1.0,0.0 tools=raised
     > REPORT 1
-    OK 11 job=1 outcome=stopped ties_short=11 mean_bump_before=1.5,0.4 mean_bump_after=1.7,0.3 worst_bump_before=2.4,1.1 worst_bump_after=3.6,1.1
+    OK 11 job=1 outcome=stopped ties_short=11 mean_bump_before=1.5,0.4 mean_bump_after=1.7,0.3 worst_bump_before=2.4,1.1 worst_bump_after=3.6,1.1 hand_pack=1
     …
-    tie=53 before=-9.4,6.2 after=-8.4,6.2 bump_before=-1.0,0.1 bump_after=0.0,0.1 unmade=3.4,-0.2 why=stopped,fixed_point
+    tie=53 before=-9.4,6.2 after=-8.4,6.2 bump_before=-1.0,0.1 bump_after=0.0,0.1 unmade=3.4,-0.2 why=stopped,fixed_point pack=by_hand
     …
 
 ## The protocol
@@ -104,4 +106,4 @@ They begin with a request that has been parsed, and end with the values in its r
 - That a job is only started if there's enough memory to end it.
 - Callers who act at once, and connections that are cut off or silent.
 
-Two tests send random requests, at random ramp limits. One checks the rules from the replies alone. The other compares every reply of the whole server with that of a plain model, src/model.tests. Two scripts run the built server on the longest line, one of them with too little memory.
+Three tests send random requests, at random ramp limits. One checks the rules from the replies alone, and one that the track goes just where it would without any obstacles. The third compares every reply of the whole server with that of a plain model, src/model.tests. Two scripts run the built server on the longest line, one of them with too little memory.
