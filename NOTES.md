@@ -2,6 +2,7 @@
 
 ## Open questions about the spec
 - **Should a list of ties to pack by hand outlast its report?** Taken as no. It goes with the report, once 20 more jobs have ended, and the server is never told that a tie has been packed. A later job that moves the tie lists it again. The alternative is a list for the whole line, which callers tick off.
+- **How is a tie held still once an earlier job has moved it?** Allowances count all jobs, so `FIX first last 0 0 0` is then refused as `already_beyond`. Taken as intended. The caller can allow just what MEASURE shows as `moved`, which stops any more lift, but lets the tie be shifted back toward where it first lay. The alternative is a mark that holds a tie where it lies now.
 
 ## Rules that must always hold
 1. Track is never commanded downward.

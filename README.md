@@ -55,7 +55,7 @@ Ties are numbered from 0, and `first last` includes both. Distances are millimet
 | `TARGET tie up right` | Sets the position that's wanted at a tie. Ties between two targets aim for the straight line that joins them. |
 | `FORGET first last` | Removes targets. |
 | `FIX first last up left right` | Marks a fixed point, such as a bridge or a platform. These ties may move no further than this from where they lay when the server started. |
-| `OBSTACLE first last` | Marks cables or the like, wherever the machine is. The tools stay out of these ties from then on, but the ties still move with the rails. To hold one still, use `FIX first last 0 0 0`. |
+| `OBSTACLE first last` | Marks cables or the like, wherever the machine is. The tools stay out of these ties from then on, but the ties still move with the rails. To hold one still that hasn't been moved yet, use `FIX first last 0 0 0`. |
 | `PLAN first last` | Starts a job toward the targets, and gives its number. The job has to lie between two targets. |
 | `SMOOTH first last raise` | Starts a job that needs no targets. Each tie aims for the line between the wheels, plus `raise`, which helps to level out humps. |
 | `STEP job [ties]` | Advances by one tie, or by this many, up to the job's end. |
