@@ -1,8 +1,7 @@
 # Notes
 
 ## Open questions about the spec
-- **Should a list of ties to pack by hand outlast its report?** Taken as no. It goes with the report, once 20 more jobs have ended, and the server is never told that a tie has been packed. A later job that moves the tie lists it again. The alternative is a list for the whole line, which callers tick off.
-- **How is a tie held still once an earlier job has moved it?** Allowances count all jobs, so `FIX first last 0 0 0` is then refused as `already_beyond`. Taken as intended. The caller can allow just what MEASURE shows as `moved`, which stops any more lift, but lets the tie be shifted back toward where it first lay. The alternative is a mark that holds a tie where it lies now.
+- **Is a fixed point too late if it makes the present pass the last?** Taken as no. "What was then the last pass" goes by the job as the FIX found it. If more passes were planned, the FIX is what took them away, so the report can blame it behind the machine too. The alternative is to count the passes afterward, and call those shortfalls `ramp`.
 
 ## Rules that must always hold
 1. Track is never commanded downward.
@@ -12,24 +11,31 @@
 5. No tie is moved past its target or away from it, and no tie outside the job is moved at all.
 6. The report tells the truth: it shows the track as it was and as it is, and every correction that wasn't made.
 7. Every tie that a job moved without packing it is listed in that job's report for packing by hand, and no other tie is.
+8. No pass lifts or shifts a tie by more than its job's limits.
+9. Unless it's stopped or a fixed point is marked on the way, a job leaves the track exactly where it would without limits.
+10. Trains run between passes, so all of these rules hold after every pass, and after a stop in any pass.
 
 ## Other rules
 - The track is one center line. There's no cant, twist or curve, and a tie stays exactly where it's put.
 - The ramp limit holds for shifts as well as lifts, and anywhere in a job, not only at its ends.
-- Ramps and allowances count all that has been done since the server started, and don't start afresh with each job.
+- Ramps and allowances count all that has been done since the server started, and don't start afresh with each job. So `FIX first last 0 0 0` is refused at a tie that has been moved, and no mark holds a tie just where it lies now.
 - The ramp limit is on what the machine adds, and not on the slope that the track already had. So a dip that's steeper than the limit is only partly filled, and a taper can itself measure as a bump.
 - A job's first and last ties don't move, so that its tapers lie inside it.
 - Where a shift has to change sides faster than the ramp allows, the tie that the machine reaches first has its way.
+- Each pass makes as much of what's left of a tie's whole move as the job's limits allow, for lift and shift separately. It goes from the job's first tie to its last, even where it has nothing to do.
+- A job has as many passes as its moves need, but never fewer than the number of the pass that it's in. So a stop or a fixed point can leave it with a last pass that moves nothing.
+- A stop ramps the present pass down to what the earlier ones left, and drops the later ones. What that costs is reported as `stopped`, even behind the machine.
 - There's one job at a time. It only advances when it's asked to, and waits where it is if its caller disconnects. Any caller can step it or stop it.
-- A change of targets doesn't affect a job that's under way. A new fixed point does: the rest of the job is tapered afresh, and no move gets larger. Where a shift changes sides, a few ties can then get less than a fresh plan would give them, which is reported as `ramp`.
-- An obstacle keeps the tools out, and changes no move. Its tie goes with the rails, and is packed by hand.
+- A change of targets doesn't affect a job that's under way. A new fixed point does: the whole moves are tapered afresh, also behind the machine, and the remaining passes follow from them. No move grows, or drops below what's been made. Where a shift changes sides, a few ties can then get less than a fresh plan would give them, which is reported as `ramp`.
+- An obstacle keeps the tools out, and changes no move. Its tie goes with the rails, and is packed by hand. One that's marked behind the machine counts from the next pass.
+- A list of ties to pack by hand goes with its report, and the server is never told that a tie has been packed. A later job that moves the tie lists it again.
 - SMOOTH takes the rear wheel to be on track that has reached its aim, less `raise`, even where it can't. So a tie's correction isn't just its measured bump, and one that gets all of it can still show a bump.
 - Marks can't be removed. Where fixed points overlap, the tighter allowance holds in each direction.
-- A fixed point is refused whole if one of its ties has already been moved further than it allows, or else if the machine can't ramp down in time. The refusal gives the lowest of its ties from which it would be accepted right now.
+- A fixed point is refused whole if one of its ties has already been moved further than it allows, or else if one would be after a stop. The refusal gives the lowest of its ties from which it would be accepted right now.
 - A mark that runs past the end of the line is refused whole, even an obstacle.
 - A point on a straight line is found by rounding its rise from the earlier end to a tenth, with a half going to the even tenth. A mean bump is rounded the same way.
 - Beyond either end of the line, a wheel is taken to be level and in line with the last tie.
-- A report goes by the marks that a tie had when the machine reached it, and only blames a fixed point where its allowance is used up.
+- A report only blames a fixed point where its allowance is used up. It ignores one as too late at the ties that were behind the machine, in what was then the last pass.
 - The reports of the last 20 jobs to end are kept.
 - A request that's cut off before the end of its line isn't run.
 - A connection that's silent for 10 minutes is closed, and so is one that takes over 30 seconds to finish a line.
