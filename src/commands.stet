@@ -120,7 +120,7 @@ pub fn run(edit state: State, command: Command) -> Text {
       and old state.machine.is_working() {
     succeeds
       and state.machine.next == state.machine.end
-      and only_runs_out(state.machine, old state.machine.next)
+      and only_runs_out(old state.machine, state.machine)
   }
 
   match command {

@@ -1,9 +1,7 @@
 // The machine and the track under it. Whatever moves it's asked for, it makes only safe ones.
 import ./geometry { Offset }
 import ./line { Span }
-import ./profile {
-  Profile, Ramp, fits_in, is_least_from, is_same_before, is_tapered, is_way_to_end, is_within,
-}
+import ./profile { Profile, Ramp, fits_in, is_least, is_tapered, is_way_to_end, is_within }
 import ./refusal { FixRefusal, Refusal }
 import ./tie {
   Allowance, Mark, Tie, adds_only, carries, is_part_of, is_safe_change, is_tamped, permits,
@@ -92,6 +90,21 @@ pub fn Machine.track_before_job(self) -> List<Offset> {
 // The move that the latest job has made at a tie, or is going to.
 pub fn Machine.move_at(self, tie: Size) -> Offset {
   Offset { up: @lifts.moves[tie], right: @shifts.moves[tie] }
+}
+
+// How much of that move the tie has had so far.
+fn Machine.made_at(self, tie: Size) -> Offset {
+  @ties[tie].moved.minus(Offset { up: @lifts.earlier[tie], right: @shifts.earlier[tie] })
+}
+
+pub spec fn lifts_made(machine: Machine) -> [Int] {
+  range_list(0, machine.ties.size)
+    .map(tie => machine.ties[tie].moved.up - machine.lifts.earlier[tie])
+}
+
+pub spec fn shifts_made(machine: Machine) -> [Int] {
+  range_list(0, machine.ties.size)
+    .map(tie => machine.ties[tie].moved.right - machine.shifts.earlier[tie])
 }
 
 pub fn Machine.check_on_line(self, span: Span) {
@@ -195,24 +208,30 @@ pub fn Machine.work(edit self, ties: Size) {
   while @next < goal { @advance() }
 }
 
-// From this tie on, the job does no more than it has to in order to ramp down.
-pub spec fn only_runs_out(machine: Machine, from: Int) -> Bool {
-  last = machine.end - 1
-  is_least_from(machine.lifts.moves, machine.lifts.earlier, machine.lifts.ramp, from)
-    and is_least_from(machine.shifts.moves, machine.shifts.earlier, machine.lifts.ramp, from)
-    and (last < from
-      or last < 0
-      or machine.lifts.moves[last] != 0
-      or machine.shifts.moves[last] != 0)
+// The job has done no more since `before` than it has to in order to ramp down.
+pub spec fn only_runs_out(before: Machine, after: Machine) -> Bool {
+  last = after.end - 1
+  is_least(after.lifts, lifts_made(before))
+    and is_least(after.shifts, shifts_made(before))
+    and (last < before.next
+      or after.lifts.moves[last] != lifts_made(before)[last]
+      or after.shifts.moves[last] != shifts_made(before)[last])
+}
+
+// The job's lifts and shifts, as a stop would leave them.
+fn Machine.moves_if_stopped(self) -> (Profile, Profile) {
+  var lifts = copy @lifts, shifts = copy @shifts
+  lifts.run_out(List.filled_by(@ties.size, tie => @made_at(tie).up))
+  shifts.run_out(List.filled_by(@ties.size, tie => @made_at(tie).right))
+  (lifts, shifts)
 }
 
 // Cuts the job down to a ramp from the last tie that was worked. The machine still has to work it.
 pub fn Machine.cut_short(edit self) {
   claim @ties == old @ties and @next == old @next and @end <= old @end
-  claim only_runs_out(self, @next)
+  claim only_runs_out(old self, self)
 
-  @lifts.run_out(@next)
-  @shifts.run_out(@next)
+  (@lifts, @shifts) = @moves_if_stopped()
   while @end > @next and @lifts.moves[@end - 1] == 0 and @shifts.moves[@end - 1] == 0 { @end -= 1 }
 }
 
@@ -252,7 +271,8 @@ fn Machine.add_fixed_point(edit self, span: Span, allowance: Allowance) {
   @check_can_honor(span, allowance)
   ties = with_mark(@ties, span, :fixed_point(allowance))
   limits = List.filled_by(ties.size, tie => {
-    if tie < @next { @move_at(tie) } else { ties[tie].limit(@move_at(tie)) }
+    made = @made_at(tie)
+    made.plus(ties[tie].limit(@move_at(tie).minus(made)))
   })
 
   lift_limits = limits.map(limit => limit.up)
@@ -260,17 +280,15 @@ fn Machine.add_fixed_point(edit self, span: Span, allowance: Allowance) {
   lifts = Profile.fit(@ramp(), @lifts.earlier, lift_limits)
   shifts = Profile.fit(@ramp(), @shifts.earlier, shift_limits)
 
-  // There's a way to end the job within the limits, so the new taper leaves what's been done alone.
+  // There's a way to end the job within the limits, so the new taper keeps all that's been made.
   prove every up: [Int] {
     every right: [Int] {
       if honors(up, right, self, span.first, span.last, allowance) {
-        is_same_before(lifts.moves, @lifts.moves, @next)
-          and is_same_before(shifts.moves, @shifts.moves, @next)
+        fits_in(up, lifts.moves) and fits_in(right, shifts.moves)
       }
     }
   } by {
     prove fits_in(up, lift_limits) and fits_in(right, shift_limits)
-    prove is_same_before(up, lift_limits, @next) and is_same_before(right, shift_limits, @next)
   }
 
   self = Machine { ties, lifts, shifts, next: @next, end: @end }
@@ -293,8 +311,8 @@ spec fn honors(
 ) -> Bool {
   0 <= first
     and last < machine.ties.size
-    and is_way_to_end(lifts, machine.lifts, machine.next)
-    and is_way_to_end(shifts, machine.shifts, machine.next)
+    and is_way_to_end(lifts, machine.lifts, lifts_made(machine))
+    and is_way_to_end(shifts, machine.shifts, shifts_made(machine))
     and every tie in first..=last {
       allowance.covers(machine.ties[tie].moved)
         and machine.lifts.earlier[tie] + lifts[tie] <= allowance.up
@@ -330,9 +348,7 @@ fn Machine.check_can_honor(self, span: Span, allowance: Allowance) {
     fails FixRefusal(refusal) and is_true_refusal(refusal, self, span, allowance)
   }
 
-  var lifts = copy @lifts, shifts = copy @shifts
-  lifts.run_out(@next)
-  shifts.run_out(@next)
+  (lifts, shifts) = @moves_if_stopped()
   for tie in reverse span.first..span.last + 1 {
     after_stop = Offset { up: lifts.total_at(tie), right: shifts.total_at(tie) }
     if allowance.covers(@ties[tie].moved) and allowance.covers(after_stop) { continue }

@@ -37,28 +37,20 @@ pub spec fn fits_in(moves: [Int], limits: [Int]) -> Bool {
   moves.size == limits.size and every tie in 0..moves.size { is_part_of(moves[tie], limits[tie]) }
 }
 
-// If no limit is negative, as with lifts, no other taper within the limits gives any tie more.
-pub spec fn is_fullest(moves: [Int], limits: [Int], earlier: [Int], ramp: Int) -> Bool {
-  if not every tie in 0..limits.size { limits[tie] >= 0 } { return true }
-  every other: [Int] {
-    if fits_in(other, limits) and is_tapered(other, earlier, ramp) { fits_in(other, moves) }
+// The limits never change sides faster than the ramp allows, so no tie has to give way to another.
+// That's true of all lifts, and of any limits that are part of a taper.
+pub spec fn has_no_sudden_turn(limits: [Int], earlier: [Int], ramp: Int) -> Bool {
+  every tie in 1..limits.size {
+    is_turn = limits[tie - 1] < 0 < limits[tie] or limits[tie] < 0 < limits[tie - 1]
+    not is_turn or is_tapered_at(limits, earlier, ramp, tie)
   }
 }
 
-pub spec fn is_same_before(moves: [Int], other: [Int], next: Int) -> Bool {
-  moves.size == other.size and every tie in 0..min(next, moves.size) { moves[tie] == other[tie] }
-}
-
-// The moves begin with their full limits, for as many ties as any taper within the limits does.
-pub spec fn begins_in_full(moves: [Int], limits: [Int], earlier: [Int], ramp: Int) -> Bool {
+// Unless the limits turn suddenly, no other taper within them gives any tie more.
+pub spec fn is_fullest(moves: [Int], limits: [Int], earlier: [Int], ramp: Int) -> Bool {
+  if not has_no_sudden_turn(limits, earlier, ramp) { return true }
   every other: [Int] {
-    every next in 0..=limits.size {
-      if fits_in(other, limits)
-          and is_tapered(other, earlier, ramp)
-          and is_same_before(other, limits, next) {
-        is_same_before(moves, limits, next)
-      }
-    }
+    if fits_in(other, limits) and is_tapered(other, earlier, ramp) { fits_in(other, moves) }
   }
 }
 
@@ -80,7 +72,6 @@ pub fn Profile.fit(ramp: Ramp, take earlier: List<Tenths>, limits: [Tenths]) -> 
 
   // Moves that already keep to the ramp are made in full.
   claim if is_tapered(limits, old earlier, ramp) { result.moves == limits }
-  claim begins_in_full(result.moves, limits, old earlier, ramp)
 
   moves = ramp_up(earlier, ramp, ramp_down(earlier, ramp, limits))
   Profile { ramp, earlier, moves }
@@ -121,7 +112,7 @@ fn ramp_up(earlier: [Tenths], ramp: Ramp, limits: [Tenths]) -> List<Tenths> {
   proved require earlier.size == limits.size and is_gentle(earlier, ramp)
   proved require every tie in 1..limits.size { can_follow_at(limits, earlier, ramp, tie) }
   claim fits_in(result, limits) and is_fullest(result, limits, earlier, ramp)
-  claim is_tapered(result, earlier, ramp) and begins_in_full(result, limits, earlier, ramp)
+  claim is_tapered(result, earlier, ramp)
   claim if is_tapered(limits, earlier, ramp) { result == limits }
 
   var moves = copy limits
@@ -134,41 +125,54 @@ fn ramp_up(earlier: [Tenths], ramp: Ramp, limits: [Tenths]) -> List<Tenths> {
   moves
 }
 
-// From this tie on, each move is either nothing, or can't be a tenth smaller and keep to the ramp.
-pub spec fn is_least_from(moves: [Int], earlier: [Int], ramp: Int, from: Int) -> Bool {
-  moves.size == earlier.size and every tie in max(from, 1)..moves.size {
+// Each move is either just what's been made, or can't be a tenth smaller and keep to the ramp.
+pub spec fn is_least(profile: Profile, made: [Int]) -> Bool {
+  Profile { ramp, earlier, moves } = profile
+  made.size == moves.size and every tie in 1..moves.size {
     smaller = if moves[tie] > 0 { moves[tie] - 1 } else { moves[tie] + 1 }
-    moves[tie] == 0
+    moves[tie] == made[tie]
       or not is_within(smaller, moves[tie - 1], ramp)
       or not is_within(earlier[tie] + smaller, earlier[tie - 1] + moves[tie - 1], ramp)
   }
 }
 
-// The job could have these moves instead, with the machine at `next`. They keep to the ramp and to
-// what's been done, and none is larger. The line's first tie has no move to give up.
-pub spec fn is_way_to_end(moves: [Int], profile: Profile, next: Int) -> Bool {
-  fits_in(moves, profile.moves)
+// The job could have these moves instead. They keep to the ramp and to what's been made, and none
+// is larger.
+pub spec fn is_way_to_end(moves: [Int], profile: Profile, made: [Int]) -> Bool {
+  fits_in(made, moves)
+    and fits_in(moves, profile.moves)
     and is_tapered(moves, profile.earlier, profile.ramp)
-    and is_same_before(moves, profile.moves, max(next, 1))
+}
+
+// What's been made may fall away suddenly, as it does under the machine, but never grows too fast.
+pub spec fn can_run_out(profile: Profile, made: [Int]) -> Bool {
+  fits_in(made, profile.moves) and every tie in 1..made.size {
+    slope = profile.earlier[tie] - profile.earlier[tie - 1]
+    min(made[tie - 1], 0) - (profile.ramp + min(slope, 0))
+      <= made[tie]
+      <= max(made[tie - 1], 0) + profile.ramp - max(slope, 0)
+  }
 }
 
 // How far a tie will have been moved, by this job and the earlier ones.
 pub fn Profile.total_at(self, tie: Size) -> Tenths { @earlier[tie] + @moves[tie] }
 
-// Replaces the moves from a tie onward with the steepest ramp down to nothing that the limit
+// Cuts the moves down to what's been made so far, and the steepest ramp down from it that the limit
 // allows.
-pub fn Profile.run_out(edit self, from: Size) {
-  claim @ramp == old @ramp and @earlier == old @earlier and fits_in(@moves, old @moves)
-  claim every tie in 0..min(from, @moves.size) { @moves[tie] == (old @moves)[tie] }
-  claim is_least_from(@moves, @earlier, @ramp, from)
-  claim is_way_to_end(@moves, old self, from)
+pub fn Profile.run_out(edit self, made: [Tenths]) {
+  proved require can_run_out(self, made)
+  claim @ramp == old @ramp and @earlier == old @earlier
+  claim is_least(self, made) and is_way_to_end(@moves, old self, made)
   claim every other: [Int] {
-    if is_way_to_end(other, old self, from) { fits_in(@moves, other) }
+    if is_way_to_end(other, old self, made) { fits_in(@moves, other) }
   }
 
-  for tie in max(from, 1)..@moves.size {
+  var moves = copy made
+  for tie in 1..moves.size {
     slack = slack_at(@earlier, @ramp, tie)
-    previous = @moves[tie - 1]
-    @moves[tie] = 0.clamp(previous - slack.fall, previous + slack.rise)
+    previous = moves[tie - 1]
+    moves[tie] = made[tie].clamp(previous - slack.fall, previous + slack.rise)
   }
+
+  @moves = moves
 }

@@ -57,12 +57,18 @@ test "moves to one side are as large as they can be" (ties: List<(Slope, Lift)>)
 
 test "a run-out falls as fast as it may, and the moves don't pick up again" {
   var profile = Profile.fit(10, List.filled(9, 0), [0, -25, -25, -25, -25, -25, -25, 25, 0])
-  profile.run_out(3)
+  profile.run_out([0, -10, -20, 0, 0, 0, 0, 0, 0])
   expect profile.moves == [0, -10, -20, -10, 0, 0, 0, 0, 0]
 }
 
 test "a run-out waits where an earlier job's ramp already falls at the limit" {
   var profile = Profile.fit(10, [20, 20, 20, 10, 0, 0, 0, 0], [0, 10, 10, 10, 10, 10, 10, 0])
-  profile.run_out(3)
+  profile.run_out([0, 10, 10, 0, 0, 0, 0, 0])
   expect profile.moves == [0, 10, 10, 10, 10, 0, 0, 0]
+}
+
+test "a run-out goes no lower than what's been made ahead" {
+  var profile = Profile.fit(10, List.filled(11, 0), [0, 50, 50, 50, 50, 50, 50, 50, 50, 50, 0])
+  profile.run_out([0, 10, 20, 30, 40, 15, 15, 15, 15, 10, 0])
+  expect profile.moves == [0, 10, 20, 30, 40, 30, 20, 15, 15, 10, 0]
 }

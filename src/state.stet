@@ -131,7 +131,7 @@ pub fn State.stop(edit self, job: Int) {
     @machine.next == @machine.end and @is_accounted_for(old self, :stopped)
   }
 
-  claim if succeeds { only_runs_out(@machine, old @machine.next) }
+  claim if succeeds { only_runs_out(old @machine, @machine) }
 
   @check_under_way(job)
   current = @under_way else panic("the machine is working")
