@@ -1,41 +1,52 @@
 // The machine and the track under it. Whatever moves it's asked for, it makes only safe ones.
 import ./geometry { Offset }
 import ./line { Span }
-import ./profile { Profile, Ramp, fits_in, is_least, is_tapered, is_way_to_end, is_within }
+import ./passes { PassLimits, is_within_limits, made_after, made_in }
+import ./profile {
+  Profile, Ramp, fits_in, is_gentle, is_least, is_tapered, is_way_to_end, is_within,
+}
 import ./refusal { FixRefusal, Refusal }
 import ./tie {
   Allowance, Mark, Tie, adds_only, carries, is_part_of, is_safe_change, is_tamped, permits,
 }
 
-// The profiles hold the latest job's moves, which have been made at the ties before `next`. The
-// job is over when `next` reaches `end`.
+// The profiles hold the latest job's whole moves. Each pass goes from `first` up to `end`, and the
+// present one has been made at the ties before `next`. The job is over when `next` is at `end`.
 pub type Machine {
   pub readonly ties: List<Tie>,
   pub readonly lifts: Profile,
   pub readonly shifts: Profile,
+  pub readonly limits: PassLimits? = none,
+  pub readonly pass: Int = 1,
+  pub readonly first: Size = 0,
   pub readonly next: Size = 0,
   pub readonly end: Size = 0,
 }
   claim @lifts.moves.size == @ties.size and @shifts.moves.size == @ties.size
-  claim @lifts.ramp == @shifts.ramp and @next <= @end <= @ties.size
+  claim @lifts.ramp == @shifts.ramp and @first <= @next <= @end <= @ties.size
+  claim @pass == 1 or (@pass > 1 and @limits is not none)
 
-  // The track has had exactly the moves that are behind the machine.
+  // The track has had exactly the passes that are behind the machine.
   claim every tie in 0..@ties.size {
-    @ties[tie].moved.up == @lifts.earlier[tie] + (if tie < @next { @lifts.moves[tie] } else { 0 })
+    worked = if tie < @next { @pass } else { @pass - 1 }
+    @ties[tie].moved.up
+        == @lifts.earlier[tie] + made_after(worked, @lifts.moves[tie], @limits?.lift)
       and @ties[tie].moved.right
-        == @shifts.earlier[tie] + (if tie < @next { @shifts.moves[tie] } else { 0 })
+        == @shifts.earlier[tie] + made_after(worked, @shifts.moves[tie], @limits?.shift)
   }
 
   claim every lift in @lifts.moves { lift >= 0 }
 
-  // The moves ahead of it are safe, and come to nothing by the end of the job.
-  claim every tie in @next..@ties.size {
-    permits(@ties[tie], @lifts.moves[tie], @shifts.moves[tie])
+  // What's left of the moves is safe, lies inside the job, and has all been made once it's over.
+  claim every tie in 0..@ties.size {
+    lift = @lifts.earlier[tie] + @lifts.moves[tie] - @ties[tie].moved.up
+    shift = @shifts.earlier[tie] + @shifts.moves[tie] - @ties[tie].moved.right
+    permits(@ties[tie], lift, shift)
+      and ((@first <= tie < @end and @next < @end) or (lift == 0 and shift == 0))
   }
-  claim every tie in @end..@ties.size { @lifts.moves[tie] == 0 and @shifts.moves[tie] == 0 }
 
-  // **Ramps.** However a job ended, the track has no ramp that's steeper than the limit.
-  claim if @next == @end { has_gentle_ramps(@ties, @lifts.ramp) }
+  // **Ramps.** Between passes, and however a job ended, no ramp is steeper than the limit.
+  claim if @next == @first or @next == @end { has_gentle_ramps(@ties, @lifts, @shifts) }
 
   // **No harm to any tie.** Nothing lowers one, plunges at an obstacle, or loosens a mark.
   claim every method { does_no_harm(old self, self) }
@@ -46,6 +57,8 @@ pub type Machine {
       and @lifts.earlier == old @lifts.earlier
       and fits_in(@shifts.moves, old @shifts.moves)
       and @shifts.earlier == old @shifts.earlier
+      and @limits == old @limits
+      and @first == old @first
   }
 
 pub spec fn does_no_harm(before: Machine, after: Machine) -> Bool {
@@ -54,11 +67,21 @@ pub spec fn does_no_harm(before: Machine, after: Machine) -> Bool {
     and every tie in 0..after.ties.size { is_safe_change(before.ties[tie], after.ties[tie]) }
 }
 
-spec fn has_gentle_ramps(ties: [Tie], ramp: Int) -> Bool {
-  every tie in 1..ties.size {
-    is_within(ties[tie].moved.up, ties[tie - 1].moved.up, ramp)
-      and is_within(ties[tie].moved.right, ties[tie - 1].moved.right, ramp)
-  }
+// That goes for the total of all jobs, and for what the latest one has made.
+spec fn has_gentle_ramps(ties: [Tie], lifts: Profile, shifts: Profile) -> Bool {
+  lifts.earlier.size == ties.size
+    and shifts.earlier.size == ties.size
+    and every tie in 1..ties.size {
+      (here, behind) = (ties[tie].moved, ties[tie - 1].moved)
+      is_within(here.up, behind.up, lifts.ramp)
+        and is_within(here.right, behind.right, lifts.ramp)
+        and is_within(here.up - lifts.earlier[tie], behind.up - lifts.earlier[tie - 1], lifts.ramp)
+        and is_within(
+          here.right - shifts.earlier[tie],
+          behind.right - shifts.earlier[tie - 1],
+          lifts.ramp,
+        )
+    }
 }
 
 pub fn Machine.new(track: [Offset], ramp: Ramp) -> Machine {
@@ -77,6 +100,26 @@ pub fn Machine.ramp(self) -> Ramp { @lifts.ramp }
 
 pub fn Machine.is_working(self) -> Bool { @next < @end }
 
+// How many passes the latest job has, which is never fewer than the number of the one that it's in.
+pub fn Machine.passes(self) -> Int {
+  claim result >= @pass and (result == @pass) == is_in_last_pass(self)
+
+  if @limits is none { return 1 }
+  var most = @pass
+  for tie in @first..@end { most = max(most, passes.needed(@move_at(tie), @limits)) }
+
+  most
+}
+
+// No move needs a later pass.
+pub spec fn is_in_last_pass(machine: Machine) -> Bool {
+  every tie in 0..machine.ties.size {
+    (lift, shift) = (machine.lifts.moves[tie], machine.shifts.moves[tie])
+    made_after(machine.pass, lift, machine.limits?.lift) == lift
+      and made_after(machine.pass, shift, machine.limits?.shift) == shift
+  }
+}
+
 // Where each tie lies now.
 pub fn Machine.track(self) -> List<Offset> { @ties.map(tie => tie.position()) }
 
@@ -87,12 +130,17 @@ pub fn Machine.track_before_job(self) -> List<Offset> {
   })
 }
 
-// The move that the latest job has made at a tie, or is going to.
+// The whole move that the latest job has made at a tie, or is going to.
 pub fn Machine.move_at(self, tie: Size) -> Offset {
   Offset { up: @lifts.moves[tie], right: @shifts.moves[tie] }
 }
 
-// How much of that move the tie has had so far.
+// The part of that move which falls to one pass.
+pub fn Machine.move_in(self, pass: Int, tie: Size) -> Offset {
+  passes.move_in(pass, @move_at(tie), @limits)
+}
+
+// How much of its whole move a tie has had so far.
 fn Machine.made_at(self, tie: Size) -> Offset {
   @ties[tie].moved.minus(Offset { up: @lifts.earlier[tie], right: @shifts.earlier[tie] })
 }
@@ -113,11 +161,16 @@ pub fn Machine.check_on_line(self, span: Span) {
 
 // Plans a job, given the move that's wanted at each tie of the span. The span's first and last ties
 // stay where they are, so that the tapers lie inside it.
-pub fn Machine.start(edit self, span: Span, wanted: [Offset]) {
+pub fn Machine.start(edit self, span: Span, wanted: [Offset], limits: PassLimits? = none) {
   require wanted.size == span.size()
   claim succeeds == (old @next == old @end and span.last < @ties.size)
   claim @ties == old @ties
-  claim if fails { self == old self } else { @next == span.first and @end == span.last + 1 }
+  claim if fails { self == old self } else { is_at_start(self, span, limits) }
+
+  // **The same moves.** The limits on a pass have no say in them.
+  claim if succeeds {
+    (@lifts, @shifts) == plan_moves(@ties, @ramp(), span, wanted)
+  }
 
   // **Only what was asked for.** No move overshoots, goes the wrong way or is outside the span.
   claim if succeeds {
@@ -137,19 +190,34 @@ pub fn Machine.start(edit self, span: Span, wanted: [Offset]) {
   @check_on_line(span)
   if @is_working() { fail Refusal.busy }
 
-  limits = List.filled_by(@ties.size, tie => {
-    if span.first < tie < span.last {
-      @ties[tie].limit(wanted[tie - span.first])
-    } else {
-      Offset {}
-    }
-  })
-
-  ramp = @ramp()
-  @lifts = Profile.fit(ramp, @ties.map(tie => tie.moved.up), limits.map(limit => limit.up))
-  @shifts = Profile.fit(ramp, @ties.map(tie => tie.moved.right), limits.map(limit => limit.right))
+  (@lifts, @shifts) = plan_moves(@ties, @ramp(), span, wanted)
+  @limits = limits
+  @pass = 1
+  @first = span.first
   @next = span.first
   @end = span.last + 1
+}
+
+pub spec fn is_at_start(machine: Machine, span: Span, limits: PassLimits?) -> Bool {
+  machine.limits == limits
+    and machine.pass == 1
+    and machine.first == span.first
+    and machine.next == span.first
+    and machine.end == span.last + 1
+}
+
+// A new job's whole lifts and shifts.
+fn plan_moves(ties: [Tie], ramp: Ramp, span: Span, wanted: [Offset]) -> (Profile, Profile) {
+  proved require is_gentle(ties.map(tie => tie.moved.up), ramp)
+  proved require is_gentle(ties.map(tie => tie.moved.right), ramp)
+
+  limits = List.filled_by(ties.size, tie => {
+    if span.first < tie < span.last { ties[tie].limit(wanted[tie - span.first]) } else { Offset {} }
+  })
+
+  lifts = Profile.fit(ramp, ties.map(tie => tie.moved.up), limits.map(limit => limit.up))
+  shifts = Profile.fit(ramp, ties.map(tie => tie.moved.right), limits.map(limit => limit.right))
+  (lifts, shifts)
 }
 
 pub spec fn has_fullest_lifts(machine: Machine, span: Span, wanted: [Offset]) -> Bool {
@@ -169,43 +237,66 @@ spec fn are_safe_lifts(lifts: [Int], machine: Machine, span: Span, wanted: [Offs
   }
 }
 
-// Each tie that the machine has passed was given the job's move there, and no other was touched.
+// How far the machine has got in this pass, which is the present one or one that it has finished.
+pub fn Machine.reached_in(self, pass: Int) -> Size {
+  if pass == @pass { @next } else { @end }
+}
+
+// The machine has gone forward, and no further than the start of the next pass. Each tie that it
+// passed was given that pass's move there, and no other was touched.
 pub spec fn is_worked(before: Machine, after: Machine) -> Bool {
-  before.next <= after.next
+  reached = after.reached_in(before.pass)
+  (after.pass == before.pass or (after.pass == before.pass + 1 and after.next == after.first))
+    and before.next <= reached
+    and after.limits == before.limits
     and after.ties.size == before.ties.size
     and every tie in 0..after.ties.size {
-      if before.next <= tie < after.next {
-        is_tamped(
-          before.ties[tie],
-          after.ties[tie],
-          after.lifts.moves[tie],
-          after.shifts.moves[tie],
-        )
+      if before.next <= tie < reached {
+        lift = made_in(before.pass, after.lifts.moves[tie], before.limits?.lift)
+        shift = made_in(before.pass, after.shifts.moves[tie], before.limits?.shift)
+        is_tamped(before.ties[tie], after.ties[tie], lift, shift)
+          and is_within_limits(lift, shift, before.limits)
       } else {
         after.ties[tie] == before.ties[tie]
       }
     }
 }
 
+// The machine has got this far in its pass, and has the same plan. If that's the end of a pass
+// which isn't the last, it's waiting to begin the next.
+pub spec fn is_stepped_to(before: Machine, after: Machine, goal: Int) -> Bool {
+  after.lifts == before.lifts
+    and after.shifts == before.shifts
+    and after.end == before.end
+    and if before.next < goal and goal == before.end and not is_in_last_pass(before) {
+      after.pass == before.pass + 1 and after.next == before.first
+    } else {
+      after.pass == before.pass and after.next == goal
+    }
+}
+
 // Works the tie that's under the tools, and moves on to the next.
 fn Machine.advance(edit self) {
   proved require @next < @end
-  claim @next == old @next + 1 and @end == old @end
-  claim @lifts == old @lifts and @shifts == old @shifts
-  claim is_worked(old self, self)
+  claim is_stepped_to(old self, self, old @next + 1) and is_worked(old self, self)
 
-  move = @move_at(@next)
+  begins_again = @next + 1 == @end and @pass < @passes()
+  move = @move_in(@pass, @next)
   @ties[@next].tamp(move)
-  @next += 1
+  if begins_again {
+    @pass += 1
+    @next = @first
+  } else {
+    @next += 1
+  }
 }
 
-// Advances by this many ties, or to the end of the job.
+// Advances by this many ties, or to the end of the pass.
 pub fn Machine.work(edit self, ties: Size) {
-  claim @next == min(old @next + ties, old @end) and @end == old @end
-  claim @lifts == old @lifts and @shifts == old @shifts and is_worked(old self, self)
+  claim is_stepped_to(old self, self, min(old @next + ties, old @end))
+  claim is_worked(old self, self)
 
-  goal = min(@next + ties, @end)
-  while @next < goal { @advance() }
+  for _ in @next..min(@next + ties, @end) { @advance() }
 }
 
 // The job has done no more since `before` than it has to in order to ramp down.
@@ -226,17 +317,26 @@ fn Machine.moves_if_stopped(self) -> (Profile, Profile) {
   (lifts, shifts)
 }
 
-// Cuts the job down to a ramp from the last tie that was worked. The machine still has to work it.
+// Cuts this pass down to a ramp from the last tie that was worked, and drops the later ones. The
+// machine still has to work the ramp.
 pub fn Machine.cut_short(edit self) {
   claim @ties == old @ties and @next == old @next and @end <= old @end
-  claim only_runs_out(old self, self)
+  claim @pass == old @pass and is_in_last_pass(self) and only_runs_out(old self, self)
 
-  (@lifts, @shifts) = @moves_if_stopped()
-  while @end > @next and @lifts.moves[@end - 1] == 0 and @shifts.moves[@end - 1] == 0 { @end -= 1 }
+  (lifts, shifts) = @moves_if_stopped()
+  var end = @end
+  while end > @next and @ties[end - 1].moved == total_at(lifts, shifts, end - 1) { end -= 1 }
+
+  (@lifts, @shifts, @end) = (lifts, shifts, end)
+}
+
+// How far a tie will have been moved, once a job with these moves is over.
+fn total_at(lifts: Profile, shifts: Profile, tie: Size) -> Offset {
+  Offset { up: lifts.total_at(tie), right: shifts.total_at(tie) }
 }
 
 pub fn Machine.add_mark(edit self, span: Span, mark: Mark) {
-  claim @next == old @next and @end == old @end
+  claim @pass == old @pass and @next == old @next and @end == old @end
   claim if fails { self == old self } else { is_marked(old self, self, span, mark) }
   claim if must_accept(old self, span, mark) { succeeds }
   claim if mark is :obstacle { @lifts == old @lifts and @shifts == old @shifts }
@@ -253,10 +353,10 @@ pub fn Machine.add_mark(edit self, span: Span, mark: Mark) {
   }
 }
 
-// If a job is under way, the rest of it is tapered afresh to respect the allowance.
+// If a job is under way, its whole moves are tapered afresh to respect the allowance.
 fn Machine.add_fixed_point(edit self, span: Span, allowance: Allowance) {
   require span.last < @ties.size
-  claim @next == old @next and @end == old @end
+  claim @pass == old @pass and @next == old @next and @end == old @end
   claim if fails {
     self == old self
   } else {
@@ -291,7 +391,7 @@ fn Machine.add_fixed_point(edit self, span: Span, allowance: Allowance) {
     prove fits_in(up, lift_limits) and fits_in(right, shift_limits)
   }
 
-  self = Machine { ties, lifts, shifts, next: @next, end: @end }
+  (@ties, @lifts, @shifts) = (ties, lifts, shifts)
 }
 
 // These ties are within the allowance now, and there's a way to end the job that keeps them so.
@@ -350,7 +450,7 @@ fn Machine.check_can_honor(self, span: Span, allowance: Allowance) {
 
   (lifts, shifts) = @moves_if_stopped()
   for tie in reverse span.first..span.last + 1 {
-    after_stop = Offset { up: lifts.total_at(tie), right: shifts.total_at(tie) }
+    after_stop = total_at(lifts, shifts, tie)
     if allowance.covers(@ties[tie].moved) and allowance.covers(after_stop) { continue }
 
     prove honors(lifts.moves, shifts.moves, self, tie + 1, span.last, allowance)

@@ -157,3 +157,63 @@ test "a fixed point is refused whole if one of its ties is already beyond it" {
   expect machine.ties.all(tie => tie.allowance is none)
   expect machine.add_mark(only(5), :obstacle) fails :off_line
 }
+
+// A job on 11 ties that lifts by 15 in each pass, so the middle's 40 takes three.
+fn in_passes() -> Machine {
+  var machine = on_straight_track(11)
+  span = Span { first: 0, last: 10 }
+  machine.start(span, List.filled(11, Offset { up: 40, right: -20 }), PassLimits {
+    lift: 15,
+    shift: 10,
+  })
+
+  machine
+}
+
+test "a job with limits is worked in passes, and waits at its first tie between them" {
+  var machine = in_passes()
+  machine.work(99)
+  expect machine.levels() == [0, 10, 15, 15, 15, 15, 15, 15, 15, 10, 0]
+  expect machine.alignment() == [0, -10, -10, -10, -10, -10, -10, -10, -10, -10, 0]
+  expect (machine.pass, machine.passes(), machine.next) == (2, 3, 0) and machine.is_working()
+
+  machine.finish()
+  expect machine.levels() == [0, 10, 20, 30, 40, 40, 40, 30, 20, 10, 0]
+  expect machine.ties.map(tie => tie.plunges) == [0, 1, 2, 2, 3, 3, 3, 2, 2, 1, 0]
+}
+
+test "a stop ramps down to what the earlier passes left, and drops the later ones" {
+  var machine = in_passes()
+  for ties in [11, 4] { machine.work(ties) }
+
+  machine.cut_short()
+  machine.work(99)
+  expect machine.levels() == [0, 10, 20, 30, 20, 15, 15, 15, 15, 10, 0]
+  expect (machine.passes(), machine.end) == (2, 5) and not machine.is_working()
+}
+
+test "a fixed point behind the machine tapers the passes that are left" {
+  var machine = in_passes()
+  machine.work(8)
+  expect machine.add_mark(only(5), allowing(up: 14, left: 99, right: 0)) fails FixRefusal {
+    reason: :already_beyond,
+    from: none,
+  }
+
+  machine.add_mark(only(5), allowing(up: 15, left: 99, right: 0))
+  expect machine.passes() == 2
+
+  machine.finish()
+  expect machine.levels() == [0, 10, 20, 30, 25, 15, 25, 30, 20, 10, 0]
+}
+
+test "a fixed point that leaves a pass nothing to do doesn't end the job" {
+  var machine = in_passes()
+  machine.work(11)
+  machine.add_mark(Span { first: 0, last: 10 }, allowing(up: 15, left: 10, right: 0))
+  expect (machine.pass, machine.passes()) == (2, 2) and machine.is_working()
+
+  before = copy machine.ties
+  machine.work(11)
+  expect machine.ties == before and not machine.is_working()
+}
