@@ -111,6 +111,11 @@ pub fn Machine.passes(self) -> Int {
   most
 }
 
+// The machine is still to pass every tie of the job from this one on.
+pub fn Machine.first_tie_to_come(self) -> Size {
+  if @pass < @passes() { 0 } else { @next }
+}
+
 // No move needs a later pass.
 pub spec fn is_in_last_pass(machine: Machine) -> Bool {
   every tie in 0..machine.ties.size {

@@ -2,14 +2,26 @@
 // that it left unpacked.
 import ./geometry { Offset }
 import ./line { Span }
-import ./machine { Machine }
-import ./tie { Tie, is_part_of, is_safe_change, permits, plunges_for }
+import ./machine { Machine, is_in_last_pass }
+import ./passes { passes_for }
+import ./tie { Allowance, is_no_wider, is_part_of }
 
 // What the machine was asked to do. The lists have an item for each tie of the span.
 pub data Job {
   span: Span,
   wanted: List<Offset>,
-  ties: List<Tie>,  // as the machine found them, or will, so without any marks that came too late
+  earlier_plunges: List<Int>,
+  allowances: List<Allowance?>,  // without any fixed points that came too late
+}
+
+pub fn Job.new(span: Span, wanted: [Offset], machine: Machine) -> Job {
+  ties = machine.ties[span.first..=span.last]
+  Job {
+    span,
+    wanted,
+    earlier_plunges: ties.map(tie => tie.plunges),
+    allowances: ties.map(tie => tie.allowance),
+  }
 }
 
 pub type Outcome = working | finished | stopped
@@ -33,7 +45,7 @@ pub data Row {
   needs_hand_packing: Bool,
 }
 
-pub data Report { outcome: Outcome, rows: List<Row> }
+pub data Report { outcome: Outcome, has_limits: Bool, passes: Int, rows: List<Row> }
 
 // The machine's moves are this job's: none is outside it, overshoots or goes the wrong way.
 pub spec fn is_job_of(job: Job, machine: Machine) -> Bool {
@@ -49,52 +61,73 @@ pub spec fn is_job_of(job: Job, machine: Machine) -> Bool {
     }
 }
 
-// The job knows of every mark that's ahead of the machine, and of none that isn't really there.
-// Behind the machine, what it knows of a tie is what the tools went by.
+// The job knows of every fixed point that the machine is still to pass, and of none that isn't
+// really there. Each pass that has moved a tie plunged there, unless it has an obstacle.
 pub spec fn knows_its_ties(job: Job, machine: Machine) -> Bool {
   job.span.last < machine.ties.size
-    and job.ties.size == job.span.last - job.span.first + 1
+    and job.allowances.size == job.span.last - job.span.first + 1
+    and job.earlier_plunges.size == job.allowances.size
     and every tie in job.span.first..=job.span.last {
-      known = job.ties[tie - job.span.first]
-      lift = machine.lifts.moves[tie]
-      shift = machine.shifts.moves[tie]
-      is_safe_change(known, machine.ties[tie])
-        and permits(known, lift, shift)
-        and if tie < machine.next {
-          machine.ties[tie].plunges == known.plunges + plunges_for(known, lift, shift)
-        } else {
-          known == machine.ties[tie]
-        }
+      real = machine.ties[tie]
+      known = job.allowances[tie - job.span.first]
+      plunges = real.plunges - job.earlier_plunges[tie - job.span.first]
+      is_no_wider(real.allowance, known)
+        and (known == real.allowance or is_left_behind(machine, tie))
+        and 0 <= plunges <= times_moved(machine, tie)
+        and (real.has_obstacle or plunges == times_moved(machine, tie))
     }
 }
 
-// They differ at most in what they know of the ties from `next` on.
-pub spec fn is_same_job(job: Job, other: Job, next: Int) -> Bool {
+// The machine has passed this tie, and won't come back to it.
+spec fn is_left_behind(machine: Machine, tie: Int) -> Bool {
+  tie < machine.next and is_in_last_pass(machine)
+}
+
+// How many passes have moved this tie so far.
+spec fn times_moved(machine: Machine, tie: Int) -> Int {
+  if not 0 <= tie < machine.ties.size { return 0 }
+  moved = machine.ties[tie].moved
+  max(
+    passes_for(moved.up - machine.lifts.earlier[tie], machine.limits?.lift),
+    passes_for(moved.right - machine.shifts.earlier[tie], machine.limits?.shift),
+  )
+}
+
+// They differ at most in the allowances of ties that the machine is still to pass.
+pub spec fn is_same_job(job: Job, other: Job, machine: Machine) -> Bool {
   job.span == other.span
     and job.wanted == other.wanted
-    and job.ties.size == other.ties.size
-    and every index in 0..job.ties.size {
-      job.span.first + index >= next or job.ties[index] == other.ties[index]
+    and job.earlier_plunges == other.earlier_plunges
+    and job.allowances.size == other.allowances.size
+    and every index in 0..job.allowances.size {
+      job.allowances[index] == other.allowances[index]
+        or not is_left_behind(machine, job.span.first + index)
     }
 }
 
-// A mark that's behind the machine came too late to affect the work, so the job ignores it.
-pub fn Job.note_marks_ahead(edit self, machine: Machine) {
-  for tie in max(machine.next, @span.first)..@span.last + 1 {
-    @ties[tie - @span.first] = machine.ties[tie]
+// A fixed point before `from` came too late to affect the work, so the job ignores it.
+pub fn Job.note_fixed_points(edit self, machine: Machine, from: Size) {
+  for tie in max(from, @span.first)..@span.last + 1 {
+    @allowances[tie - @span.first] = machine.ties[tie].allowance
   }
 }
 
 pub spec fn is_true_report(report: Report, job: Job, machine: Machine) -> Bool {
   report.rows.size == job.wanted.size
-    and report.rows.size == job.ties.size
+    and report.rows.size == job.allowances.size
+    and report.rows.size == job.earlier_plunges.size
     and (report.outcome is :working) == (machine.next < machine.end)
     and every index, row in report.rows {
       row.tie == job.span.first + index
         and row.tie < machine.ties.size
         and has_true_positions(row, job.wanted[index], machine)
-        and has_true_causes(row, job.ties[index], report.outcome)
-        and has_true_packing(row, job.ties[index], machine)
+        and has_true_causes(
+          row,
+          machine.ties[row.tie].origin,
+          job.allowances[index],
+          report.outcome,
+        )
+        and has_true_packing(row, job.earlier_plunges[index], machine)
     }
 }
 
@@ -102,12 +135,12 @@ spec fn has_true_positions(row: Row, wanted: Offset, machine: Machine) -> Bool {
   tie = machine.ties[row.tie]
   before = row.before.position
   after = row.after.position
-  has_passed = row.tie < machine.next or machine.next == machine.end
+  has_passed = is_left_behind(machine, row.tie) or machine.next == machine.end
   before.up == tie.origin.up + machine.lifts.earlier[row.tie]
     and before.right == tie.origin.right + machine.shifts.earlier[row.tie]
     and after.up == before.up + machine.lifts.moves[row.tie]
     and after.right == before.right + machine.shifts.moves[row.tie]
-    // Once the machine has passed, "after" is where the tie really lies.
+    // Once the last pass has gone by, "after" is where the tie really lies.
     and (not has_passed
       or (after.up == tie.origin.up + tie.moved.up
         and after.right == tie.origin.right + tie.moved.right))
@@ -116,19 +149,19 @@ spec fn has_true_positions(row: Row, wanted: Offset, machine: Machine) -> Bool {
     and after.right - before.right + row.unmade.right == wanted.right
 }
 
-// Every shortfall has a cause, and nothing is blamed that wasn't there when the machine came.
-spec fn has_true_causes(row: Row, tie: Tie, outcome: Outcome) -> Bool {
-  lift = row.after.position.up - tie.origin.up
-  shift = row.after.position.right - tie.origin.right
+// Every shortfall has a cause, and nothing is blamed that wasn't there when the machine last came.
+spec fn has_true_causes(row: Row, origin: Offset, known: Allowance?, outcome: Outcome) -> Bool {
+  lift = row.after.position.up - origin.up
+  shift = row.after.position.right - origin.right
   is_lift_true = match row.lift_cause {
     none => row.unmade.up == 0
     some(:downward) => row.unmade.up < 0
-    some(:fixed_point) => row.unmade.up > 0 and tie.allowance?.up == lift
+    some(:fixed_point) => row.unmade.up > 0 and known?.up == lift
     some(:stopped) => row.unmade.up > 0 and outcome is not :finished
-    some(:ramp) => row.unmade.up > 0 and tie.allowance?.up != lift
+    some(:ramp) => row.unmade.up > 0 and known?.up != lift
   }
 
-  is_at_side = tie.allowance is some(allowance)
+  is_at_side = known is some(allowance)
     and shift == if row.unmade.right > 0 { allowance.right } else { -allowance.left }
   is_shift_true = match row.shift_cause {
     none => row.unmade.right == 0
@@ -141,12 +174,15 @@ spec fn has_true_causes(row: Row, tie: Tie, outcome: Outcome) -> Bool {
   is_lift_true and is_shift_true
 }
 
-// **Packing by hand.** A tie is listed just when the job has moved it without a plunge, or is going
-// to move it where the tools can't go.
-spec fn has_true_packing(row: Row, found: Tie, machine: Machine) -> Bool {
+// **Packing by hand.** A tie is listed just when the job has moved it more often than it has
+// plunged there, or is going to move it where the tools can't go.
+spec fn has_true_packing(row: Row, earlier_plunges: Int, machine: Machine) -> Bool {
   tie = machine.ties[row.tie]
-  is_unpacked = if row.tie < machine.next { tie.plunges == found.plunges } else { tie.has_obstacle }
-  row.needs_hand_packing == (row.after.position != row.before.position and is_unpacked)
+  has_more_to_go = row.after.position.up != tie.origin.up + tie.moved.up
+    or row.after.position.right != tie.origin.right + tie.moved.right
+  row.needs_hand_packing
+    == (tie.plunges - earlier_plunges < times_moved(machine, row.tie)
+      or (tie.has_obstacle and has_more_to_go))
 }
 
 // The job has to be the machine's latest. While it's under way, "after" is what its plan will
@@ -162,39 +198,67 @@ pub fn Report.of(job: Job, machine: Machine, dropped_plan: List<Offset>? = none)
     wanted = job.wanted[index]
     made = machine.move_at(tie)
     planned = if dropped_plan is some(plan) { plan[index] } else { made }
+    allowance = job.allowances[index]
+    total = after[tie].minus(machine.ties[tie].origin)
     Row {
       tie,
       before: geometry_at(before, tie),
       after: geometry_at(after, tie),
       unmade: wanted.minus(made),
-      lift_cause: lift_cause(job.ties[index], after[tie], wanted, planned, made),
-      shift_cause: shift_cause(job.ties[index], after[tie], wanted, planned, made),
-      needs_hand_packing: made != Offset {} and not job.ties[index].takes_plunge(made),
+      lift_cause: lift_cause(allowance, total, wanted, planned, made),
+      shift_cause: shift_cause(allowance, total, wanted, planned, made),
+      needs_hand_packing: job.plunges_at(tie, machine) < passes.needed(made, machine.limits),
     }
   })
 
-  if machine.is_working() { return Report { outcome: :working, rows } }
-  Report { outcome: if dropped_plan is none { :finished } else { :stopped }, rows }
+  ending: Outcome = if dropped_plan is none { :finished } else { :stopped }
+  Report {
+    outcome: if machine.is_working() { :working } else { ending },
+    has_limits: machine.limits is not none,
+    passes: machine.passes(),
+    rows,
+  }
+}
+
+// How many passes plunge at a tie, or are going to. They're the first ones, since an obstacle keeps
+// the tools out for good.
+fn Job.plunges_at(self, tie: Size, machine: Machine) -> Int {
+  if machine.ties[tie].has_obstacle {
+    machine.ties[tie].plunges - @earlier_plunges[tie - @span.first]
+  } else {
+    passes.needed(machine.move_at(tie), machine.limits)
+  }
 }
 
 fn geometry_at(track: [Offset], tie: Size) -> Geometry {
   Geometry { position: track[tie], bump: geometry.bump(track, tie) }
 }
 
-fn lift_cause(tie: Tie, after: Offset, wanted: Offset, planned: Offset, made: Offset) -> Cause? {
+fn lift_cause(
+  allowance: Allowance?,
+  total: Offset,
+  wanted: Offset,
+  planned: Offset,
+  made: Offset,
+) -> Cause? {
   if made.up == wanted.up { return none }
   if wanted.up < 0 { return :downward }
-  is_at_allowance = tie.allowance?.up == after.up - tie.origin.up
+  is_at_allowance = allowance?.up == total.up
   cause(is_at_allowance, is_as_planned: made.up == planned.up)
 }
 
-fn shift_cause(tie: Tie, after: Offset, wanted: Offset, planned: Offset, made: Offset) -> Cause? {
+fn shift_cause(
+  allowance: Allowance?,
+  total: Offset,
+  wanted: Offset,
+  planned: Offset,
+  made: Offset,
+) -> Cause? {
   if made.right == wanted.right { return none }
-  total = after.right - tie.origin.right
   is_at_allowance = if wanted.right > 0 {
-    tie.allowance?.right == total
+    allowance?.right == total.right
   } else {
-    tie.allowance?.left == -total
+    allowance?.left == -total.right
   }
 
   cause(is_at_allowance, is_as_planned: made.right == planned.right)

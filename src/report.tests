@@ -1,8 +1,8 @@
-import ./tie { Allowance }
+import ./passes { PassLimits }
 
 // Starts a job on 9 ties of straight track, with a platform at ties 2 and 3, a cable at ties 5 and
 // 6, and tie 6 held still.
-fn started(wanted: Offset) -> (Job, Machine) {
+fn started(wanted: Offset, limits: PassLimits? = none) -> (Job, Machine) {
   var machine = Machine(List.filled(9, Offset { up: -7, right: 3 }), 10)
   machine.add_mark(Span { first: 5, last: 6 }, :obstacle)
   machine.add_mark(Span { first: 6, last: 6 }, :fixed_point(Allowance { up: 0, left: 0, right: 0 }))
@@ -12,8 +12,8 @@ fn started(wanted: Offset) -> (Job, Machine) {
     right: 15,
   }))
 
-  job = Job { span: Span { first: 0, last: 8 }, wanted: List.filled(9, wanted), ties: machine.ties }
-  machine.start(job.span, job.wanted)
+  job = Job(Span { first: 0, last: 8 }, List.filled(9, wanted), machine)
+  machine.start(job.span, job.wanted, limits)
   (job, machine)
 }
 
@@ -49,7 +49,7 @@ test "the plan's report is what the job then leaves" {
   var machine = copy planned
   machine.work(9)
   report = Report.of(job, machine)
-  expect Report.of(job, planned) == Report { outcome: :working, rows: report.rows }
+  expect Report.of(job, planned) == Report { ..report, outcome: :working }
   expect report.outcome == :finished
   expect report.rows.map(row => row.after.position) == machine.track()
   expect report.mean_bump(row => row.after) == Offset { up: 8, right: 7 }  // 74/9 and 66/9
@@ -62,7 +62,7 @@ test "a cable that's marked behind the machine isn't blamed, and its tie has bee
   var job = asked, machine = planned
   machine.work(3)
   machine.add_mark(Span { first: 1, last: 1 }, :obstacle)
-  job.note_marks_ahead(machine)
+  job.note_fixed_points(machine, machine.first_tie_to_come())
   row = Report.of(job, machine).rows[1]
   expect row.lift_cause == :ramp and not row.needs_hand_packing
 }
@@ -74,11 +74,31 @@ test "a cable that's marked behind the machine isn't blamed if the tie was only 
   span = Span { first: 0, last: 2 }
   machine.start(span, List.filled(3, first))
   machine.work(3)
-  var job = Job { span, wanted: List.filled(3, Offset { up: 5, right: 5 }), ties: machine.ties }
+  var job = Job(span, List.filled(3, Offset { up: 5, right: 5 }), machine)
   machine.start(job.span, job.wanted)
   machine.work(2)
   machine.add_mark(Span { first: 1, last: 1 }, :obstacle)
-  job.note_marks_ahead(machine)
+  job.note_fixed_points(machine, machine.first_tie_to_come())
   row = Report.of(job, machine).rows[1]
   expect names([row.lift_cause, row.shift_cause]) == if first.up > 0 { "ramp -" } else { "- ramp" }
+}
+
+test "a report covers the whole job, whichever pass it's in" {
+  wanted = Offset { up: 20, right: 12 }
+  (job, in_one_pass) = started(wanted)
+  var machine = started(wanted, PassLimits { lift: 7, shift: 5 }).1
+  while machine.is_working() {
+    machine.work(1)
+    report = Report.of(job, machine)
+    expect report.rows == Report.of(job, in_one_pass).rows and report.passes == 3
+  }
+}
+
+test "a cable behind the machine means packing by hand only if a later pass moves its tie" {
+  (job, planned) = started(Offset { up: 20 }, PassLimits { lift: 10, shift: 10 })
+  var machine = copy planned
+  machine.work(5)
+  machine.add_mark(Span { first: 1, last: 2 }, :obstacle)  // These are to be lifted by 10 and 12.
+  expect Report.of(job, machine).rows.filter(row => row.needs_hand_packing).map(row => row.tie)
+    == [2, 5]
 }

@@ -47,12 +47,13 @@ pub fn State.new(take machine: Machine) -> State {
 // Both have the same job, at the same tie, and the same reports.
 pub spec fn State.has_same_jobs_as(self, other: State) -> Bool {
   is_same_under_way = match (@under_way, other.under_way) {
-    (some(job), some(other_job)) => is_same_job(job, other_job, @machine.next)
+    (some(job), some(other_job)) => is_same_job(job, other_job, other.machine)
     (none, none) => true
     else => false
   }
 
-  @machine.next == other.machine.next
+  @machine.pass == other.machine.pass
+    and @machine.next == other.machine.next
     and @machine.end == other.machine.end
     and @latest_job == other.latest_job
     and is_same_under_way
@@ -70,8 +71,11 @@ pub spec fn State.keeps_reports_of(self, before: State) -> Bool {
 }
 
 pub fn State.add_mark(edit self, span: Span, mark: Mark) {
+  from = @machine.first_tie_to_come()  // This comes first, as the mark may take passes away.
   @machine.edit_value(machine => machine.add_mark(span, mark))
-  if edit @under_way is some(current) { current.edit_value(job => job.note_marks_ahead(@machine)) }
+  if edit @under_way is some(current) {
+    current.edit_value(job => job.note_fixed_points(@machine, from))
+  }
 }
 
 // Starts a job that brings the track toward its targets.
@@ -106,7 +110,7 @@ fn State.start_job(edit self, span: Span, aims: [Offset]) {
   wanted = List.filled_by(aims.size, index => aims[index].minus(track[span.first + index]))
   @machine.edit_value(machine => machine.start(span, wanted))
   @latest_job += 1
-  @under_way = Frozen.of(Job { span, wanted, ties: @machine.ties[span.first..=span.last] })
+  @under_way = Frozen.of(Job(span, wanted, @machine))
 }
 
 // Works this many ties, or as many as the job has left.
