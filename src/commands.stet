@@ -2,8 +2,8 @@
 import ./geometry { Offset }
 import ./line { Span }
 import ./machine {
-  Machine, can_honor, does_no_harm, is_marked, is_true_refusal, is_worked, must_accept,
-  only_runs_out,
+  Machine, can_honor, does_no_harm, is_marked, is_stepped_to, is_true_refusal, is_worked,
+  must_accept, only_runs_out,
 }
 import ./protocol { Command, Query, distance_text, offset_text, ok }
 import ./refusal { FixRefusal }
@@ -68,30 +68,33 @@ pub fn run(edit state: State, command: Command) -> Text {
   }
 
   // **Plans.** Between jobs, one that has its aims is accepted, and is planned toward those.
-  claim if command is :plan(span) and (old state.targets).aims(span) returns aims {
+  claim if command is :plan(span, limits) and (old state.targets).aims(span) returns aims {
     if old state.machine.is_working() {
       fails
     } else {
-      succeeds and state.is_planned_for(span, aims)
+      succeeds and state.is_planned_for(span, aims, limits)
     }
   }
 
-  claim if succeeds and command is :plan(span) { (old state.targets).aims(span) returns _ }
+  claim if succeeds and command is :plan(span, _) { (old state.targets).aims(span) returns _ }
 
   // A new job never takes the place of one that's under way, and has the next number.
-  claim if succeeds and command is :plan(_) | :smooth(..) {
+  claim if succeeds and command is :plan(..) | :smooth(..) {
     not old state.machine.is_working() and state.latest_job == old state.latest_job + 1
   }
 
-  claim if succeeds and command is :smooth(span, raise) {
-    state.is_planned_for(span, smoothing.aims((old state.machine).track(), span, raise))
+  claim if succeeds and command is :smooth(span, raise, limits) {
+    state.is_planned_for(span, smoothing.aims((old state.machine).track(), span, raise), limits)
   }
 
   // **Work.** Only STEP and STOP move the track, and their rows say just what was done to it.
-  claim if command is :plan(_) | :smooth(..) { state.machine.ties == old state.machine.ties }
+  claim if command is :plan(..) | :smooth(..) { state.machine.ties == old state.machine.ties }
   claim if succeeds and command is :step(..) | :stop(_) {
     is_worked(old state.machine, state.machine)
-      and result == ok(progress(state), work_rows(state.machine, old state.machine.next))
+      and result == ok(
+        progress(state),
+        work_rows(state.machine, old state.machine.pass, old state.machine.next),
+      )
       and state.is_accounted_for(old state, if command is :stop(_) { :stopped } else { :finished })
   }
 
@@ -107,11 +110,16 @@ pub fn run(edit state: State, command: Command) -> Text {
       and state.machine.end == old state.machine.end
   }
 
-  // A job that's under way can always be stepped.
+  // A job that's under way can always be stepped, as far as the end of its pass.
   claim if command is :step(job, ties)
       and job == old state.latest_job
       and old state.machine.is_working() {
-    succeeds and state.machine.next == min(old state.machine.next + ties, old state.machine.end)
+    succeeds
+      and is_stepped_to(
+        old state.machine,
+        state.machine,
+        min(old state.machine.next + ties, old state.machine.end),
+      )
   }
 
   // **Stopping.** A job that's under way can always be stopped, and goes no further than it must.
@@ -136,23 +144,23 @@ pub fn run(edit state: State, command: Command) -> Text {
       state.targets.forget(span)
       ok()
     }
-    :plan(span) => {
-      state.plan(span)
+    :plan(span, limits) => {
+      state.plan(span, limits)
       ok(progress(state))
     }
-    :smooth(span, raise) => {
-      state.smooth(span, raise)
+    :smooth(span, raise, limits) => {
+      state.smooth(span, raise, limits)
       ok(progress(state))
     }
     :step(job, ties) => {
-      from = state.machine.next
+      (pass, from) = (state.machine.pass, state.machine.next)
       state.step(job, ties)
-      work_done_since(state, from)
+      work_done_since(state, pass, from)
     }
     :stop(job) => {
-      from = state.machine.next
+      (pass, from) = (state.machine.pass, state.machine.next)
       state.stop(job)
-      work_done_since(state, from)
+      work_done_since(state, pass, from)
     }
   }
 }
@@ -165,21 +173,23 @@ fn status(state: State) -> Text {
 fn progress(state: State) -> Text {
   machine = state.machine
   if not machine.is_working() { return "job={state.latest_job} machine=idle" }
-  "job={state.latest_job} machine=working next={machine.next} last={machine.end - 1}"
+  var text = "job={state.latest_job} machine=working next={machine.next} last={machine.end - 1}"
+  if machine.limits is not none { text.add(" pass={machine.pass} passes={machine.passes()}") }
+  text
 }
 
-fn work_done_since(state: State, from: Size) -> Text {
-  ok(progress(state), work_rows(state.machine, from))
+fn work_done_since(state: State, pass: Int, from: Size) -> Text {
+  ok(progress(state), work_rows(state.machine, pass, from))
 }
 
-fn work_rows(machine: Machine, from: Size) -> List<Text> {
-  require from <= machine.next
+fn work_rows(machine: Machine, pass: Int, from: Size) -> List<Text> {
+  require from <= machine.reached_in(pass)
 
   // Each row is just what the tie itself shows of the work.
-  claim result.size == machine.next - from
+  claim result.size == machine.reached_in(pass) - from
   claim every before: Machine {
-    if before.next == from and is_worked(before, machine) {
-      every tie in from..machine.next {
+    if before.pass == pass and before.next == from and is_worked(before, machine) {
+      every tie in from..machine.reached_in(pass) {
         result[tie - from] == work_row(
           tie,
           machine.ties[tie].moved.minus(before.ties[tie].moved),
@@ -189,9 +199,9 @@ fn work_rows(machine: Machine, from: Size) -> List<Text> {
     }
   }
 
-  List.filled_by(machine.next - from, index => {
+  List.filled_by(machine.reached_in(pass) - from, index => {
     tie = from + index
-    move = machine.move_at(tie)
+    move = machine.move_in(pass, tie)
     work_row(tie, move, has_plunged: machine.ties[tie].takes_plunge(move))
   })
 }
@@ -223,7 +233,9 @@ fn measure(state: State, span: Span) -> Text {
 }
 
 fn report_text(job: Int, report: Report) -> Text {
-  var summary = "job={job} outcome={report.outcome.name} ties_short={report.ties_short()}"
+  var summary = "job={job} outcome={report.outcome.name}"
+  if report.has_limits { summary.add(" passes={report.passes}") }
+  summary.add(" ties_short={report.ties_short()}")
   summary.add(" mean_bump_before={offset_text(report.mean_bump(row => row.before))}")
   summary.add(" mean_bump_after={offset_text(report.mean_bump(row => row.after))}")
   summary.add(" worst_bump_before={offset_text(report.worst_bump(row => row.before))}")

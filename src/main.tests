@@ -266,6 +266,151 @@ test "between jobs, a fixed point is accepted from just past the last tie that's
   })
 }
 
+// A fresh server with the default options, where ties 100 to 500 are wanted at 100 mm up.
+fn with_high_targets(scenario: fn()) {
+  with_options([], () => {
+    send_all(["TARGET 100 100 0", "TARGET 500 100 0"])
+    scenario()
+  })
+}
+
+// Job 1 has been planned toward those targets, and takes three passes.
+fn with_job_in_passes(scenario: fn()) {
+  with_high_targets(() => {
+    expect send("a", "PLAN 100 500 50 5")
+      == "OK 0 job=1 machine=working next=100 last=500 pass=1 passes=3"
+    scenario()
+  })
+}
+
+fn row_for(tie: Int, reply: Str) -> Text {
+  reply.lines().first_where(row => row.starts_with("tie={tie} ")) else panic("the tie has no row")
+}
+
+test "a big correction is made in passes, and leaves what a single one would" {
+  var plain_report = ""
+  with_high_targets(() => {
+    expect send("a", "PLAN 100 500") == "OK 0 job=1 machine=working next=100 last=500"
+    send_all(["STEP 1 1000"])
+    plain_report = send("a", "REPORT 1")
+  })
+
+  with_job_in_passes(() => {
+    first = send("a", "STEP 1 1000")
+    expect first.lines()[0] == "OK 401 job=1 machine=working next=100 last=500 pass=2 passes=3"
+    expect row_for(120, first) == "tie=120 move=20.0,-1.1 tools=plunged"
+    expect row_for(300, first) == "tie=300 move=50.0,3.8 tools=plunged"
+
+    second = send("a", "STEP 1 1000")
+    expect row_for(120, second) == "tie=120 move=0.0,0.0 tools=raised"
+    expect row_for(300, second) == "tie=300 move=50.0,0.0 tools=plunged"
+
+    third = send("a", "STEP 1 1000")
+    expect third.lines()[0] == "OK 401 job=1 machine=idle"
+    expect row_for(300, third) == "tie=300 move=11.2,0.0 tools=plunged"
+    expect send("a", "MEASURE 300 300")
+      == "OK 1\ntie=300 at=100.0,0.0 bump=0.0,0.0 moved=111.2,3.8 plunges=3"
+
+    report = send("a", "REPORT 1")
+    expect report.starts_with("OK 401 job=1 outcome=finished passes=3 ties_short=229 ")
+    expect report.replace(" passes=3", "") == plain_report
+  })
+}
+
+test "a stop ramps the present pass down, and is blamed for the later ones" {
+  with_job_in_passes(() => {
+    send_all(["STEP 1 401", "STEP 1 200"])
+    run_out = send("a", "STOP 1").lines()
+    expect run_out[0] == "OK 49 job=1 machine=idle"
+    expect run_out[1] == "tie=300 move=49.0,0.0 tools=plunged"
+    expect run_out[49] == "tie=348 move=1.0,0.0 tools=plunged"
+
+    report = send("a", "REPORT 1")
+    expect report.starts_with("OK 401 job=1 outcome=stopped passes=2 ")
+    expect row_for(250, report).ends_with(" unmade=6.1,0.0 why=stopped,-")
+    expect row_for(400, report).ends_with(" unmade=68.9,0.0 why=stopped,-")
+  })
+}
+
+test "a job that's stopped between passes is over at once" {
+  with_job_in_passes(() => {
+    send_all(["STEP 1 401"])
+    expect send("a", "STOP 1") == "OK 0 job=1 machine=idle"
+    expect send("a", "REPORT 1").starts_with("OK 401 job=1 outcome=stopped passes=2 ")
+  })
+}
+
+test "a cable keeps the tools out in later passes, even if it's marked behind the machine" {
+  with_job_in_passes(() => {
+    send_all(["STEP 1 200", "OBSTACLE 120 120", "OBSTACLE 250 250", "OBSTACLE 300 300"])
+    expect packed_by_hand(send("a", "REPORT 1")) == [250, 300]
+    expect send("a", "STEP 1 401").starts_with("OK 201 ")
+    expect row_for(250, send("a", "STEP 1 401")) == "tie=250 move=50.0,1.4 tools=raised"
+
+    send_all(["STEP 1 401"])
+    expect send("a", "MEASURE 250 250").contains(" plunges=1 ")
+    expect send("a", "MEASURE 300 300").contains(" plunges=0 ")
+    expect packed_by_hand(send("a", "REPORT 1")) == [250, 300]
+  })
+}
+
+test "a fixed point tapers the later passes, also behind the machine" {
+  with_job_in_passes(() => {
+    send_all(["STEP 1 200"])
+    expect send("a", "FIX 240 360 40 20 20").starts_with("ERR already_beyond from=309 ")
+    expect send("a", "FIX 240 360 60 20 20") == "OK 0"
+    expect send("a", "STATUS").ends_with(" next=300 last=500 pass=1 passes=2")
+
+    report = send("a", "REPORT 1")
+    expect row_for(230, report).ends_with(" unmade=41.3,0.0 why=ramp,-")
+    expect row_for(250, report).ends_with(" unmade=46.1,0.0 why=fixed_point,-")
+  })
+}
+
+test "a fixed point that makes this pass the last is blamed, but the next one is too late" {
+  with_job_in_passes(() => {
+    send_all(["STEP 1 200", "FIX 150 500 50 5 5"])
+    expect send("a", "STATUS").ends_with(" pass=1 passes=1")
+
+    send_all(["FIX 120 120 20 5 5"])
+    report = send("a", "REPORT 1")
+    expect row_for(250, report).contains(" why=fixed_point,")
+    expect row_for(120, report).ends_with(" why=ramp,-")
+  })
+}
+
+test "a smoothing job can take more passes for its shifts than for its lifts" {
+  with_high_targets(() => {
+    expect send("a", "SMOOTH 100 500 30 20 1")
+      == "OK 0 job=1 machine=working next=100 last=500 pass=1 passes=4"
+  })
+}
+
+test "a job needs both limits or neither, each from 1 to 1,000 mm" {
+  with_high_targets(() => {
+    for request in [
+      "PLAN 100 500 50",
+      "PLAN 100 500 0.9 5",
+      "PLAN 100 500 50 -5",
+      "SMOOTH 100 500 5 50 1000.1",
+    ] {
+      expect send("a", request).starts_with("ERR bad_arguments ")
+    }
+  })
+}
+
+test "of callers who step at once at the end of a pass, only one finishes it" {
+  with_job_in_passes(() => {
+    send_all(["STEP 1 400"])
+    replies = simulate(only: [], () => tasks.map_index(3, i => send("caller-{i}", "STEP 1 2")))
+    expect replies.map(reply => Text(reply.lines()[0])).sorted() == [
+      "OK 1 job=1 machine=working next=100 last=500 pass=2 passes=3",
+      "OK 2 job=1 machine=working next=102 last=500 pass=2 passes=3",
+      "OK 2 job=1 machine=working next=104 last=500 pass=2 passes=3",
+    ]
+  })
+}
+
 test "track can be smoothed without any targets" {
   with_server(() => {
     expect send("a", "SMOOTH 0 200 5").starts_with("ERR off_line ")

@@ -1,6 +1,7 @@
 // Reads requests, and writes the parts of replies. README.md describes the protocol.
 import ./geometry { Offset, Tenths }
 import ./line { Span }
+import ./passes { PassLimit, PassLimits }
 import ./refusal { FixRefusal, Refusal }
 import ./tie { Allowance, Clearance, Mark }
 
@@ -9,6 +10,8 @@ pub type Millimeters = Decimal(1)
 // No distance in a request is over a meter, which is far more than a tamper ever moves track.
 type Distance = Millimeters where -1000 <= it <= 1000
 
+const least_pass_limit: Tenths = 10
+
 // A query changes nothing.
 pub type Query = status | measure(Span) | report(job: Size)
 
@@ -16,8 +19,8 @@ pub type Command =
   | mark(Span, Mark)
   | target(tie: Size, position: Offset)
   | forget(Span)
-  | plan(Span)
-  | smooth(span: Span, raise: Tenths)
+  | plan(span: Span, limits: PassLimits?)
+  | smooth(span: Span, raise: Tenths, limits: PassLimits?)
   | step(job: Size, ties: Size)
   | stop(job: Size)
 
@@ -31,7 +34,7 @@ pub fn Request.rows_to_wait_for(self) -> Int {
     :command(:step(_, ties)) => min(ties, line.max_ties)
     :query(:report(_)) => line.max_ties
     :command(:stop(_)) => 0
-    :query(:status) | :command(:mark(..) | :target(..) | :forget(_) | :plan(_) | :smooth(..)) => 0
+    :query(:status) | :command(:mark(..) | :target(..) | :forget(_) | :plan(..) | :smooth(..)) => 0
   }
 }
 
@@ -61,9 +64,13 @@ pub fn parse(request: [u8]) -> Request {
       :command(:target(parse_number(tie), position))
     }
     ["FORGET", first, last] => :command(:forget(parse_span(first, last)))
-    ["PLAN", first, last] => :command(:plan(parse_span(first, last)))
+    ["PLAN", first, last] => :command(:plan(parse_span(first, last), none))
+    ["PLAN", first, last, lift, shift] =>
+      :command(:plan(parse_span(first, last), parse_limits(lift, shift)))
     ["SMOOTH", first, last, raise] =>
-      :command(:smooth(parse_span(first, last), parse_clearance(raise)))
+      :command(:smooth(parse_span(first, last), parse_clearance(raise), none))
+    ["SMOOTH", first, last, raise, lift, shift] =>
+      :command(:smooth(parse_span(first, last), parse_clearance(raise), parse_limits(lift, shift)))
     ["STEP", job] => :command(:step(parse_number(job), 1))
     ["STEP", job, ties] => :command(:step(parse_number(job), parse_number(ties)))
     ["STOP", job] => :command(:stop(parse_number(job)))
@@ -80,6 +87,16 @@ fn parse_distance(word: Str) -> Tenths {
 
 fn parse_clearance(word: Str) -> Clearance {
   Clearance.of(parse_distance(word)) else fail Refusal.bad_arguments
+}
+
+fn parse_limits(lift: Str, shift: Str) -> PassLimits {
+  PassLimits { lift: parse_limit(lift), shift: parse_limit(shift) }
+}
+
+fn parse_limit(word: Str) -> PassLimit {
+  limit = parse_distance(word)
+  if limit < least_pass_limit { fail Refusal.bad_arguments }
+  limit
 }
 
 fn parse_number(word: Str) -> Size {

@@ -8,7 +8,11 @@ test "distances are millimeters, to a tenth" {
     == :command(:mark(Span { first: 4, last: 4 }, :fixed_point(allowance)))
 }
 
+expect parse("PLAN 3 9 1 1000")
+  == :command(:plan(Span { first: 3, last: 9 }, PassLimits { lift: 10, shift: 10_000 }))
+
 type Meter = Int where 0 <= it <= 10_000  // up to a meter, in tenths of a millimeter
+type Limit = Int where 10 <= it <= 10_000
 
 // The proofs begin with the command that was read, so they can't see a slip here.
 test "a command is read just as it was written" (
@@ -17,6 +21,8 @@ test "a command is read just as it was written" (
   a: Meter,
   b: Meter,
   c: Meter,
+  lift: Limit,
+  shift: Limit,
 ) {
   span = Span { first, last: Int(first) + more }
   ties = "{span.first} {span.last}"
@@ -29,8 +35,10 @@ test "a command is read just as it was written" (
     ("TARGET {first} {mm(a)} {mm(-b)}", :target(first, Offset { up: a, right: -b })),
     ("TARGET {first} {mm(-a)} {mm(b)}", :target(first, Offset { up: -a, right: b })),
     ("FORGET {ties}", :forget(span)),
-    ("PLAN {ties}", :plan(span)),
-    ("SMOOTH {ties} {mm(a)}", :smooth(span, a)),
+    ("PLAN {ties}", :plan(span, none)),
+    ("PLAN {ties} {mm(lift)} {mm(shift)}", :plan(span, PassLimits { lift, shift })),
+    ("SMOOTH {ties} {mm(a)}", :smooth(span, a, none)),
+    ("SMOOTH {ties} {mm(a)} {mm(lift)} {mm(shift)}", :smooth(span, a, PassLimits { lift, shift })),
     ("STEP {first} {more}", :step(first, more)),
     ("STEP {first}", :step(first, 1)),
     ("STOP {first}", :stop(first)),
@@ -51,10 +59,15 @@ test "a request with the wrong arguments is refused" {
     "OBSTACLE",
     "STATUS 1",
     "PLAN 9 8",
+    "PLAN 1 9 5 0",
+    "PLAN 1 9 5 0.9",
+    "PLAN 1 9 1000.1 5",
+    "PLAN 1 9 5 5 5",
     "STEP",
     "STEP 1 -1",
     "SMOOTH 1 9",
     "SMOOTH 1 9 -1",
+    "SMOOTH 1 9 5 50",
     "STOP",
     "REPORT",
     "TARGET 1 2",

@@ -3,7 +3,10 @@
 import shared_state { SharedState, Table, Visitor }
 import ./geometry { Offset, Tenths }
 import ./line { Span }
-import ./machine { Machine, does_no_harm, has_fullest_lifts, only_runs_out }
+import ./machine {
+  Machine, does_no_harm, has_fullest_lifts, is_at_start, is_stepped_to, only_runs_out,
+}
+import ./passes { PassLimits }
 import ./refusal { Refusal }
 import ./report { Job, Outcome, Report, is_job_of, is_same_job, is_true_report, knows_its_ties }
 import ./smoothing
@@ -79,20 +82,21 @@ pub fn State.add_mark(edit self, span: Span, mark: Mark) {
 }
 
 // Starts a job that brings the track toward its targets.
-pub fn State.plan(edit self, span: Span) { @start_job(span, @targets.aims(span)) }
+pub fn State.plan(edit self, span: Span, limits: PassLimits?) {
+  @start_job(span, @targets.aims(span), limits)
+}
 
 // Starts a job that evens out the bumps that the machine measures, and ignores the targets.
-pub fn State.smooth(edit self, span: Span, raise: Tenths) {
+pub fn State.smooth(edit self, span: Span, raise: Tenths, limits: PassLimits?) {
   @machine.check_on_line(span)
-  @start_job(span, smoothing.aims(@machine.track(), span, raise))
+  @start_job(span, smoothing.aims(@machine.track(), span, raise), limits)
 }
 
 // A new job is about to bring the span toward these aims, from where its ties lie now.
-pub spec fn State.is_planned_for(self, span: Span, aims: [Offset]) -> Bool {
+pub spec fn State.is_planned_for(self, span: Span, aims: [Offset], limits: PassLimits?) -> Bool {
   job = @under_way else return false
   job.span == span
-    and @machine.next == span.first
-    and @machine.end == span.last + 1
+    and is_at_start(@machine, span, limits)
     and is_job_of(job, @machine)
     and has_fullest_lifts(@machine, span, job.wanted)
     and job.wanted.size == aims.size
@@ -103,21 +107,21 @@ pub spec fn State.is_planned_for(self, span: Span, aims: [Offset]) -> Bool {
     }
 }
 
-fn State.start_job(edit self, span: Span, aims: [Offset]) {
-  claim if succeeds { @is_planned_for(span, aims) }
+fn State.start_job(edit self, span: Span, aims: [Offset], limits: PassLimits?) {
+  claim if succeeds { @is_planned_for(span, aims, limits) }
 
   track = @machine.track()
   wanted = List.filled_by(aims.size, index => aims[index].minus(track[span.first + index]))
-  @machine.edit_value(machine => machine.start(span, wanted))
+  @machine.edit_value(machine => machine.start(span, wanted, limits))
   @latest_job += 1
   @under_way = Frozen.of(Job(span, wanted, @machine))
 }
 
-// Works this many ties, or as many as the job has left.
+// Works this many ties, or as many as the pass has left.
 pub fn State.step(edit self, job: Int, ties: Size) {
   claim succeeds == (old self).is_under_way(job)
   claim if succeeds {
-    @machine.next == min(old @machine.next + ties, old @machine.end)
+    is_stepped_to(old @machine, @machine, min(old @machine.next + ties, old @machine.end))
   }
 
   claim if succeeds { @is_accounted_for(old self, :finished) }
@@ -127,7 +131,7 @@ pub fn State.step(edit self, job: Int, ties: Size) {
   if not @machine.is_working() { @file_report() }
 }
 
-// Ends a job early, once the machine has worked a ramp down to the untouched track.
+// Ends a job early, once the machine has worked a ramp down to what the earlier passes left.
 pub fn State.stop(edit self, job: Int) {
   // **Stopping.** A job can be stopped at any tie.
   claim succeeds == (old self).is_under_way(job)

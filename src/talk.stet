@@ -56,7 +56,7 @@ fn respond(edit connection: listener.Connection, text: [u8]) -> Text {
   request = protocol.parse(text)
   rows = request.rows_to_wait_for()
   if rows > 0 { connection.reserve_memory(memory_per_row * rows) }
-  if request is :command(:plan(span) | :smooth(span, _)) { check_room_to_end_job(span) }
+  if request is :command(:plan(span, _) | :smooth(span, _, _)) { check_room_to_end_job(span) }
   match request {
     :query(query) => look_up(query)
     :command(command) => carry_out(command)
