@@ -16,10 +16,15 @@ pub fn answer(state: State, query: Query) -> Text {
     succeeds and result == report_text(job, report)
   }
 
+  claim if query is :passes(job) and state.report(job) returns report {
+    succeeds and result == passes_text(job, report)
+  }
+
   match query {
     :status => status(state)
     :measure(span) => measure(state, span)
     :report(job) => report_text(job, state.report(job))
+    :passes(job) => passes_text(job, state.report(job))
   }
 }
 
@@ -234,7 +239,7 @@ fn measure(state: State, span: Span) -> Text {
 
 fn report_text(job: Int, report: Report) -> Text {
   var summary = "job={job} outcome={report.outcome.name}"
-  if report.has_limits { summary.add(" passes={report.passes}") }
+  if report.has_limits { summary.add(" passes={report.passes.size}") }
   summary.add(" ties_short={report.ties_short()}")
   summary.add(" mean_bump_before={offset_text(report.mean_bump(row => row.before))}")
   summary.add(" mean_bump_after={offset_text(report.mean_bump(row => row.after))}")
@@ -255,4 +260,13 @@ fn row_text(row: Row) -> Text {
 
   if row.needs_hand_packing { text.add(" pack=by_hand") }
   text
+}
+
+fn passes_text(job: Int, report: Report) -> Text {
+  rows = List.filled_by(report.passes.size, index => {
+    pass = report.passes[index]
+    "pass={index + 1} ties={pass.ties} most={offset_text(pass.most)} hand_pack={pass.ties_to_hand_pack}"
+  })
+
+  ok("job={job}", rows)
 }

@@ -287,6 +287,27 @@ fn row_for(tie: Int, reply: Str) -> Text {
   reply.lines().first_where(row => row.starts_with("tie={tie} ")) else panic("the tie has no row")
 }
 
+test "the passes can be listed before they're worked, and afterward" {
+  with_job_in_passes(() => {
+    for _ in 0..4 {
+      expect send("a", "PASSES 1") == """
+        OK 3 job=1
+        pass=1 ties=399 most=50.0,5.0 hand_pack=0
+        pass=2 ties=299 most=50.0,1.7 hand_pack=0
+        pass=3 ties=199 most=16.7,0.0 hand_pack=0
+        """
+      _ = send("a", "STEP 1 401")
+    }
+  })
+}
+
+test "a job without limits has one pass" {
+  with_high_targets(() => {
+    send_all(["PLAN 100 500"])
+    expect send("a", "PASSES 1") == "OK 1 job=1\npass=1 ties=399 most=116.7,6.7 hand_pack=0"
+  })
+}
+
 test "a big correction is made in passes, and leaves what a single one would" {
   var plain_report = ""
   with_high_targets(() => {
@@ -329,6 +350,7 @@ test "a stop ramps the present pass down, and is blamed for the later ones" {
     expect report.starts_with("OK 401 job=1 outcome=stopped passes=2 ")
     expect row_for(250, report).ends_with(" unmade=6.1,0.0 why=stopped,-")
     expect row_for(400, report).ends_with(" unmade=68.9,0.0 why=stopped,-")
+    expect send("a", "PASSES 1").lines()[2..] == ["pass=2 ties=198 most=50.0,1.7 hand_pack=0"]
   })
 }
 
@@ -337,12 +359,15 @@ test "a job that's stopped between passes is over at once" {
     send_all(["STEP 1 401"])
     expect send("a", "STOP 1") == "OK 0 job=1 machine=idle"
     expect send("a", "REPORT 1").starts_with("OK 401 job=1 outcome=stopped passes=2 ")
+    expect send("a", "PASSES 1").ends_with("\npass=2 ties=0 most=0.0,0.0 hand_pack=0")
   })
 }
 
 test "a cable keeps the tools out in later passes, even if it's marked behind the machine" {
   with_job_in_passes(() => {
     send_all(["STEP 1 200", "OBSTACLE 120 120", "OBSTACLE 250 250", "OBSTACLE 300 300"])
+    expect send("a", "PASSES 1").lines()[1..].map(row => row.cut_last(' ').1 else "")
+      == ["hand_pack=1", "hand_pack=2", "hand_pack=2"]
     expect packed_by_hand(send("a", "REPORT 1")) == [250, 300]
     expect send("a", "STEP 1 401").starts_with("OK 201 ")
     expect row_for(250, send("a", "STEP 1 401")) == "tie=250 move=50.0,1.4 tools=raised"
@@ -383,6 +408,13 @@ test "a smoothing job can take more passes for its shifts than for its lifts" {
   with_high_targets(() => {
     expect send("a", "SMOOTH 100 500 30 20 1")
       == "OK 0 job=1 machine=working next=100 last=500 pass=1 passes=4"
+    expect send("a", "PASSES 1") == """
+      OK 4 job=1
+      pass=1 ties=399 most=20.0,1.0 hand_pack=0
+      pass=2 ties=359 most=13.5,1.0 hand_pack=0
+      pass=3 ties=16 most=0.0,1.0 hand_pack=0
+      pass=4 ties=4 most=0.0,0.4 hand_pack=0
+      """
   })
 }
 
@@ -396,6 +428,8 @@ test "a job needs both limits or neither, each from 1 to 1,000 mm" {
     ] {
       expect send("a", request).starts_with("ERR bad_arguments ")
     }
+
+    expect send("a", "PASSES 1").starts_with("ERR no_job ")
   })
 }
 
@@ -429,8 +463,10 @@ test "the reports of the last 20 jobs are kept" {
       expect send("a", "STEP {job}").starts_with("OK 1 ")
     }
 
-    expect send("a", "REPORT 1").starts_with("ERR report_gone ")
-    expect send("a", "REPORT 2").starts_with("OK 1 job=2 ")
+    for request in ["REPORT", "PASSES"] {
+      expect send("a", "{request} 1").starts_with("ERR report_gone ")
+      expect send("a", "{request} 2").words().list()[..3] == ["OK", "1", "job=2"]
+    }
   })
 }
 

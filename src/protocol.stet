@@ -13,7 +13,7 @@ type Distance = Millimeters where -1000 <= it <= 1000
 const least_pass_limit: Tenths = 10
 
 // A query changes nothing.
-pub type Query = status | measure(Span) | report(job: Size)
+pub type Query = status | measure(Span) | report(job: Size) | passes(job: Size)
 
 pub type Command =
   | mark(Span, Mark)
@@ -32,7 +32,7 @@ pub fn Request.rows_to_wait_for(self) -> Int {
   match self {
     :query(:measure(span)) => min(span.size(), line.max_ties)
     :command(:step(_, ties)) => min(ties, line.max_ties)
-    :query(:report(_)) => line.max_ties
+    :query(:report(_) | :passes(_)) => line.max_ties
     :command(:stop(_)) => 0
     :query(:status) | :command(:mark(..) | :target(..) | :forget(_) | :plan(..) | :smooth(..)) => 0
   }
@@ -40,7 +40,7 @@ pub fn Request.rows_to_wait_for(self) -> Int {
 
 const names = [
   "STATUS", "MEASURE", "FIX", "OBSTACLE", "TARGET", "FORGET", "PLAN", "SMOOTH", "STEP", "STOP",
-  "REPORT",
+  "REPORT", "PASSES",
 ]
 
 pub fn parse(request: [u8]) -> Request {
@@ -49,6 +49,7 @@ pub fn parse(request: [u8]) -> Request {
     ["STATUS"] => :query(:status)
     ["MEASURE", first, last] => :query(:measure(parse_span(first, last)))
     ["REPORT", job] => :query(:report(parse_number(job)))
+    ["PASSES", job] => :query(:passes(parse_number(job)))
     ["FIX", first, last, up, left, right] => {
       allowance = Allowance {
         up: parse_clearance(up),

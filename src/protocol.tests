@@ -70,6 +70,8 @@ test "a request with the wrong arguments is refused" {
     "SMOOTH 1 9 5 50",
     "STOP",
     "REPORT",
+    "PASSES",
+    "PASSES 1 2",
     "TARGET 1 2",
     "TARGET 1 -1000.1 0",
     "FORGET 1",

@@ -45,7 +45,11 @@ pub data Row {
   needs_hand_packing: Bool,
 }
 
-pub data Report { outcome: Outcome, has_limits: Bool, passes: Int, rows: List<Row> }
+// How many ties a pass moves, the sizes of its largest lift and shift, and how many of those ties
+// it moves with the tools raised.
+pub data Pass { ties: Int, most: Offset, ties_to_hand_pack: Int }
+
+pub data Report { outcome: Outcome, has_limits: Bool, passes: List<Pass>, rows: List<Row> }
 
 // The machine's moves are this job's: none is outside it, overshoots or goes the wrong way.
 pub spec fn is_job_of(job: Job, machine: Machine) -> Bool {
@@ -215,9 +219,34 @@ pub fn Report.of(job: Job, machine: Machine, dropped_plan: List<Offset>? = none)
   Report {
     outcome: if machine.is_working() { :working } else { ending },
     has_limits: machine.limits is not none,
-    passes: machine.passes(),
+    passes: job.sum_up_passes(machine),
     rows,
   }
+}
+
+// This visits each tie once, and not once for each pass, as there can be thousands of both.
+fn Job.sum_up_passes(self, machine: Machine) -> List<Pass> {
+  count = machine.passes()
+
+  // How many ties are moved, or have a plunge, in just this many passes.
+  var by_moves = List.filled(count + 1, 0), by_plunges = List.filled(count + 1, 0)
+  var largest = Offset {}
+  for tie in @span.first..@span.last + 1 {
+    move = machine.move_at(tie)
+    by_moves[passes.needed(move, machine.limits)] += 1
+    by_plunges[@plunges_at(tie, machine)] += 1
+    largest = Offset { up: max(largest.up, move.up), right: max(largest.right, move.right.abs()) }
+  }
+
+  var summaries = List<Pass>(), moved = @span.size(), plunged = @span.size()
+  for done in 0..count {
+    moved -= by_moves[done]
+    plunged -= by_plunges[done]
+    most = passes.move_in(done + 1, largest, machine.limits)
+    summaries.push(Pass { ties: moved, most, ties_to_hand_pack: moved - plunged })
+  }
+
+  summaries
 }
 
 // How many passes plunge at a tie, or are going to. They're the first ones, since an obstacle keeps

@@ -90,7 +90,7 @@ test "a report covers the whole job, whichever pass it's in" {
   while machine.is_working() {
     machine.work(1)
     report = Report.of(job, machine)
-    expect report.rows == Report.of(job, in_one_pass).rows and report.passes == 3
+    expect report.rows == Report.of(job, in_one_pass).rows and report.passes.size == 3
   }
 }
 
