@@ -2,7 +2,7 @@
 import random
 import tasks
 import server/scenarios { checkpoint, close, run_command, send_sigterm, wait, write_bytes }
-import ./model { Model, Request, mm }
+import ./model { Model, Pair, Request, mm }
 
 with scenarios
 
@@ -621,11 +621,35 @@ fn random_request(edit rng: random.Rng, model: Model, ties: Int) -> Request {
     2..=4 => :target(rng.below(ties + 1), rng.between(-150, 150), rng.between(-100, 100))
     5 => :fix(first, near, rng.below(80), rng.below(50), rng.below(50))
     6 => :obstacle(first, near)
-    7..=9 => :plan(from, last)
-    10 | 11 => :smooth(from, last, rng.below(60))
+    7..=9 => :plan(from, last, none)
+    10 | 11 => :smooth(from, last, rng.below(60), none)
     12 => :report(job)
     13 => :stop(job)
     else => :step(job, rng.below(ties / 3 + 2))
+  }
+}
+
+// The same, but most jobs have limits, and there are more fixed points and longer steps, so that
+// things happen in the later passes too.
+fn random_request_with_limits(edit rng: random.Rng, model: Model, ties: Int) -> Request {
+  if model.is_working() and rng.below(3) == 0 {
+    if rng.below(3) > 0 { return :step(model.latest_job, rng.below(ties + 2)) }
+    first = rng.below(ties)
+    return :fix(
+      first,
+      first + rng.below(ties - first),
+      rng.below(150),
+      rng.below(80),
+      rng.below(80),
+    )
+  }
+
+  limits: Pair? = if rng.below(5) > 0 { [10 + rng.below(40), 10 + rng.below(20)] } else { none }
+  match random_request(edit rng, model, ties) {
+    :plan(first, last, _) => :plan(first, last, limits)
+    :smooth(first, last, raise, _) => :smooth(first, last, raise, limits)
+    :report(job) => :passes(job)
+    other => other
   }
 }
 
@@ -640,16 +664,22 @@ fn expect_agreement(edit model: Model, request: Request) {
   expect "{request.line()}\n{shown}" == "{request.line()}\n{model.reply(request)}"
 }
 
-fn play_against_model(seed: Int, ties: Size, ramp: Int, requests: Int) {
+fn play_against_model(seed: Int, ties: Size, ramp: Int, requests: Int, with_limits: Bool = false) {
   with_options(["--seed", "{seed}", "--ties", "{ties}", "--ramp", mm(ramp)], () => {
     var model = Model(line.make_up(seed, ties).map(origin => (origin.up, origin.right)), ramp)
     var rng = random.new(seed)
     for tie in [0, ties - 1] { expect_agreement(edit model, :target(tie, 50, 0)) }
     for _ in 0..requests {
-      request = random_request(edit rng, model, ties)
+      request = if with_limits {
+        random_request_with_limits(edit rng, model, ties)
+      } else {
+        random_request(edit rng, model, ties)
+      }
+
       expect_agreement(edit model, request)
-      if request is not :status | :measure(..) | :report(_) | :target(..) {
+      if request is not :status | :measure(..) | :report(_) | :passes(_) | :target(..) {
         expect_agreement(edit model, :report(model.latest_job))
+        if with_limits { expect_agreement(edit model, :passes(model.latest_job)) }
       }
     }
 
@@ -669,4 +699,15 @@ test "they're also the model's over long stretches, and after many jobs" {
   set_time_limit(120s)
   (ties, ramp, requests) = each((400, 3, 80), (400, 10_000, 80), (12, 10, 500))
   play_against_model(7, ties, ramp, requests)
+}
+
+test "they're also the model's when jobs take several passes" (seed: u32, ramp: GentleRamp) {
+  set_time_limit(120s)
+  play_against_model(seed, 1 + seed % 40, ramp, requests: 60, with_limits: true)
+}
+
+test "and when those passes are long, or steep, or belong to many jobs" {
+  set_time_limit(120s)
+  (ties, ramp, requests) = each((200, 3, 80), (200, 10_000, 80), (12, 30, 500))
+  play_against_model(7, ties, ramp, requests, with_limits: true)
 }

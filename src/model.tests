@@ -1,7 +1,7 @@
 // A slow, plain version of the server, written from README.md and NOTES.md. It shares no code with
 // the real one, and has to stay that way. Distances are in tenths, and a pair is [up, right].
 
-type Pair = [Int; 2]
+pub type Pair = [Int; 2]
 
 pub type Request =
   | status
@@ -10,11 +10,12 @@ pub type Request =
   | forget(first: Int, last: Int)
   | fix(first: Int, last: Int, up: Int, left: Int, right: Int)
   | obstacle(first: Int, last: Int)
-  | plan(first: Int, last: Int)
-  | smooth(first: Int, last: Int, raise: Int)
+  | plan(first: Int, last: Int, limits: Pair?)
+  | smooth(first: Int, last: Int, raise: Int, limits: Pair?)
   | step(job: Int, ties: Int)
   | stop(job: Int)
   | report(job: Int)
+  | passes(job: Int)
 
 pub fn Request.line(self) -> Text {
   match self {
@@ -24,12 +25,17 @@ pub fn Request.line(self) -> Text {
     :forget(first, last) => "FORGET {first} {last}"
     :fix(first, last, up, left, right) => "FIX {first} {last} {mm(up)} {mm(left)} {mm(right)}"
     :obstacle(first, last) => "OBSTACLE {first} {last}"
-    :plan(first, last) => "PLAN {first} {last}"
-    :smooth(first, last, raise) => "SMOOTH {first} {last} {mm(raise)}"
+    :plan(first, last, limits) => "PLAN {first} {last}{limits_words(limits)}"
+    :smooth(first, last, raise, limits) => "SMOOTH {first} {last} {mm(raise)}{limits_words(limits)}"
     :step(job, ties) => "STEP {job} {ties}"
     :stop(job) => "STOP {job}"
     :report(job) => "REPORT {job}"
+    :passes(job) => "PASSES {job}"
   }
+}
+
+fn limits_words(limits: Pair?) -> Text {
+  if limits is some([lift, shift]) { " {mm(lift)} {mm(shift)}" } else { "" }
 }
 
 data Tie {
@@ -41,14 +47,22 @@ data Tie {
   has_obstacle: Bool = false,
 }
 
-// Its lists have an item for every tie on the line.
+// What one pass does at one tie.
+data Visit { tie: Int, move: Pair, is_plunged: Bool }
+
+fn Visit.is_left_unpacked(self) -> Bool { @move != [0, 0] and not @is_plunged }
+
+// Its lists of pairs have an item for every tie on the line.
 data Job {
   first: Int,
   last: Int,
   earlier: List<Pair>,  // how far each tie had been moved before the job
   wanted: List<Pair>,
   moves: List<Pair>,
-  worked: Map<Int, Tie> = Map(),  // each tie that the machine has passed, as it was then
+  made: List<Pair>,  // how much of each move has been made so far
+  limits: Pair?,
+  passes: List<List<Visit>> = [[]],    // what's been done, up to the present pass
+  left_behind: Map<Int, Tie> = Map(),  // each tie as it was before a fixed point came too late
   plan_when_stopped: List<Pair>? = none,
 }
 
@@ -58,8 +72,11 @@ pub type Model {
   job: Job? = none,  // the one that's under way
   pub readonly next: Int = 0,
   pub readonly latest_job: Int = 0,
-  reports: List<Text> = [],
+  records: List<Record> = [],  // one for each job that has ended
 }
+
+// The replies to REPORT and PASSES.
+data Record { report: Text, passes: Text }
 
 type Refused { reason: Text }
 
@@ -104,23 +121,22 @@ fn Model.carry_out(edit self, request: Request) -> Text {
       @ties[tie].target = [up, right]
     }
     :forget(first, last) => for tie in @stretch(first, last) { @ties[tie].target = none }
-    :fix(first, last, up, left, right) => {
-      for tie in @stretch(first, last) { @ties[tie].fix([up, left, right]) }
-      @taper_afresh()
-    }
+    :fix(first, last, up, left, right) => @fix(@stretch(first, last), [up, left, right])
     :obstacle(first, last) => for tie in @stretch(first, last) { @ties[tie].has_obstacle = true }
-    :plan(first, last) => return @start(first, @stretch(first, last).map(tie => @aim(tie)))
-    :smooth(first, last, raise) => {
+    :plan(first, last, limits) =>
+      return @start(first, @stretch(first, last).map(tie => @aim(tie)), limits)
+    :smooth(first, last, raise, limits) => {
       var track = @track()
       for tie in @stretch(first, last) { track[tie] = chord(track, tie) }
-      return @start(first, track[first..=last].map(aim => plus(aim, [raise, 0])))
+      return @start(first, track[first..=last].map(aim => plus(aim, [raise, 0])), limits)
     }
     :step(job, ties) => {
       last = @under_way(job).last
       return @work(min(@next + ties, last + 1), last)
     }
     :stop(job) => return @stop(job)
-    :report(job) => return @report(job)
+    :report(job) => return @record(job).report
+    :passes(job) => return @record(job).passes
   }
 
   ok()
@@ -135,7 +151,12 @@ fn Model.track(self) -> List<Pair> { @ties.map(tie => plus(tie.origin, tie.moved
 
 fn Model.progress(self) -> Text {
   job = @job else return "job={@latest_job} machine=idle"
-  "job={@latest_job} machine=working next={@next} last={job.last}"
+  text = "job={@latest_job} machine=working next={@next} last={job.last}"
+  if job.limits is none {
+    text
+  } else {
+    "{text} pass={job.passes.size} passes={@all_passes(job).size}"
+  }
 }
 
 fn Model.measure(self, number: Int) -> Text {
@@ -152,6 +173,27 @@ fn Model.measure(self, number: Int) -> Text {
   row
 }
 
+fn Model.fix(edit self, ties: [Int], allowance: [Int; 3]) {
+  before = copy self
+  for tie in ties { @ties[tie].fix(allowance) }
+
+  var job = copy @job else return
+  var stopped = copy before
+  _ = stopped.stop(@latest_job)
+  for tie in ties {
+    if not @ties[tie].is_allowed(stopped.ties[tie].moved) { fail Refused { reason: "too_close" } }
+  }
+
+  if before.all_passes(job).size == job.passes.size {
+    for tie in ties.filter(each => each < @next) {
+      _ = job.left_behind.get_or_insert(tie, before.ties[tie])
+    }
+  }
+
+  @job = job
+  @taper_afresh()
+}
+
 fn Tie.fix(edit self, allowance: [Int; 3]) {
   present = @allowance else allowance
   @allowance = [
@@ -159,10 +201,10 @@ fn Tie.fix(edit self, allowance: [Int; 3]) {
     min(present[1], allowance[1]),
     min(present[2], allowance[2]),
   ]
-  if not (@has_room(0, @moved[0]) and @has_room(1, @moved[1])) {
-    fail Refused { reason: "already_beyond" }
-  }
+  if not @is_allowed(@moved) { fail Refused { reason: "already_beyond" } }
 }
+
+fn Tie.is_allowed(self, total: Pair) -> Bool { @has_room(0, total[0]) and @has_room(1, total[1]) }
 
 // Whether the allowance lets the tie lie this far from where it began.
 fn Tie.has_room(self, axis: Int, total: Int) -> Bool {
@@ -179,7 +221,7 @@ fn Model.aim(self, tie: Int) -> Pair {
   if ahead == 0 { end } else { along(start, end, tie - from, tie + ahead - from) }
 }
 
-fn Model.start(edit self, first: Int, aims: [Pair]) -> Text {
+fn Model.start(edit self, first: Int, aims: [Pair], limits: Pair?) -> Text {
   if @is_working() { fail Refused { reason: "busy" } }
   last = first + aims.size - 1
   track = @track()
@@ -189,20 +231,21 @@ fn Model.start(edit self, first: Int, aims: [Pair]) -> Text {
 
   var moves = copy wanted
   for end in [first, last] { moves[end] = [0, 0] }
-  @job = Job { first, last, earlier: @ties.map(tie => tie.moved), wanted, moves }
+  made = List.filled(track.size, [0, 0])
+  @job = Job { first, last, earlier: @ties.map(tie => tie.moved), wanted, moves, made, limits }
   @next = first
   @latest_job += 1
   @taper_afresh()
   ok(@progress())
 }
 
-// Each tie ahead, in turn, keeps as much of its move as leaves a safe way to end the job.
+// Each tie in turn keeps as much of its move as leaves a safe way to end the job.
 fn Model.taper_afresh(edit self) {
   var job = copy @job else return
   for axis in 0..2 {
-    for tie in @next..=job.last {
+    for tie in job.first..=job.last {
       while not @is_safe(job, axis, tie, job.moves[tie][axis]) {
-        if job.moves[tie][axis] == 0 { fail Refused { reason: "too_close" } }
+        if job.moves[tie][axis] == job.made[tie][axis] { panic("a stop would have been safe") }
         job.moves[tie][axis] -= job.moves[tie][axis].sign()
       }
     }
@@ -218,7 +261,7 @@ fn Model.is_safe(self, job: Job, axis: Int, from: Int, first_move: Int) -> Bool 
   }
 
   var move = first_move, tie = from
-  while move != 0 {
+  while move != job.made[tie][axis] {
     most = job.moves[tie][axis]
     if move * most < 0 or move.abs() > most.abs() or (axis == 0 and move < 0) { return false }
     if not @ties[tie].has_room(axis, job.earlier[tie][axis] + move) { return false }
@@ -236,9 +279,10 @@ fn Model.is_gentle(self, job: Job, axis: Int, tie: Int, previous: Int, move: Int
 }
 
 fn Model.least_move(self, job: Job, axis: Int, tie: Int, previous: Int) -> Int {
+  made = job.made[tie][axis]
   var move = previous
-  while move != 0 and @is_gentle(job, axis, tie, previous, move - move.sign()) {
-    move -= move.sign()
+  while move != made and @is_gentle(job, axis, tie, previous, move + (made - move).sign()) {
+    move += (made - move).sign()
   }
 
   move
@@ -253,51 +297,98 @@ fn Model.under_way(self, number: Int) -> Job {
 fn Model.stop(edit self, number: Int) -> Text {
   var job = @under_way(number), last = @next - 1
   job.plan_when_stopped = job.moves
+  job.moves = job.made
   for tie in max(@next, 1)..=job.last {
     for axis in 0..2 {
       job.moves[tie][axis] = @least_move(job, axis, tie, job.moves[tie - 1][axis])
     }
 
-    if job.moves[tie] != [0, 0] { last = tie }
+    if job.moves[tie] != job.made[tie] { last = tie }
   }
 
   @job = job
   @work(last + 1, last)
 }
 
-// Works the ties before `goal`. The job is over once it has worked `last`.
+// Works the ties before `goal`. The pass is over once it has worked `last`.
 fn Model.work(edit self, goal: Int, last: Int) -> Text {
   var job = copy @job else panic("a job is under way")
   var rows = List<Text>()
   for tie in @next..goal {
-    move = job.moves[tie]
-    job.worked[tie] = @ties[tie]
-    @ties[tie].moved = plus(@ties[tie].moved, move)
-    tools = if move == [0, 0] or @ties[tie].has_obstacle { "raised" } else { "plunged" }
-    if tools == "plunged" { @ties[tie].plunges += 1 }
-    rows.push("tie={tie} move={pair(move)} tools={tools}")
+    visit = job.visit(tie, @ties[tie].has_obstacle)
+    @ties[tie].moved = plus(@ties[tie].moved, visit.move)
+    if visit.is_plunged { @ties[tie].plunges += 1 }
+    tools = if visit.is_plunged { "plunged" } else { "raised" }
+    rows.push("tie={tie} move={pair(visit.move)} tools={tools}")
   }
 
   @next = goal
-  @job = job
-  if goal > last {
-    @reports.push(
-      @describe(job, if job.plan_when_stopped is none { "finished" } else { "stopped" })
-    )
+  if goal <= last {
+    @job = job
+  } else if job.made != job.moves {
+    job.passes.push([])
+    @next = job.first
+    @job = job
+  } else {
+    outcome = if job.plan_when_stopped is none { "finished" } else { "stopped" }
+    @records.push(@write_up(job, job.passes, outcome))
     @job = none
   }
 
   ok(@progress(), rows)
 }
 
-fn Model.report(self, number: Int) -> Text {
-  if not 1 <= number <= @latest_job { fail Refused { reason: "no_job" } }
-  if number == @latest_job and @job is some(job) { return @describe(job, "working") }
-  if number <= @reports.size - 20 { fail Refused { reason: "report_gone" } }
-  @reports[number - 1]
+// Makes as much of what's left at a tie as the limits allow.
+fn Job.visit(edit self, tie: Int, has_obstacle: Bool) -> Visit {
+  var move = minus(@moves[tie], @made[tie])
+  if @limits is some(most) {
+    move = by_axis(axis => move[axis].clamp(-most[axis], most[axis]))
+  }
+
+  @made[tie] = plus(@made[tie], move)
+  visit = Visit { tie, move, is_plunged: move != [0, 0] and not has_obstacle }
+  @passes[@passes.size - 1].push(visit)
+  visit
 }
 
-fn Model.describe(self, job: Job, outcome: Str) -> Text {
+// Plays the job that's under way to its end.
+fn Model.all_passes(self, under_way: Job) -> List<List<Visit>> {
+  var job = copy under_way, from = @next
+  loop {
+    for tie in from..=job.last { _ = job.visit(tie, @ties[tie].has_obstacle) }
+
+    if job.made == job.moves { return job.passes }
+    job.passes.push([])
+    from = job.first
+  }
+}
+
+fn Model.record(self, number: Int) -> Record {
+  if not 1 <= number <= @latest_job { fail Refused { reason: "no_job" } }
+  if number == @latest_job and @job is some(job) {
+    return @write_up(job, @all_passes(job), "working")
+  }
+
+  if number <= @records.size - 20 { fail Refused { reason: "report_gone" } }
+  @records[number - 1]
+}
+
+fn Model.write_up(self, job: Job, passes: [List<Visit>], outcome: Str) -> Record {
+  var rows = List<Text>()
+  for index, visits in passes {
+    moved = visits.count(visit => visit.move != [0, 0])
+    most = pair(by_axis(axis => visits.map(visit => visit.move[axis].abs()).max() else 0))
+    unpacked = visits.count(visit => visit.is_left_unpacked())
+    rows.push("pass={index + 1} ties={moved} most={most} hand_pack={unpacked}")
+  }
+
+  Record { report: @describe(job, passes, outcome), passes: ok("job={@latest_job}", rows) }
+}
+
+fn Model.describe(self, job: Job, passes: [List<Visit>], outcome: Str) -> Text {
+  unpacked = passes
+    .flat_map(visits => visits.filter(visit => visit.is_left_unpacked()))
+    .map(visit => visit.tie)
   before = List.filled_by(@ties.size, tie => plus(@ties[tie].origin, job.earlier[tie]))
   after = List.filled_by(@ties.size, tie => plus(before[tie], job.moves[tie]))
   var rows = List<Text>(), bumps_before = List<Pair>(), bumps_after = List<Pair>(), short = 0
@@ -312,12 +403,13 @@ fn Model.describe(self, job: Job, outcome: Str) -> Text {
       row.add(" why={@why(job, 0, tie)},{@why(job, 1, tie)}")
     }
 
-    found = job.worked.get(tie) else @ties[tie]
-    if found.has_obstacle and after[tie] != before[tie] { row.add(" pack=by_hand") }
+    if unpacked.has(tie) { row.add(" pack=by_hand") }
     rows.push(row)
   }
 
-  var summary = "job={@latest_job} outcome={outcome} ties_short={short}"
+  var summary = "job={@latest_job} outcome={outcome}"
+  if job.limits is not none { summary.add(" passes={passes.size}") }
+  summary.add(" ties_short={short}")
   summary.add(" mean_bump_before={mean(bumps_before)} mean_bump_after={mean(bumps_after)}")
   summary.add(" worst_bump_before={worst(bumps_before)} worst_bump_after={worst(bumps_after)}")
   summary.add(" hand_pack={rows.count(row => row.ends_with("by_hand"))}")
@@ -330,7 +422,7 @@ fn Model.why(self, job: Job, axis: Int, tie: Int) -> Text {
   more = made + (job.wanted[tie][axis] - made).sign()
   if more == made { return "-" }
   if axis == 0 and more < 0 { return "downward" }
-  found = job.worked.get(tie) else @ties[tie]
+  found = job.left_behind.get(tie) else @ties[tie]
   if not found.has_room(axis, job.earlier[tie][axis] + more) { return "fixed_point" }
   if job.plan_when_stopped is some(plan) and plan[tie][axis] != made { "stopped" } else { "ramp" }
 }
