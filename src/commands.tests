@@ -10,6 +10,9 @@ type Margin = Int where 0 <= it <= 6
 type RampLimit = Int where 1 <= it <= 30
 type Position = Int where -120 <= it <= 120
 type Room = Int where 0 <= it <= 60
+type Limit = Int where 10 <= it <= 40
+
+data Limits { lift: Limit, shift: Limit }
 
 data Stretch { first: TieNumber, more: TieNumber }
 
@@ -20,9 +23,10 @@ type Action =
   | forget(Stretch)
   | fix(Stretch, Room, Room, Room)
   | obstacle(Stretch)
-  | plan(Margin, Margin)  // how many ties to leave out at each end of the line
-  | smooth(Margin, Margin, Room)
+  | plan(Margin, Margin, Limits?)  // how many ties to leave out at each end of the line
+  | smooth(Margin, Margin, Room, Limits?)
   | step(TieNumber)
+  | finish_pass
   | stop
 
 fn Action.request(self, job: Int) -> Text {
@@ -32,11 +36,17 @@ fn Action.request(self, job: Int) -> Text {
     :fix(stretch, up, left, right) =>
       "FIX {stretch.first} {stretch.last()} {millimeters([up, left, right])}"
     :obstacle(stretch) => "OBSTACLE {stretch.first} {stretch.last()}"
-    :plan(first, skipped) => "PLAN {first} {ties - 1 - skipped}"
-    :smooth(first, skipped, raise) => "SMOOTH {first} {ties - 1 - skipped} {millimeters([raise])}"
+    :plan(first, skipped, limits) => "PLAN {first} {ties - 1 - skipped} {words(limits)}"
+    :smooth(first, skipped, raise, limits) =>
+      "SMOOTH {first} {ties - 1 - skipped} {millimeters([raise])} {words(limits)}"
     :step(count) => "STEP {job} {count}"
+    :finish_pass => "STEP {job} {ties}"
     :stop => "STOP {job}"
   }
+}
+
+fn words(limits: Limits?) -> Text {
+  if limits is some(most) { millimeters([most.lift, most.shift]) } else { "" }
 }
 
 fn millimeters(distances: [Int]) -> Text {
@@ -79,6 +89,15 @@ fn expect_gentle_ramps(ramp: Int, before: [Text], after: [Text]) {
   }
 }
 
+fn expect_within_limits(limits: Limits?, before: [Text], after: [Text]) {
+  most = limits else return
+  for tie in 0..ties {
+    for axis, limit in [most.lift, most.shift] {
+      expect (pair(after[tie], "at")[axis] - pair(before[tie], "at")[axis]).abs() <= limit
+    }
+  }
+}
+
 fn expect_mark_honored(mark: Action, origin: [Text], before: [Text], after: [Text]) {
   if mark is :obstacle(stretch) {
     for tie in stretch.first..=stretch.last() {
@@ -116,7 +135,15 @@ fn expect_rows_show_the_work(rows: [Text], before: [Text], after: [Text]) {
   }
 }
 
-fn expect_true_report(rows: [Text], before: [Text], after: [Text]) {
+// The ties that were moved without a plunge between two surveys, no more than a pass apart.
+fn left_unpacked(before: [Text], after: [Text]) -> List<Int> {
+  List.filled_by(ties, tie => tie).filter(tie => {
+    pair(after[tie], "at") != pair(before[tie], "at")
+      and number(after[tie], "plunges") == number(before[tie], "plunges")
+  })
+}
+
+fn expect_true_report(rows: [Text], before: [Text], after: [Text], unpacked: [Int]) {
   var reported = Set<Int>()
   for row in rows {
     tie = tie_of(row)
@@ -125,10 +152,7 @@ fn expect_true_report(rows: [Text], before: [Text], after: [Text]) {
       and pair(row, "after") == pair(after[tie], "at")
     expect pair(row, "bump_before") == pair(before[tie], "bump")
     expect pair(row, "bump_after") == pair(after[tie], "bump")
-
-    is_unpacked = pair(after[tie], "at") != pair(before[tie], "at")
-      and number(after[tie], "plunges") == number(before[tie], "plunges")
-    expect row.ends_with(" pack=by_hand") == is_unpacked
+    expect row.ends_with(" pack=by_hand") == unpacked.has(tie)
     for axis in 0..2 {
       // What's left to do is never against what was done, so the tie didn't overshoot.
       made = pair(row, "after")[axis] - pair(row, "before")[axis]
@@ -152,7 +176,7 @@ fn expect_targets_accounted_for(rows: [Text], before: [Text]) {
   }
 }
 
-// What became of a tie is settled once the machine has passed it, whatever happens afterward.
+// What became of a tie is settled once the last pass has gone by, whatever happens afterward.
 fn expect_settled_rows(report: [Text], earlier_report: [Text], passed: Int) {
   for index in 0..passed {
     for key in ["before", "after", "unmade", "why", "pack"] {
@@ -161,16 +185,22 @@ fn expect_settled_rows(report: [Text], earlier_report: [Text], passed: Int) {
   }
 }
 
-test "whatever callers ask for, the rules hold" (seed: u8, ramp: RampLimit, actions: List<Action>) {
+test "whatever callers ask for, the rules hold" (
+  seed: u8,
+  ramp: RampLimit,
+  first_limits: Limits?,
+  actions: List<Action>,
+) {
   var state = State(Machine(line.make_up(seed, ties), ramp))
   for tie in [0, ties - 1] { _ = ask(edit state, "TARGET {tie} 3 0") }
 
   origin = survey(edit state)
   var accepted_marks = List<Action>(), job = 0, before_job: List<Text>? = none
-  var last_report = List<Text>(), passed = 0
+  var last_report = List<Text>(), passed = 0, unpacked = List<Int>()
+  var limits: Limits? = none, pass: Text? = none, before_pass = copy origin
 
   // Every run has a job that gets under way, and ends with none that is.
-  for action in with_a_job(actions) {
+  for action in with_a_job(first_limits, actions) {
     before = survey(edit state)
     reply = ask(edit state, action.request(job))
     after = survey(edit state)
@@ -188,22 +218,37 @@ test "whatever callers ask for, the rules hold" (seed: u8, ramp: RampLimit, acti
     if action is :fix(..) | :obstacle(_) { accepted_marks.push(action) }
     for mark in accepted_marks { expect_mark_honored(mark, origin, before, after) }
 
-    if action is :plan(..) | :smooth(..) {
+    if action is :plan(_, _, asked) | :smooth(_, _, _, asked) {
       job += 1
       before_job = before
-      passed = 0
+      (limits, passed, unpacked) = (asked, 0, [])
+    }
+
+    // Trains run whenever the machine is idle, or has just begun a pass.
+    status = answer(state, :status)
+    expect_within_limits(limits, before_pass, after)
+    unpacked += left_unpacked(before, after)
+    if status.contains("machine=idle") or field(status, "pass") != pass {
+      for start in [before_pass, before_job else origin, origin] {
+        expect_gentle_ramps(ramp, start, after)
+      }
+
+      (pass, before_pass) = (field(status, "pass").map(word => Text(word)), after)
     }
 
     report = ask(edit state, "REPORT {job}") else continue
     expect_settled_rows(report, last_report, passed)
-    passed += rows.size
+    if status.contains("machine=idle") {
+      passed = report.size
+    } else if field(status, "pass") == field(status, "passes") {
+      passed = number(status, "next") - tie_of(report[0])
+    }
+
     last_report = report
 
     if action is :plan(..) { expect_targets_accounted_for(report, before) }
-    if answer(state, :status).contains("machine=idle") and before_job.take() is some(start) {
-      expect_gentle_ramps(ramp, start, after)
-      expect_gentle_ramps(ramp, origin, after)
-      expect_true_report(report, start, after)
+    if status.contains("machine=idle") and before_job.take() is some(start) {
+      expect_true_report(report, start, after, unpacked)
     }
   }
 
@@ -213,13 +258,14 @@ test "whatever callers ask for, the rules hold" (seed: u8, ramp: RampLimit, acti
 test "obstacles make no difference to where the track goes" (
   seed: u8,
   ramp: RampLimit,
+  first_limits: Limits?,
   actions: List<Action>,
 ) {
   var state = State(Machine(line.make_up(seed, ties), ramp))
   for tie in [0, ties - 1] { _ = ask(edit state, "TARGET {tie} 3 0") }
 
   var never_told = copy state
-  for action in with_a_job(actions) {
+  for action in with_a_job(first_limits, actions) {
     request = action.request(state.latest_job)
     is_accepted = ask(edit state, request) is not none
     expect is_accepted == (action is :obstacle(_) or ask(edit never_told, request) is not none)
@@ -227,8 +273,39 @@ test "obstacles make no difference to where the track goes" (
   }
 }
 
-fn with_a_job(actions: [Action]) -> List<Action> {
-  opening: List<Action> = [:plan(0, 0), :step(5)]
+test "a job that runs to its end leaves what it would without limits, whatever came before" (
+  seed: u8,
+  ramp: RampLimit,
+  actions: List<Action>,
+  raise: Room?,
+  limits: Limits,
+) {
+  var state = State(Machine(line.make_up(seed, ties), ramp))
+  for tie in [0, ties - 1] { _ = ask(edit state, "TARGET {tie} 3 0") }
+
+  for action in with_a_job(none, actions) { _ = ask(edit state, action.request(state.latest_job)) }
+
+  for tie in [0, ties - 1] { _ = ask(edit state, "TARGET {tie} 20 -9") }
+
+  request = if raise is some(up) {
+    "SMOOTH 0 {ties - 1} {millimeters([up])}"
+  } else {
+    "PLAN 0 {ties - 1}"
+  }
+
+  expect run_to_end(state, "{request} {words(limits)}") == run_to_end(state, request)
+}
+
+// Where a job leaves the track, and the rows of its report.
+fn run_to_end(take state: State, request: Str) -> (List<Offset>, List<Text>?) {
+  expect ask(edit state, request) is not none
+  while state.machine.is_working() { _ = ask(edit state, "STEP {state.latest_job} 7") }
+
+  (state.machine.track(), ask(edit state, "REPORT {state.latest_job}"))
+}
+
+fn with_a_job(limits: Limits?, actions: [Action]) -> List<Action> {
+  opening: List<Action> = [:plan(0, 0, limits), :step(5)]
   closing: List<Action> = [:stop]
   opening + actions + closing
 }
