@@ -5,6 +5,7 @@ import ./machine {
   Machine, can_honor, does_no_harm, is_marked, is_stepped_to, is_true_refusal, is_worked,
   must_accept, only_runs_out,
 }
+import ./passes { is_within_limits }
 import ./protocol { Command, Query, distance_text, offset_text, ok }
 import ./refusal { FixRefusal }
 import ./report { Report, Row }
@@ -101,6 +102,12 @@ pub fn run(edit state: State, command: Command) -> Text {
         work_rows(state.machine, old state.machine.pass, old state.machine.next),
       )
       and state.is_accounted_for(old state, if command is :stop(_) { :stopped } else { :finished })
+  }
+
+  // **Limits.** No command moves a tie further than one pass may, whatever the plan says.
+  claim every tie in 0..state.machine.ties.size {
+    (before, after) = ((old state.machine).ties[tie].moved, state.machine.ties[tie].moved)
+    is_within_limits(after.up - before.up, after.right - before.right, old state.machine.limits)
   }
 
   // A request only drives the job that it names, and only while that's under way.

@@ -1,9 +1,10 @@
 // The machine and the track under it. Whatever moves it's asked for, it makes only safe ones.
 import ./geometry { Offset }
 import ./line { Span }
-import ./passes { PassLimits, is_within_limits, made_after, made_in }
+import ./passes { PassLimit, PassLimits, is_within_limits, made_after, made_in }
 import ./profile {
-  Profile, Ramp, fits_in, is_gentle, is_least, is_tapered, is_way_to_end, is_within,
+  Profile, Ramp, fits_in, has_no_sudden_turn, is_gentle, is_least, is_run_out, is_tapered,
+  is_way_to_end, is_within,
 }
 import ./refusal { FixRefusal, Refusal }
 import ./tie {
@@ -84,6 +85,19 @@ spec fn has_gentle_ramps(ties: [Tie], lifts: Profile, shifts: Profile) -> Bool {
     }
 }
 
+// **Ramps.** Each pass's own moves keep to the limit too, be it whole or cut short.
+pub proof fn each_pass_is_gentle(machine: Machine, pass: Int) {
+  require pass >= 1
+  claim is_gentle(
+    machine.lifts.moves.map(lift => made_in(pass, lift, machine.limits?.lift)),
+    machine.lifts.ramp,
+  )
+  claim is_gentle(
+    machine.shifts.moves.map(shift => made_in(pass, shift, machine.limits?.shift)),
+    machine.lifts.ramp,
+  )
+}
+
 pub fn Machine.new(track: [Offset], ramp: Ramp) -> Machine {
   claim result.lifts.ramp == ramp and result.next == result.end
   claim result.ties.size == track.size
@@ -106,7 +120,12 @@ pub fn Machine.passes(self) -> Int {
 
   if @limits is none { return 1 }
   var most = @pass
-  for tie in @first..@end { most = max(most, passes.needed(@move_at(tie), @limits)) }
+  for tie in @first..@end {
+    invariant most >= @pass
+    invariant (most == @pass) == every done in @first..tie { needs_no_later_pass(self, done) }
+
+    most = max(most, passes.needed(@move_at(tie), @limits))
+  }
 
   most
 }
@@ -116,13 +135,15 @@ pub fn Machine.first_tie_to_come(self) -> Size {
   if @pass < @passes() { 0 } else { @next }
 }
 
-// No move needs a later pass.
 pub spec fn is_in_last_pass(machine: Machine) -> Bool {
-  every tie in 0..machine.ties.size {
-    (lift, shift) = (machine.lifts.moves[tie], machine.shifts.moves[tie])
-    made_after(machine.pass, lift, machine.limits?.lift) == lift
-      and made_after(machine.pass, shift, machine.limits?.shift) == shift
-  }
+  every tie in 0..machine.ties.size { needs_no_later_pass(machine, tie) }
+}
+
+spec fn needs_no_later_pass(machine: Machine, tie: Int) -> Bool {
+  if not 0 <= tie < machine.ties.size { return true }
+  (lift, shift) = (machine.lifts.moves[tie], machine.shifts.moves[tie])
+  made_after(machine.pass, lift, machine.limits?.lift) == lift
+    and made_after(machine.pass, shift, machine.limits?.shift) == shift
 }
 
 // Where each tie lies now.
@@ -220,6 +241,7 @@ fn plan_moves(ties: [Tie], ramp: Ramp, span: Span, wanted: [Offset]) -> (Profile
     if span.first < tie < span.last { ties[tie].limit(wanted[tie - span.first]) } else { Offset {} }
   })
 
+  prove has_no_sudden_turn(limits.map(limit => limit.up), ties.map(tie => tie.moved.up), ramp)
   lifts = Profile.fit(ramp, ties.map(tie => tie.moved.up), limits.map(limit => limit.up))
   shifts = Profile.fit(ramp, ties.map(tie => tie.moved.right), limits.map(limit => limit.right))
   (lifts, shifts)
@@ -314,11 +336,26 @@ pub spec fn only_runs_out(before: Machine, after: Machine) -> Bool {
       or after.shifts.moves[last] != shifts_made(before)[last])
 }
 
+// What will have been made of these whole moves once this pass is over.
+spec fn after_pass(pass: Int, moves: [Int], limit: PassLimit?) -> [Int] {
+  moves.map(whole => made_after(pass, whole, limit))
+}
+
 // The job's lifts and shifts, as a stop would leave them.
 fn Machine.moves_if_stopped(self) -> (Profile, Profile) {
+  claim is_run_out(result.0, @lifts, lifts_made(self))
+  claim is_run_out(result.1, @shifts, shifts_made(self))
+  claim fits_in(result.0.moves, after_pass(@pass, @lifts.moves, @limits?.lift))
+  claim fits_in(result.1.moves, after_pass(@pass, @shifts.moves, @limits?.shift))
+
   var lifts = copy @lifts, shifts = copy @shifts
-  lifts.run_out(List.filled_by(@ties.size, tie => @made_at(tie).up))
-  shifts.run_out(List.filled_by(@ties.size, tie => @made_at(tie).right))
+  made_up = List.filled_by(@ties.size, tie => @made_at(tie).up)
+  made_right = List.filled_by(@ties.size, tie => @made_at(tie).right)
+  prove made_up == lifts_made(self) and made_right == shifts_made(self)
+  prove is_way_to_end(after_pass(@pass, @lifts.moves, @limits?.lift), @lifts, made_up)
+  prove is_way_to_end(after_pass(@pass, @shifts.moves, @limits?.shift), @shifts, made_right)
+  lifts.run_out(made_up)
+  shifts.run_out(made_right)
   (lifts, shifts)
 }
 
@@ -382,6 +419,9 @@ fn Machine.add_fixed_point(edit self, span: Span, allowance: Allowance) {
 
   lift_limits = limits.map(limit => limit.up)
   shift_limits = limits.map(limit => limit.right)
+  prove fits_in(lift_limits, @lifts.moves) and fits_in(shift_limits, @shifts.moves)
+  prove has_no_sudden_turn(lift_limits, @lifts.earlier, @lifts.ramp)
+  prove has_no_sudden_turn(shift_limits, @shifts.earlier, @lifts.ramp)
   lifts = Profile.fit(@ramp(), @lifts.earlier, lift_limits)
   shifts = Profile.fit(@ramp(), @shifts.earlier, shift_limits)
 
@@ -394,6 +434,13 @@ fn Machine.add_fixed_point(edit self, span: Span, allowance: Allowance) {
     }
   } by {
     prove fits_in(up, lift_limits) and fits_in(right, shift_limits)
+  }
+
+  prove fits_in(lifts_made(self), lifts.moves) and fits_in(shifts_made(self), shifts.moves)
+  prove every tie in 0..ties.size {
+    ties[tie].moved == @ties[tie].moved
+      and is_part_of(@ties[tie].moved.up - @lifts.earlier[tie], lifts.moves[tie])
+      and is_part_of(@ties[tie].moved.right - @shifts.earlier[tie], shifts.moves[tie])
   }
 
   (@ties, @lifts, @shifts) = (ties, lifts, shifts)

@@ -54,3 +54,12 @@ pub fn needed(whole: Offset, limits: PassLimits?) -> Size {
   most = limits else return if whole == Offset {} { 0 } else { 1 }
   max(whole.up.abs().ceil_div(most.lift), whole.right.abs().ceil_div(most.shift))
 }
+
+// A move is finished by the last pass that it needs, and each pass up to that one adds to it.
+pub proof fn counts_passes(passes: Int, whole: Int, limit: PassLimit?) {
+  require passes >= 0
+
+  about made_after(passes, whole, limit)
+  claim (made_after(passes, whole, limit) == whole) == (passes_for(whole, limit) <= passes)
+  claim passes_for(made_after(passes, whole, limit), limit) == min(passes, passes_for(whole, limit))
+}

@@ -154,6 +154,17 @@ pub spec fn can_run_out(profile: Profile, made: [Int]) -> Bool {
   }
 }
 
+// It's a way to end the planned job, and no other moves any tie less.
+pub spec fn is_run_out(profile: Profile, planned: Profile, made: [Int]) -> Bool {
+  profile.ramp == planned.ramp
+    and profile.earlier == planned.earlier
+    and is_least(profile, made)
+    and is_way_to_end(profile.moves, planned, made)
+    and every other: [Int] {
+      if is_way_to_end(other, planned, made) { fits_in(profile.moves, other) }
+    }
+}
+
 // How far a tie will have been moved, by this job and the earlier ones.
 pub fn Profile.total_at(self, tie: Size) -> Tenths { @earlier[tie] + @moves[tie] }
 
@@ -161,14 +172,15 @@ pub fn Profile.total_at(self, tie: Size) -> Tenths { @earlier[tie] + @moves[tie]
 // allows.
 pub fn Profile.run_out(edit self, made: [Tenths]) {
   proved require can_run_out(self, made)
-  claim @ramp == old @ramp and @earlier == old @earlier
-  claim is_least(self, made) and is_way_to_end(@moves, old self, made)
-  claim every other: [Int] {
-    if is_way_to_end(other, old self, made) { fits_in(@moves, other) }
-  }
+  claim is_run_out(self, old self, made)
 
   var moves = copy made
   for tie in 1..moves.size {
+    invariant fits_in(made, moves) and fits_in(moves, @moves)
+    invariant every other: [Int] {
+      if is_way_to_end(other, self, made) { fits_in(moves, other) }
+    }
+
     slack = slack_at(@earlier, @ramp, tie)
     previous = moves[tie - 1]
     moves[tie] = made[tie].clamp(previous - slack.fall, previous + slack.rise)

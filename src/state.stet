@@ -55,7 +55,9 @@ pub spec fn State.has_same_jobs_as(self, other: State) -> Bool {
     else => false
   }
 
-  @machine.pass == other.machine.pass
+  @machine.limits == other.machine.limits
+    and @machine.pass == other.machine.pass
+    and @machine.first == other.machine.first
     and @machine.next == other.machine.next
     and @machine.end == other.machine.end
     and @latest_job == other.latest_job
