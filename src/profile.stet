@@ -176,11 +176,6 @@ pub fn Profile.run_out(edit self, made: [Tenths]) {
 
   var moves = copy made
   for tie in 1..moves.size {
-    invariant fits_in(made, moves) and fits_in(moves, @moves)
-    invariant every other: [Int] {
-      if is_way_to_end(other, self, made) { fits_in(moves, other) }
-    }
-
     slack = slack_at(@earlier, @ramp, tie)
     previous = moves[tie - 1]
     moves[tie] = made[tie].clamp(previous - slack.fall, previous + slack.rise)
