@@ -632,16 +632,21 @@ fn random_request(edit rng: random.Rng, model: Model, ties: Int) -> Request {
 // The same, but most jobs have limits, and there are more fixed points and longer steps, so that
 // things happen in the later passes too.
 fn random_request_with_limits(edit rng: random.Rng, model: Model, ties: Int) -> Request {
-  if model.is_working() and rng.below(3) == 0 {
-    if rng.below(3) > 0 { return :step(model.latest_job, rng.below(ties + 2)) }
-    first = rng.below(ties)
-    return :fix(
-      first,
-      first + rng.below(ties - first),
-      rng.below(150),
-      rng.below(80),
-      rng.below(80),
-    )
+  if model.is_working() and rng.below(2) == 0 {
+    if rng.below(2) == 0 { return :step(model.latest_job, rng.below(ties + 2)) }
+
+    // A report can only blame an allowance that's used up, so many are just behind the machine, and
+    // leave a tie no more room. Those are short, or soon nothing could move.
+    is_tight = rng.below(2) == 0
+    first = if is_tight { max(model.next - 1 - rng.below(4), 0) } else { rng.below(ties) }
+    [up, right] = model.moved(first)
+    (last, room) = if is_tight {
+      (first, 0)
+    } else {
+      (first + rng.below(ties - first), rng.below(150))
+    }
+
+    return :fix(first, last, up + room, max(-right, 0) + room, max(right, 0) + room)
   }
 
   limits: Pair? = if rng.below(5) > 0 { [10 + rng.below(40), 10 + rng.below(20)] } else { none }

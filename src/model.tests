@@ -86,6 +86,8 @@ pub fn Model.new(origins: [(Int, Int)], ramp: Int) -> Model {
 
 pub fn Model.is_working(self) -> Bool { @job is not none }
 
+pub fn Model.moved(self, tie: Int) -> Pair { @ties[tie].moved }
+
 // The whole reply, but for a refusal's explanation.
 pub fn Model.reply(edit self, request: Request) -> Text {
   var draft = copy self
