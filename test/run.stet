@@ -80,6 +80,63 @@ fn protect_the_whole_line(edit connection: listener.Connection) {
   }
 }
 
+// The whole line is lifted by a meter, a millimeter at a time, with a cable found on the way.
+fn work_a_thousand_passes(edit connection: listener.Connection) {
+  for request in [
+    "TARGET 0 1000 900",
+    "TARGET 19999 1000 -900",
+    "PLAN 0 19999 1 1",
+    "STEP 1 15000",
+    "OBSTACLE 10000 10000",
+  ] {
+    _ = ask_promptly(edit connection, request)
+  }
+
+  planned = ask_promptly(edit connection, "PASSES 1")[1..]
+  if planned.size < 1000 { panic("there are only {planned.size} passes") }
+  if values(planned[..2], "hand_pack") != ["0", "1"] { panic("the cable was miscounted") }
+
+  _ = ask(edit connection, "STEP 1 5000")
+  for pass in 2..1000 {
+    rows = ask_promptly(edit connection, "STEP 1 20000")[1..]
+    plunged = rows.count(row => row.ends_with(" tools=plunged"))
+    if not planned[pass - 1].contains(" ties={plunged + 1} ") {
+      panic("pass {pass} isn't as planned")
+    }
+  }
+
+  _ = refused_from(edit connection, "FIX 0 19999 500 1000 1000")
+  for request in ["STEP 1 12000", "FIX 0 19999 1000 1000 1000", "STATUS", "REPORT 1", "STOP 1"] {
+    _ = ask_promptly(edit connection, request)
+  }
+
+  worked = ask_promptly(edit connection, "PASSES 1")[1..]
+  if worked.size != 1000 or worked[..999] != planned[..999] { panic("the passes were rewritten") }
+}
+
+// There's room for all the reports that are kept, when each has hundreds of passes.
+fn keep_long_reports(edit connection: listener.Connection) {
+  _ = ask(edit connection, "TARGET 0 1000 -1000")
+  for job in 2..=25 {
+    for request in [
+      "PLAN 0 19999 1 1",
+      "STEP {job} 20000",
+      "PASSES {job}",
+      "STOP {job}",
+      "REPORT {job}",
+    ] {
+      _ = ask_promptly(edit connection, request)
+    }
+  }
+}
+
+fn ask_promptly(edit connection: listener.Connection, request: Str) -> List<Text> {
+  sent = Clock.monotonic()
+  reply = ask(edit connection, request)
+  if Clock.monotonic() - sent > 2s { panic("a reply was slow") }
+  reply
+}
+
 // Each row's value for this key.
 fn values(rows: [Text], key: Str) -> List<Text> {
   rows.map(row => {
@@ -98,5 +155,13 @@ fn main() {
     stop_halfway(edit connection)
     step_from_many_connections(edit connection, port)
     protect_the_whole_line(edit connection)
+  })
+
+  // This is the memory that README.md gives.
+  with_server(memory: "128M", port => {
+    socket = net.connect("127.0.0.1", port)
+    var connection = listener.wrap_outgoing(socket.id(), 30s)
+    work_a_thousand_passes(edit connection)
+    keep_long_reports(edit connection)
   })
 }
