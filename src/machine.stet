@@ -237,13 +237,13 @@ fn plan_moves(ties: [Tie], ramp: Ramp, span: Span, wanted: [Offset]) -> (Profile
   proved require is_gentle(ties.map(tie => tie.moved.up), ramp)
   proved require is_gentle(ties.map(tie => tie.moved.right), ramp)
 
-  limits = List.filled_by(ties.size, tie => {
+  permitted = List.filled_by(ties.size, tie => {
     if span.first < tie < span.last { ties[tie].limit(wanted[tie - span.first]) } else { Offset {} }
   })
 
-  prove has_no_sudden_turn(limits.map(limit => limit.up), ties.map(tie => tie.moved.up), ramp)
-  lifts = Profile.fit(ramp, ties.map(tie => tie.moved.up), limits.map(limit => limit.up))
-  shifts = Profile.fit(ramp, ties.map(tie => tie.moved.right), limits.map(limit => limit.right))
+  prove has_no_sudden_turn(permitted.map(move => move.up), ties.map(tie => tie.moved.up), ramp)
+  lifts = Profile.fit(ramp, ties.map(tie => tie.moved.up), permitted.map(move => move.up))
+  shifts = Profile.fit(ramp, ties.map(tie => tie.moved.right), permitted.map(move => move.right))
   (lifts, shifts)
 }
 
