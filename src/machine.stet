@@ -194,9 +194,7 @@ pub fn Machine.start(edit self, span: Span, wanted: [Offset], limits: PassLimits
   claim if fails { self == old self } else { is_at_start(self, span, limits) }
 
   // **The same moves.** The limits on a pass have no say in them.
-  claim if succeeds {
-    (@lifts, @shifts) == plan_moves(@ties, @ramp(), span, wanted)
-  }
+  claim if succeeds { has_planned_moves(self, span, wanted) }
 
   // **Only what was asked for.** No move overshoots, goes the wrong way or is outside the span.
   claim if succeeds {
@@ -230,6 +228,12 @@ pub spec fn is_at_start(machine: Machine, span: Span, limits: PassLimits?) -> Bo
     and machine.first == span.first
     and machine.next == span.first
     and machine.end == span.last + 1
+}
+
+pub spec fn has_planned_moves(machine: Machine, span: Span, wanted: [Offset]) -> Bool {
+  machine.next == machine.first
+    and (machine.lifts, machine.shifts)
+      == plan_moves(machine.ties, machine.lifts.ramp, span, wanted)
 }
 
 // A new job's whole lifts and shifts.

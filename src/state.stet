@@ -4,7 +4,8 @@ import shared_state { SharedState, Table, Visitor }
 import ./geometry { Offset, Tenths }
 import ./line { Span }
 import ./machine {
-  Machine, does_no_harm, has_fullest_lifts, is_at_start, is_stepped_to, only_runs_out,
+  Machine, does_no_harm, has_fullest_lifts, has_planned_moves, is_at_start, is_stepped_to,
+  only_runs_out,
 }
 import ./passes { PassLimits }
 import ./refusal { Refusal }
@@ -101,6 +102,7 @@ pub spec fn State.is_planned_for(self, span: Span, aims: [Offset], limits: PassL
     and is_at_start(@machine, span, limits)
     and is_job_of(job, @machine)
     and has_fullest_lifts(@machine, span, job.wanted)
+    and has_planned_moves(@machine, span, job.wanted)
     and job.wanted.size == aims.size
     and every index, aim in aims {
       tie = @machine.ties[span.first + index]
