@@ -1,13 +1,13 @@
 # Track tamping machine
 
-A TCP server that plays a railway tamper on a made-up line of crooked track. Callers upload targets, fixed points and obstacles. The machine works out the lifts and shifts that it can make, tapers them, and advances one tie at a time. It reports the geometry before and after, every correction that it couldn't make, and every tie that's left to pack by hand.
+A TCP server that plays a railway tamper on a made-up line of crooked track. Callers upload targets, fixed points and obstacles. The machine works out the lifts and shifts that it can make, tapers them, and advances one tie at a time, in several passes if it's given limits for one. It reports the geometry before and after, every correction that it couldn't make, and every tie that's left to pack by hand.
 
     stet build
     tmp/main --listen 127.0.0.1:7412
 
 `--seed N` picks another line, `--ties N` sets its length (2,000 by default, and up to 20,000), and `--ramp MM` sets how much neighboring ties' moves may differ (1.0 by default). All callers share one machine. Nothing is saved, and there's no sign-in, so listen only where you trust them all.
 
-128 MB of memory is enough for the longest line and its reports. A server that's short of memory may answer `full` to a new job, or to a request whose reply could be long, but a STOP or a mark goes through.
+128 MB of memory is enough for the longest line and its reports, however many passes they have. A server that's short of memory may answer `full` to a new job, or to a request whose reply could be long, but a STOP or a mark goes through.
 
 ## An example
 Connect with any client that sends lines. What you type follows `>`.
@@ -56,15 +56,42 @@ Ties are numbered from 0, and `first last` includes both. Distances are millimet
 | `FORGET first last` | Removes targets. |
 | `FIX first last up left right` | Marks a fixed point, such as a bridge or a platform. These ties may move no further than this from where they lay when the server started. |
 | `OBSTACLE first last` | Marks cables or the like, wherever the machine is. The tools stay out of these ties from then on, but the ties still move with the rails. To hold one still that hasn't been moved yet, use `FIX first last 0 0 0`. |
-| `PLAN first last` | Starts a job toward the targets, and gives its number. The job has to lie between two targets. |
-| `SMOOTH first last raise` | Starts a job that needs no targets. Each tie aims for the line between the wheels, plus `raise`, which helps to level out humps. |
-| `STEP job [ties]` | Advances by one tie, or by this many, up to the job's end. |
-| `STOP job` | Ends the job early. The machine goes on just far enough to ramp down. |
-| `REPORT job` | Gives each tie's position and bump before and after. Until the job ends, "after" is what its plan will leave. |
+| `PLAN first last [lift shift]` | Starts a job toward the targets, and gives its number. The job has to lie between two targets. |
+| `SMOOTH first last raise [lift shift]` | Starts a job that needs no targets. Each tie aims for the line between the wheels, plus `raise`, which helps to level out humps. |
+| `STEP job [ties]` | Advances by one tie, or by this many, up to the end of the pass. |
+| `STOP job` | Ends the job early. The machine goes on just far enough to ramp the present pass down, and drops any later ones. |
+| `REPORT job` | Gives each tie's position and bump before the first pass and after the last. Until the job ends, "after" is what its plan will leave. |
+| `PASSES job` | Gives a row for each pass, worked or still planned, of any job whose report is on hand. |
 
 Where a correction falls short, its row has `unmade`, and `why` for the lift and the shift: `downward`, `fixed_point`, `ramp`, `stopped`, or `-` if that part was made.
 
-A row ends with `pack=by_hand` if the job lifted or shifted that tie with the tools raised, or is going to. The report's first line ends with `hand_pack`, which counts those rows.
+A row ends with `pack=by_hand` if any pass lifted or shifted that tie with the tools raised, or is going to. The report's first line ends with `hand_pack`, which counts those rows.
+
+### Several passes
+`lift` and `shift` are the most that one pass may lift a tie, and shift it either way. Give both or neither, each from 1 to 1,000 mm. Without them, a job has one pass. Each tie's whole move is planned in the same way, and every pass makes as much of what's left as the limits allow.
+
+    > TARGET 100 100 0
+    OK 0
+    > TARGET 500 100 0
+    OK 0
+    > PLAN 100 500 50 5
+    OK 0 job=1 machine=working next=100 last=500 pass=1 passes=3
+    > STEP 1 1000
+    OK 401 job=1 machine=working next=100 last=500 pass=2 passes=3
+    …
+    tie=300 move=50.0,3.8 tools=plunged
+    …
+    > OBSTACLE 300 300
+    OK 0
+    > PASSES 1
+    OK 3 job=1
+    pass=1 ties=399 most=50.0,5.0 hand_pack=0
+    pass=2 ties=299 most=50.0,1.7 hand_pack=1
+    pass=3 ties=199 most=16.7,0.0 hand_pack=1
+
+Every pass goes from the job's first tie to its last, and the rows of STEP and STOP show that pass's move. Between passes the machine waits at the first tie, and the job is still under way. While a job with limits is under way, PLAN, SMOOTH, STEP and STATUS give its `pass` and `passes`. Its report has `passes` too.
+
+In a row of PASSES, `ties` counts the ties that the pass moves, and `hand_pack` those of them with the tools raised. `most` is its largest lift and its largest shift, without a sign.
 
 ## What's proved
 These hold for every sequence of commands. Nothing but a command can change the state, and one that's acknowledged has been carried out just as it was read.
@@ -73,8 +100,14 @@ These hold for every sequence of commands. Nothing but a command can change the 
 - No tie is ever lowered.
 - No tie is ever beyond its allowance, and an allowance is never widened or lost.
 - An obstacle on the line is always accepted, wherever the machine is, and leaves the plan as it was. Its ties stay marked, and the tools never plunge there again.
-- When a job has ended, early or not, neighboring ties' moves differ by no more than the ramp limit that the server was started with. That goes for the job's own moves, and for the total of all jobs.
+- After every pass, and after a stop in any pass, neighboring ties' moves differ by no more than the ramp limit that the server was started with. That goes for the pass's own moves, for the job's, and for the total of all jobs.
 - No tie moves further than the correction that was wanted for it, or the other way, or at all if it's outside the job. That correction is the tie's aim, less where it lay when the job was planned.
+
+**Passes**
+- No pass lifts or shifts a tie by more than the limits that its job was given. Each makes as much of what's left of the whole move as they allow.
+- The limits have no say in the whole moves, which only a stop or a fixed point can change, and then only make smaller. Once a job is over, they've all been made. So it otherwise leaves the track exactly where it would without limits.
+- A STEP never goes beyond the end of a pass. The machine then begins another just when some move still needs one.
+- The tools never plunge where a pass has nothing to do.
 
 **Commands**
 - A command that's refused changes nothing.
@@ -83,14 +116,14 @@ These hold for every sequence of commands. Nothing but a command can change the 
 - TARGET and FORGET leave the track, the marks and the jobs alone, and no other command changes a target. TARGET only changes the one that it names.
 - A job only starts when none is under way, and gets the next number. STEP and STOP only drive the job that they name, and STEP never changes its plan.
 - When a job is planned, no other plan within these rules would lift any tie further.
-- A job that's under way is never refused a step or a stop. It's over after a stop, whose run-out falls as fast as the limit allows, and goes no further.
+- A job that's under way is never refused a step or a stop. It's over after a stop, whose run-out falls as fast as the limit allows to what the earlier passes left, and goes no further.
 - Once it has been read, a STOP or a mark always reaches the machine, and never waits for memory.
 - Only STEP and STOP move the track. They give a row for each tie that the machine passed, with the move that the tie had and whether the tools plunged there.
 
 **Reports**
 - A report has a row for each tie of its job, with where the tie lay before, and where the job has left it or will leave it. What was made and what's `unmade` add up to the correction that was wanted.
-- Each shortfall has a cause. It's `downward` just when the tie was wanted lower, and `fixed_point` only where the allowance is used up. A mark that came after the machine had passed is never blamed. It's never `stopped` in a job that finished.
-- A row is listed for packing by hand just when the job moved its tie without a plunge, or is going to move it at an obstacle.
+- Each shortfall has a cause. It's `downward` just when the tie was wanted lower, and `fixed_point` only where the allowance is used up. A fixed point that came after the last pass had gone by is never blamed. It's never `stopped` in a job that finished.
+- A row is listed for packing by hand just when a pass moved its tie without a plunge, or one is going to move it at an obstacle.
 - Once a job has ended, its report says truly whether it finished or was stopped, and is never rewritten.
 
 ## Where the proofs stop
@@ -100,10 +133,11 @@ They begin with a request that has been parsed, and end with the values in its r
 - Parsing requests, writing values as text, and sending replies. That includes all that MEASURE and STATUS show.
 - Finding each tie's aim, from the targets or by smoothing, and which targets FORGET removes.
 - The made-up line, bumps, and a report's `ties_short`, `hand_pack` and summary of bumps.
+- The counts in `passes`, and all that PASSES shows.
 - That shifts are as full as they can be, and that a fixed point during a job takes no more from the job than it must.
 - That an obstacle takes nothing from the shifts of a job that's planned later.
 - Whether a shortfall is put down to `ramp` or to `stopped`, and that the last 20 reports stay on hand.
 - That a job is only started if there's enough memory to end it.
 - Callers who act at once, and connections that are cut off or silent.
 
-Three tests send random requests, at random ramp limits. One checks the rules from the replies alone, and one that the track goes just where it would without any obstacles. The third compares every reply of the whole server with that of a plain model, src/model.tests. Two scripts run the built server on the longest line, one of them with too little memory.
+Several tests send random requests, at random ramp limits, with and without limits on a pass. One checks the rules from the replies alone. Two check that the track goes just where it would without any obstacles, and without limits. The others compare every reply of the whole server with that of a plain model, src/model.tests. Two scripts run the built server on the longest line. One of them works 1,000 passes within 128 MB, and the other has too little memory.
