@@ -1,7 +1,7 @@
 # Notes
 
 ## Open questions about the spec
-- **Is a fixed point too late if it makes the present pass the last?** Taken as no. "What was then the last pass" goes by the job as the FIX found it. If more passes were planned, the FIX is what took them away, so the report can blame it behind the machine too. The alternative is to count the passes afterward, and call those shortfalls `ramp`.
+- **What should `STOP job tie` do if the machine is too close to ramp down by that tie?** The ticket allows any tie from `next` to `last`, but ending at one inside a plain STOP's run-out would leave a step in the track (rule 4), and running on would move that tie (rule 11). Taken as: it's refused with `ERR too_close from=N`, where N is the nearest tie that it could stop at, and the job stays as it was. The alternative is to stop as a plain STOP does, and overrun the tie.
 
 ## Rules that must always hold
 1. Track is never commanded downward.
@@ -14,6 +14,8 @@
 8. No pass lifts or shifts a tie by more than its job's limits.
 9. Unless it's stopped or a fixed point is marked on the way, a job leaves the track exactly where it would without limits.
 10. Trains run between passes, so all of these rules hold after every pass, and after a stop in any pass.
+11. A stop at a tie moves neither that tie nor any beyond it.
+12. A stop at a tie gives no tie more than its pass had planned.
 
 ## Other rules
 - The track is one center line. There's no cant, twist or curve, and a tie stays exactly where it's put.
@@ -25,6 +27,7 @@
 - Each pass makes as much of what's left of a tie's whole move as the job's limits allow, for lift and shift separately. It goes from the job's first tie to its last, even where it has nothing to do.
 - A job has as many passes as its moves need, but never fewer than the number of the pass that it's in. So a stop or a fixed point can leave it with a last pass that moves nothing.
 - A stop ramps the present pass down to what the earlier ones left, and drops the later ones. What that costs is reported as `stopped`, even behind the machine.
+- A stop at a tie gives each tie on the way as much of the present pass as still lets it ramp down by the named one. It leaves no mark. Its job counts as stopped even if that cost nothing.
 - There's one job at a time. It only advances when it's asked to, and waits where it is if its caller disconnects. Any caller can step it or stop it.
 - A change of targets doesn't affect a job that's under way. A new fixed point does: the whole moves are tapered afresh, also behind the machine, and the remaining passes follow from them. No move grows, or drops below what's been made. Where a shift changes sides, a few ties can then get less than a fresh plan would give them, which is reported as `ramp`.
 - An obstacle keeps the tools out, and changes no move. Its tie goes with the rails, and is packed by hand. One that's marked behind the machine counts from the next pass.
@@ -35,7 +38,7 @@
 - A mark that runs past the end of the line is refused whole, even an obstacle.
 - A point on a straight line is found by rounding its rise from the earlier end to a tenth, with a half going to the even tenth. A mean bump is rounded the same way.
 - Beyond either end of the line, a wheel is taken to be level and in line with the last tie.
-- A report only blames a fixed point where its allowance is used up. It ignores one as too late at the ties that were behind the machine, in what was then the last pass.
+- A report only blames a fixed point where its allowance is used up. It ignores one as too late at the ties that were behind the machine, in what was then the last pass. That goes by the job as the FIX found it, so one that itself makes the present pass the last is in time.
 - The reports of the last 20 jobs to end are kept.
 - A request that's cut off before the end of its line isn't run.
 - A connection that's silent for 10 minutes is closed, and so is one that takes over 30 seconds to finish a line.
