@@ -6,7 +6,7 @@ import ./profile {
   Profile, Ramp, fits_in, has_no_sudden_turn, is_gentle, is_least, is_run_out, is_tapered,
   is_way_to_end, is_within,
 }
-import ./refusal { FixRefusal, Refusal }
+import ./refusal { FixRefusal, Refusal, StopRefusal }
 import ./tie {
   Allowance, Mark, Tie, adds_only, carries, is_part_of, is_safe_change, is_tamped, permits,
 }
@@ -363,17 +363,42 @@ fn Machine.moves_if_stopped(self) -> (Profile, Profile) {
   (lifts, shifts)
 }
 
-// Cuts this pass down to a ramp from the last tie that was worked, and drops the later ones. The
-// machine still has to work the ramp.
-pub fn Machine.cut_short(edit self) {
-  claim @ties == old @ties and @next == old @next and @end <= old @end
-  claim @pass == old @pass and is_in_last_pass(self) and only_runs_out(old self, self)
+// The job's lifts and shifts, as a stop at this tie would leave them. No stop can end sooner than a
+// plain one, without leaving a step in the track.
+fn Machine.moves_if_stopped_at(self, goal: Size) -> (Profile, Profile) {
+  if not @next <= goal < @end { fail Refusal.not_ahead }
+  (least_lifts, least_shifts) = @moves_if_stopped()
+  nearest = @end_of_work(least_lifts, least_shifts)
+  if goal < nearest { fail StopRefusal { from: nearest } }
 
-  (lifts, shifts) = @moves_if_stopped()
+  limits = List.filled_by(@ties.size, tie => {
+    made = @made_at(tie)
+    if @next <= tie < goal { made.plus(@move_in(@pass, tie)) } else { made }
+  })
+
+  lifts = Profile.fit(@ramp(), @lifts.earlier, limits.map(limit => limit.up))
+  shifts = Profile.fit(@ramp(), @shifts.earlier, limits.map(limit => limit.right))
+  (lifts, shifts)
+}
+
+// Cuts this pass down to a ramp, and drops the later ones. The ramp ends at the goal if there is
+// one, and otherwise as soon as it can. The machine still has to work it.
+pub fn Machine.cut_short(edit self, goal: Size? = none) {
+  claim @ties == old @ties and @next == old @next and @end <= old @end and @pass == old @pass
+  claim if fails { self == old self } else { is_in_last_pass(self) }
+  claim if goal is none { succeeds and only_runs_out(old self, self) }
+
+  (lifts, shifts) = if goal is some(tie) { @moves_if_stopped_at(tie) } else { @moves_if_stopped() }
+  end = @end_of_work(lifts, shifts)
+  (@lifts, @shifts, @end) = (lifts, shifts, end)
+}
+
+// If the job had these moves, the machine would have nothing left to do from this tie on.
+fn Machine.end_of_work(self, lifts: Profile, shifts: Profile) -> Size {
   var end = @end
   while end > @next and @ties[end - 1].moved == total_at(lifts, shifts, end - 1) { end -= 1 }
 
-  (@lifts, @shifts, @end) = (lifts, shifts, end)
+  end
 }
 
 // How far a tie will have been moved, once a job with these moves is over.

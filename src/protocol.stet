@@ -2,7 +2,7 @@
 import ./geometry { Offset, Tenths }
 import ./line { Span }
 import ./passes { PassLimit, PassLimits }
-import ./refusal { FixRefusal, Refusal }
+import ./refusal { FixRefusal, Refusal, StopRefusal }
 import ./tie { Allowance, Clearance, Mark }
 
 pub type Millimeters = Decimal(1)
@@ -131,4 +131,9 @@ pub fn refused(reason: Refusal) -> Text { "ERR {reason.name} {reason.explanation
 pub fn fix_refused(refusal: FixRefusal) -> Text {
   from = if refusal.from is some(tie) { "{tie}" } else { "none" }
   "ERR {refusal.reason.name} from={from} {refusal.reason.explanation}\n"
+}
+
+pub fn stop_refused(refusal: StopRefusal) -> Text {
+  explanation = "the machine is too close to ramp down in time, so the job is still under way"
+  "ERR too_close from={refusal.from} {explanation}\n"
 }

@@ -7,6 +7,7 @@ pub table Refusal | explanation: Str {
   no_job          | "there's no such job"
   report_gone     | "only the reports of the latest jobs are kept"
   job_over        | "that job has ended"
+  not_ahead       | "the tie has to be from the job's next tie to its last"
   no_targets      | "the job has to lie between two targets"
   too_long        | "the request is too long"
   full            | "the server has no room, so try again later"
@@ -19,3 +20,6 @@ pub table FixReason | explanation: Str {
 
 // Why a fixed point was refused, and the lowest of its ties from which it would be accepted.
 pub data FixRefusal { reason: FixReason, from: Size? }
+
+// The machine is too close to a tie to stop there. This is the nearest one that it could stop at.
+pub data StopRefusal { from: Size }

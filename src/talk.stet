@@ -7,7 +7,7 @@ import ./commands
 import ./line { Span }
 import ./machine { does_no_harm }
 import ./protocol { Command, Query }
-import ./refusal { FixRefusal, Refusal }
+import ./refusal { FixRefusal, Refusal, StopRefusal }
 import ./state { Shared, State }
 
 const max_request_size = 256
@@ -27,12 +27,15 @@ pub fn handle_connection(edit connection: listener.Connection) {
   loop {
     connection.mark_idle()  // A shutdown doesn't wait for a connection that is between requests.
     text = connection.read_line(max_request_size)
-    reply = {
-      respond(edit connection, text) catch FixRefusal(refusal) { protocol.fix_refused(refusal) }
-    } catch Refusal(reason) {
-      // The caller may be speaking another protocol, so its later lines mustn't run as commands.
-      if reason is :unknown { return connection.send(protocol.refused(reason)) }
-      protocol.refused(reason)
+    reply = respond(edit connection, text) catch failure {
+      match failure {
+        // The caller may be speaking another protocol, so its later lines mustn't run as commands.
+        Refusal(:unknown) => return connection.send(protocol.refused(:unknown))
+        Refusal(reason) => protocol.refused(reason)
+        FixRefusal(refusal) => protocol.fix_refused(refusal)
+        StopRefusal(refusal) => protocol.stop_refused(refusal)
+        listener.EndReason(reason) => fail reason
+      }
     }
 
     connection.send(reply)
