@@ -95,13 +95,13 @@ pub fn run(edit state: State, command: Command) -> Text {
 
   // **Work.** Only STEP and STOP move the track, and their rows say just what was done to it.
   claim if command is :plan(..) | :smooth(..) { state.machine.ties == old state.machine.ties }
-  claim if succeeds and command is :step(..) | :stop(_) {
+  claim if succeeds and command is :step(..) | :stop(..) {
     is_worked(old state.machine, state.machine)
       and result == ok(
         progress(state),
         work_rows(state.machine, old state.machine.pass, old state.machine.next),
       )
-      and state.is_accounted_for(old state, if command is :stop(_) { :stopped } else { :finished })
+      and state.is_accounted_for(old state, if command is :stop(..) { :stopped } else { :finished })
   }
 
   // **Limits.** No command moves a tie further than one pass may, whatever the plan says.
@@ -111,7 +111,7 @@ pub fn run(edit state: State, command: Command) -> Text {
   }
 
   // A request only drives the job that it names, and only while that's under way.
-  claim if succeeds and command is :step(job, _) | :stop(job) {
+  claim if succeeds and command is :step(job, _) | :stop(job, _) {
     job == old state.latest_job and old state.machine.is_working()
   }
 
@@ -135,7 +135,7 @@ pub fn run(edit state: State, command: Command) -> Text {
   }
 
   // **Stopping.** A job that's under way can always be stopped, and goes no further than it must.
-  claim if command is :stop(job)
+  claim if command is :stop(job, none)
       and job == old state.latest_job
       and old state.machine.is_working() {
     succeeds
@@ -169,9 +169,9 @@ pub fn run(edit state: State, command: Command) -> Text {
       state.step(job, ties)
       work_done_since(state, pass, from)
     }
-    :stop(job) => {
+    :stop(job, tie) => {
       (pass, from) = (state.machine.pass, state.machine.next)
-      state.stop(job)
+      state.stop(job, tie)
       work_done_since(state, pass, from)
     }
   }

@@ -22,7 +22,7 @@ pub type Command =
   | plan(span: Span, limits: PassLimits?)
   | smooth(span: Span, raise: Tenths, limits: PassLimits?)
   | step(job: Size, ties: Size)
-  | stop(job: Size)
+  | stop(job: Size, tie: Size?)
 
 pub type Request = query(Query) | command(Command)
 
@@ -33,7 +33,7 @@ pub fn Request.rows_to_wait_for(self) -> Int {
     :query(:measure(span)) => min(span.size(), line.max_ties)
     :command(:step(_, ties)) => min(ties, line.max_ties)
     :query(:report(_) | :passes(_)) => line.max_ties
-    :command(:stop(_)) => 0
+    :command(:stop(..)) => 0
     :query(:status) | :command(:mark(..) | :target(..) | :forget(_) | :plan(..) | :smooth(..)) => 0
   }
 }
@@ -74,7 +74,8 @@ pub fn parse(request: [u8]) -> Request {
       :command(:smooth(parse_span(first, last), parse_clearance(raise), parse_limits(lift, shift)))
     ["STEP", job] => :command(:step(parse_number(job), 1))
     ["STEP", job, ties] => :command(:step(parse_number(job), parse_number(ties)))
-    ["STOP", job] => :command(:stop(parse_number(job)))
+    ["STOP", job] => :command(:stop(parse_number(job), none))
+    ["STOP", job, tie] => :command(:stop(parse_number(job), parse_number(tie)))
     [name, ..] if names.has(name) => fail Refusal.bad_arguments
     else => fail Refusal.unknown
   }

@@ -41,7 +41,8 @@ test "a command is read just as it was written" (
     ("SMOOTH {ties} {mm(a)} {mm(lift)} {mm(shift)}", :smooth(span, a, PassLimits { lift, shift })),
     ("STEP {first} {more}", :step(first, more)),
     ("STEP {first}", :step(first, 1)),
-    ("STOP {first}", :stop(first)),
+    ("STOP {first}", :stop(first, none)),
+    ("STOP {first} {more}", :stop(first, more)),
   ]
 
   for (line, command) in cases { expect parse(line) == :command(command) }
@@ -69,6 +70,7 @@ test "a request with the wrong arguments is refused" {
     "SMOOTH 1 9 -1",
     "SMOOTH 1 9 5 50",
     "STOP",
+    "STOP 1 2.5",
     "REPORT",
     "PASSES",
     "PASSES 1 2",

@@ -135,21 +135,22 @@ pub fn State.step(edit self, job: Int, ties: Size) {
   if not @machine.is_working() { @file_report() }
 }
 
-// Ends a job early, once the machine has worked a ramp down to what the earlier passes left.
-pub fn State.stop(edit self, job: Int) {
-  // **Stopping.** A job can be stopped at any tie.
-  claim succeeds == (old self).is_under_way(job)
+// Ends a job early, once the machine has worked a ramp down to what the earlier passes left. The
+// ramp ends at the goal if there is one, and otherwise as soon as it can.
+pub fn State.stop(edit self, job: Int, goal: Size?) {
+  // **Stopping.** A job can be stopped wherever the machine is.
+  claim if goal is none { succeeds == (old self).is_under_way(job) }
   claim if succeeds {
     @machine.next == @machine.end and @is_accounted_for(old self, :stopped)
   }
 
-  claim if succeeds { only_runs_out(old @machine, @machine) }
+  claim if succeeds and goal is none { only_runs_out(old @machine, @machine) }
 
   @check_under_way(job)
   current = @under_way else panic("the machine is working")
   plan = List.filled_by(current.wanted.size, index => @machine.move_at(current.span.first + index))
   @machine.edit_value(machine => {
-    machine.cut_short()
+    machine.cut_short(goal)
     machine.work(machine.ties.size)
   })
 

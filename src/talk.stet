@@ -49,7 +49,7 @@ fn respond(edit connection: listener.Connection, text: [u8]) -> Text {
   }
 
   // **Protecting the track.** A stop or a mark always reaches the machine, however busy the server.
-  claim if protocol.parse(text) returns :command(command) and command is :stop(_) | :mark(..) {
+  claim if protocol.parse(text) returns :command(command) and command is :stop(..) | :mark(..) {
     carry_out(command) called and listener.Connection.reserve_memory never called
   }
 
