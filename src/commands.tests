@@ -28,6 +28,7 @@ type Action =
   | step(TieNumber)
   | finish_pass
   | stop
+  | stop_at(TieNumber)
 
 fn Action.request(self, job: Int) -> Text {
   match self {
@@ -42,6 +43,7 @@ fn Action.request(self, job: Int) -> Text {
     :step(count) => "STEP {job} {count}"
     :finish_pass => "STEP {job} {ties}"
     :stop => "STOP {job}"
+    :stop_at(tie) => "STOP {job} {tie}"
   }
 }
 
@@ -295,6 +297,43 @@ test "a job that runs to its end leaves what it would without limits, whatever c
 
   expect run_to_end(state, "{request} {words(limits)}") == run_to_end(state, request)
 }
+
+test "a stop at a tie spares it and those beyond, and gives no tie more than its pass would" (
+  seed: u8,
+  ramp: RampLimit,
+  first_limits: Limits?,
+  actions: List<Action>,
+) {
+  var state = State(Machine(line.make_up(seed, ties), ramp))
+  for tie in [0, ties - 1] { _ = ask(edit state, "TARGET {tie} 3 0") }
+
+  for action in with_a_job(first_limits, actions) {
+    _ = ask(edit state, action.request(state.latest_job))
+    if state.machine.is_working() { expect_safe_stops(state) }
+  }
+}
+
+// Tries a stop at each tie. Only one that a plain stop would overrun may be refused.
+fn expect_safe_stops(state: State) {
+  status = answer(state, :status)
+  planned = rows_if_asked(state, "STEP {state.latest_job} {ties}") else panic("it's under way")
+  run_out = rows_if_asked(state, "STOP {state.latest_job}") else panic("it's under way")
+  next = number(status, "next")
+  for goal in next..=number(status, "last") {
+    reply = rows_if_asked(state, "STOP {state.latest_job} {goal}")
+    expect (reply is none) == (goal < next + run_out.size)
+    rows = reply else continue
+    for index, row in rows {
+      expect tie_of(row) == next + index and tie_of(row) < goal
+      for axis in 0..2 {
+        (move, most) = (pair(row, "move")[axis], pair(planned[index], "move")[axis])
+        expect min(most, 0) <= move <= max(most, 0)
+      }
+    }
+  }
+}
+
+fn rows_if_asked(take state: State, request: Str) -> List<Text>? { ask(edit state, request) }
 
 // Where a job leaves the track, and the rows of its report.
 fn run_to_end(take state: State, request: Str) -> (List<Offset>, List<Text>?) {

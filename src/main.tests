@@ -776,6 +776,12 @@ fn random_request_with_limits(edit rng: random.Rng, model: Model, ties: Int) -> 
   }
 }
 
+// Half of these ties are just ahead, where the machine may be too close to stop.
+fn random_stop_at_tie(edit rng: random.Rng, model: Model, ties: Int) -> Request {
+  tie = if rng.below(2) == 0 { model.next + rng.below(6) } else { rng.below(ties + 1) }
+  :stop_at(model.latest_job, tie)
+}
+
 fn expect_agreement(edit model: Model, request: Request) {
   reply = send("a", request.line())
   shown = match reply.words().list() {
@@ -787,13 +793,22 @@ fn expect_agreement(edit model: Model, request: Request) {
   expect "{request.line()}\n{shown}" == "{request.line()}\n{model.reply(request)}"
 }
 
-fn play_against_model(seed: Int, ties: Size, ramp: Int, requests: Int, with_limits: Bool = false) {
+fn play_against_model(
+  seed: Int,
+  ties: Size,
+  ramp: Int,
+  requests: Int,
+  with_limits: Bool = false,
+  with_stops_at_ties: Bool = false,
+) {
   with_options(["--seed", "{seed}", "--ties", "{ties}", "--ramp", mm(ramp)], () => {
     var model = Model(line.make_up(seed, ties).map(origin => (origin.up, origin.right)), ramp)
     var rng = random.new(seed)
     for tie in [0, ties - 1] { expect_agreement(edit model, :target(tie, 50, 0)) }
     for _ in 0..requests {
-      request = if with_limits {
+      request = if with_stops_at_ties and rng.below(if model.is_working() { 4 } else { 20 }) == 0 {
+        random_stop_at_tie(edit rng, model, ties)
+      } else if with_limits {
         random_request_with_limits(edit rng, model, ties)
       } else {
         random_request(edit rng, model, ties)
@@ -833,4 +848,22 @@ test "and when those passes are long, or steep, or belong to many jobs" {
   set_time_limit(120s)
   (ties, ramp, requests) = each((200, 3, 80), (200, 10_000, 80), (12, 30, 500))
   play_against_model(7, ties, ramp, requests, with_limits: true)
+}
+
+test "they're also the model's when jobs are stopped at a tie" (seed: u32, ramp: GentleRamp) {
+  set_time_limit(120s)
+  play_against_model(
+    seed,
+    1 + seed % 40,
+    ramp,
+    requests: 60,
+    with_limits: true,
+    with_stops_at_ties: true,
+  )
+}
+
+test "and when those stops are far off, or steep, or end many jobs" {
+  set_time_limit(120s)
+  (ties, ramp, requests) = each((200, 3, 80), (200, 10_000, 80), (20, 10, 500))
+  play_against_model(7, ties, ramp, requests, with_limits: true, with_stops_at_ties: true)
 }

@@ -14,6 +14,7 @@ pub type Request =
   | smooth(first: Int, last: Int, raise: Int, limits: Pair?)
   | step(job: Int, ties: Int)
   | stop(job: Int)
+  | stop_at(job: Int, tie: Int)
   | report(job: Int)
   | passes(job: Int)
 
@@ -29,6 +30,7 @@ pub fn Request.line(self) -> Text {
     :smooth(first, last, raise, limits) => "SMOOTH {first} {last} {mm(raise)}{limits_words(limits)}"
     :step(job, ties) => "STEP {job} {ties}"
     :stop(job) => "STOP {job}"
+    :stop_at(job, tie) => "STOP {job} {tie}"
     :report(job) => "REPORT {job}"
     :passes(job) => "PASSES {job}"
   }
@@ -103,12 +105,20 @@ pub fn Model.reply(edit self, request: Request) -> Text {
   reply
 }
 
-// Tries a fixed point from each of its ties in turn.
+// Tries a fixed point from each of its ties in turn, or a stop at each tie of the line.
 fn Model.first_accepted(self, request: Request) -> Text {
-  :fix(first, last, up, left, right) = request else panic("only a FIX is refused like that")
-  for from in first..=last {
+  tries: List<(Int, Request)> = match request {
+    :fix(first, last, up, left, right) => List.filled_by(
+      last - first + 1,
+      i => (first + i, Request.fix(first + i, last, up, left, right)),
+    )
+    :stop_at(job, _) => List.filled_by(@ties.size, tie => (tie, Request.stop_at(job, tie)))
+    else => panic("only a FIX or a STOP is refused like that")
+  }
+
+  for (from, other) in tries {
     var draft = copy self
-    _ = draft.carry_out(:fix(from, last, up, left, right)) catch _ { continue }
+    _ = draft.carry_out(other) catch _ { continue }
     return "{from}"
   }
 
@@ -137,6 +147,7 @@ fn Model.carry_out(edit self, request: Request) -> Text {
       return @work(min(@next + ties, last + 1), last)
     }
     :stop(job) => return @stop(job)
+    :stop_at(job, tie) => return @stop_at(job, tie)
     :report(job) => return @record(job).report
     :passes(job) => return @record(job).passes
   }
@@ -309,6 +320,31 @@ fn Model.stop(edit self, number: Int) -> Text {
   }
 
   @job = job
+  @work(last + 1, last)
+}
+
+// The ties on the way are offered what this pass had planned, and the others nothing more.
+fn Model.stop_at(edit self, number: Int, goal: Int) -> Text {
+  var job = @under_way(number)
+  if not @next <= goal <= job.last { fail Refused { reason: "not_ahead" } }
+  var as_planned = copy job
+  for tie in @next..goal { _ = as_planned.visit(tie, has_obstacle: false) }
+
+  job.plan_when_stopped = job.moves
+  job.moves = as_planned.made
+  for axis in 0..2 {
+    least = if @next == 0 { 0 } else { @least_move(job, axis, @next, job.made[@next - 1][axis]) }
+    if not @is_safe(job, axis, @next, least) { fail Refused { reason: "too_close" } }
+  }
+
+  @job = job
+  @taper_afresh()
+  tapered = @under_way(number)
+  var last = @next - 1
+  for tie in @next..goal {
+    if tapered.moves[tie] != tapered.made[tie] { last = tie }
+  }
+
   @work(last + 1, last)
 }
 
