@@ -130,6 +130,22 @@ fn keep_long_reports(edit connection: listener.Connection) {
   }
 }
 
+// With all those reports kept, job 26 is stopped a whole line away, and job 27 in its second pass.
+fn stop_at_a_far_tie(edit connection: listener.Connection) {
+  for tie in [0, 19_999] { _ = ask(edit connection, "TARGET {tie} 1000 1000") }
+  for (job, goal) in [(26, 19_999), (27, 19_000)] {
+    _ = ask(edit connection, "PLAN 0 19999 1 1")
+    if job == 27 { _ = ask(edit connection, "STEP 27 20000") }
+
+    before = ask(edit connection, "MEASURE {goal} 19999")[1..]
+    rows = ask_promptly(edit connection, "STOP {job} {goal}")[1..]
+    if rows.size != goal { panic("the stop has {rows.size} rows") }
+
+    after = ask(edit connection, "MEASURE {goal} 19999")[1..]
+    if values(after, "at") != values(before, "at") { panic("the stop went too far") }
+  }
+}
+
 fn ask_promptly(edit connection: listener.Connection, request: Str) -> List<Text> {
   sent = Clock.monotonic()
   reply = ask(edit connection, request)
@@ -163,5 +179,6 @@ fn main() {
     var connection = listener.wrap_outgoing(socket.id(), 30s)
     work_a_thousand_passes(edit connection)
     keep_long_reports(edit connection)
+    stop_at_a_far_tie(edit connection)
   })
 }

@@ -5,7 +5,7 @@ import server/listener
 import ./built { ask, with_server }
 
 // Other callers ask for long reports and don't read them, so large replies wait in line for memory.
-fn stop_behind_a_crowd(port: net.Port) {
+fn stop_behind_a_crowd(port: net.Port, stop: Str) {
   socket = net.connect("127.0.0.1", port)
   var connection = listener.wrap_outgoing(socket.id(), 30s)
   for request in ["SMOOTH 0 19999 20", "STEP 1 50"] { _ = ask(edit connection, request) }
@@ -20,20 +20,24 @@ fn stop_behind_a_crowd(port: net.Port) {
   _ = tasks.sleep(1s)
 
   // The caller closes its sending side, as a pipe into nc does. Any wait then ends in a refusal.
-  connection.send("STOP 1\n")
+  connection.send("{stop}\n")
   Net.shutdown(socket)
-  if not connection.read_line(1000).ends_with(" job=1 machine=idle") { panic("STOP was refused") }
+  ["OK", count, "job=1", "machine=idle"] =
+    connection.read_line(1000).utf8_lossy().words().list() else panic("STOP was refused")
+  for _ in 0..(count.to_int() else panic("a reply has no count of rows")) {
+    _ = connection.read_line(1000)
+  }
 
   for reader in take crowd { net.reset(reader) }
 }
 
 // Starts and stops jobs until their reports have filled the memory, and returns how many there
 // were.
-fn fill_with_reports(edit connection: listener.Connection, last_tie: Int) -> Int {
+fn fill_with_reports(edit connection: listener.Connection, last_tie: Int, goal: Str = "") -> Int {
   for job in 1..=25 {
     connection.send("SMOOTH 0 {last_tie} 20\n")
     if connection.read_line(1000).starts_with("ERR full ") { return job - 1 }
-    for request in ["STEP {job} 50", "STOP {job}"] { _ = ask(edit connection, request) }
+    for request in ["STEP {job} 50", "STOP {job} {goal}"] { _ = ask(edit connection, request) }
   }
 
   panic("the memory never filled")
@@ -53,6 +57,14 @@ fn stop_every_job_that_starts(port: net.Port) {
   }
 }
 
+// That goes for a stop at a tie too, whose reply can have a row for the whole line.
+fn stop_every_job_at_its_last_tie(port: net.Port) {
+  socket = net.connect("127.0.0.1", port)
+  var connection = listener.wrap_outgoing(socket.id(), 30s)
+  jobs = fill_with_reports(edit connection, 19_999, goal: "19999")
+  if jobs < 10 { panic("a job was refused while there was room") }
+}
+
 // Targets that are uploaded during a job mustn't take the room that it needs, or keep out a cable.
 fn stop_after_a_flood_of_targets(port: net.Port) {
   socket = net.connect("127.0.0.1", port)
@@ -68,7 +80,11 @@ fn stop_after_a_flood_of_targets(port: net.Port) {
 }
 
 fn main() {
-  with_server(memory: "64M", port => stop_behind_a_crowd(port))
+  for stop in ["STOP 1", "STOP 1 19999"] {
+    with_server(memory: "64M", port => stop_behind_a_crowd(port, stop))
+  }
+
   with_server(memory: "64M", port => stop_every_job_that_starts(port))
+  with_server(memory: "64M", port => stop_every_job_at_its_last_tie(port))
   with_server(memory: "20M", port => stop_after_a_flood_of_targets(port))
 }
