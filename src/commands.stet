@@ -2,15 +2,16 @@
 import ./geometry { Offset }
 import ./line { Span }
 import ./machine {
-  Machine, can_honor, does_no_harm, is_marked, is_stepped_to, is_true_refusal, is_worked,
-  must_accept, only_runs_out,
+  Machine, can_honor, can_stop_at, does_no_harm, is_marked, is_nearest_stop, is_stepped_to,
+  is_stopped_at, is_true_refusal, is_worked, must_accept, only_runs_out,
 }
-import ./passes { is_within_limits }
+import ./passes { is_within_limits, made_in }
 import ./protocol { Command, Query, distance_text, offset_text, ok }
-import ./refusal { FixRefusal }
+import ./refusal { FixRefusal, Refusal, StopRefusal }
 import ./report { Report, Row }
 import ./smoothing
 import ./state { State }
+import ./tie { is_part_of }
 
 pub fn answer(state: State, query: Query) -> Text {
   claim if query is :report(job) and state.report(job) returns report {
@@ -141,6 +142,38 @@ pub fn run(edit state: State, command: Command) -> Text {
     succeeds
       and state.machine.next == state.machine.end
       and only_runs_out(old state.machine, state.machine)
+  }
+
+  // **Stopping at a tie.** It makes all that there's room for, and is only refused if it has to be.
+  claim if command is :stop(job, some(goal))
+      and job == old state.latest_job
+      and old state.machine.is_working() {
+    if can_stop_at(old state.machine, goal) {
+      succeeds
+        and state.machine.next == state.machine.end
+        and is_stopped_at(old state.machine, state.machine, goal)
+    } else if old state.machine.next <= goal < old state.machine.end {
+      fails StopRefusal(refusal) and is_nearest_stop(old state.machine, refusal.from)
+    } else {
+      fails Refusal.not_ahead
+    }
+  }
+
+  // It touches no tie from the named one on, and gives none more than its pass had planned.
+  claim if command is :stop(_, some(goal)) {
+    every tie in 0..state.machine.ties.size {
+      planned = old state.machine
+      (before, after) = (planned.ties[tie], state.machine.ties[tie])
+      (tie < goal or after == before)
+        and is_part_of(
+          after.moved.up - before.moved.up,
+          made_in(planned.pass, planned.lifts.moves[tie], planned.limits?.lift),
+        )
+        and is_part_of(
+          after.moved.right - before.moved.right,
+          made_in(planned.pass, planned.shifts.moves[tie], planned.limits?.shift),
+        )
+    }
   }
 
   match command {

@@ -332,12 +332,17 @@ pub fn Machine.work(edit self, ties: Size) {
 
 // The job has done no more since `before` than it has to in order to ramp down.
 pub spec fn only_runs_out(before: Machine, after: Machine) -> Bool {
-  last = after.end - 1
   is_least(after.lifts, lifts_made(before))
     and is_least(after.shifts, shifts_made(before))
-    and (last < before.next
-      or after.lifts.moves[last] != lifts_made(before)[last]
-      or after.shifts.moves[last] != shifts_made(before)[last])
+    and ends_with_a_move(before, after)
+}
+
+// The job ends with the last tie that it has moved since `before`, or at once if there's none.
+spec fn ends_with_a_move(before: Machine, after: Machine) -> Bool {
+  last = after.end - 1
+  last < before.next
+    or after.lifts.moves[last] != lifts_made(before)[last]
+    or after.shifts.moves[last] != shifts_made(before)[last]
 }
 
 // What will have been made of these whole moves once this pass is over.
@@ -363,12 +368,74 @@ fn Machine.moves_if_stopped(self) -> (Profile, Profile) {
   (lifts, shifts)
 }
 
+// A job that's under way doesn't move its last tie, so it can always stop there.
+pub spec fn leaves_last_tie(machine: Machine) -> Bool {
+  last = machine.end - 1
+  last < machine.next or (machine.lifts.moves[last] == 0 and machine.shifts.moves[last] == 0)
+}
+
+// The job could end with these moves. They take no more than is left of this pass, and nothing from
+// the goal on.
+spec fn is_way_to_stop_at(lifts: [Int], shifts: [Int], machine: Machine, goal: Int) -> Bool {
+  is_way_to_end(lifts, machine.lifts, lifts_made(machine))
+    and is_way_to_end(shifts, machine.shifts, shifts_made(machine))
+    and fits_in(lifts, after_pass(machine.pass, machine.lifts.moves, machine.limits?.lift))
+    and fits_in(shifts, after_pass(machine.pass, machine.shifts.moves, machine.limits?.shift))
+    and every tie in 0..machine.ties.size {
+      tie < goal
+        or (lifts[tie] == lifts_made(machine)[tie] and shifts[tie] == shifts_made(machine)[tie])
+    }
+}
+
+pub spec fn can_stop_at(machine: Machine, goal: Int) -> Bool {
+  machine.next <= goal < machine.end and any lifts: [Int] {
+    any shifts: [Int] { is_way_to_stop_at(lifts, shifts, machine, goal) }
+  }
+}
+
+pub spec fn is_nearest_stop(machine: Machine, goal: Int) -> Bool {
+  can_stop_at(machine, goal) and every tie in 0..goal { not can_stop_at(machine, tie) }
+}
+
+// It's a way to stop at the goal, and no other gives any tie more.
+spec fn is_fullest_stop(lifts: [Int], shifts: [Int], machine: Machine, goal: Int) -> Bool {
+  is_way_to_stop_at(lifts, shifts, machine, goal) and every up: [Int] {
+    every right: [Int] {
+      if is_way_to_stop_at(up, right, machine, goal) {
+        fits_in(up, lifts) and fits_in(right, shifts)
+      }
+    }
+  }
+}
+
+// The job has done as much since `before` as it could, and still end by the goal.
+pub spec fn is_stopped_at(before: Machine, after: Machine, goal: Int) -> Bool {
+  is_fullest_stop(after.lifts.moves, after.shifts.moves, before, goal)
+    and after.end <= goal
+    and ends_with_a_move(before, after)
+}
+
 // The job's lifts and shifts, as a stop at this tie would leave them. No stop can end sooner than a
 // plain one, without leaving a step in the track.
 fn Machine.moves_if_stopped_at(self, goal: Size) -> (Profile, Profile) {
+  proved require leaves_last_tie(self)
+  claim succeeds == can_stop_at(self, goal)
+  claim if succeeds {
+    is_fullest_stop(result.0.moves, result.1.moves, self, goal)
+      and result.0.ramp == @lifts.ramp
+      and result.0.earlier == @lifts.earlier
+      and result.1.ramp == @shifts.ramp
+      and result.1.earlier == @shifts.earlier
+  } else if @next <= goal < @end {
+    fails StopRefusal(refusal) and is_nearest_stop(self, refusal.from)
+  } else {
+    fails Refusal.not_ahead
+  }
+
   if not @next <= goal < @end { fail Refusal.not_ahead }
   (least_lifts, least_shifts) = @moves_if_stopped()
   nearest = @end_of_work(least_lifts, least_shifts)
+  prove is_way_to_stop_at(least_lifts.moves, least_shifts.moves, self, nearest)
   if goal < nearest { fail StopRefusal { from: nearest } }
 
   limits = List.filled_by(@ties.size, tie => {
@@ -376,17 +443,49 @@ fn Machine.moves_if_stopped_at(self, goal: Size) -> (Profile, Profile) {
     if @next <= tie < goal { made.plus(@move_in(@pass, tie)) } else { made }
   })
 
-  lifts = Profile.fit(@ramp(), @lifts.earlier, limits.map(limit => limit.up))
-  shifts = Profile.fit(@ramp(), @shifts.earlier, limits.map(limit => limit.right))
+  lift_limits = limits.map(limit => limit.up)
+  shift_limits = limits.map(limit => limit.right)
+  prove fits_in(lift_limits, after_pass(@pass, @lifts.moves, @limits?.lift))
+  prove fits_in(shift_limits, after_pass(@pass, @shifts.moves, @limits?.shift))
+  prove fits_in(lift_limits, @lifts.moves) and fits_in(shift_limits, @shifts.moves)
+  prove has_no_sudden_turn(lift_limits, @lifts.earlier, @lifts.ramp)
+  prove has_no_sudden_turn(shift_limits, @shifts.earlier, @lifts.ramp)
+  lifts = Profile.fit(@ramp(), @lifts.earlier, lift_limits)
+  shifts = Profile.fit(@ramp(), @shifts.earlier, shift_limits)
+
+  // Every way to stop there is within the limits. A plain stop is one, so nothing made is lost.
+  prove every up: [Int] {
+    every right: [Int] {
+      if is_way_to_stop_at(up, right, self, goal) {
+        fits_in(up, lifts.moves) and fits_in(right, shifts.moves)
+      }
+    }
+  } by {
+    prove fits_in(up, lift_limits) and fits_in(right, shift_limits)
+  }
+
+  prove is_way_to_stop_at(least_lifts.moves, least_shifts.moves, self, goal)
+  prove fits_in(lifts_made(self), lifts.moves) and fits_in(shifts_made(self), shifts.moves)
+  prove is_way_to_stop_at(lifts.moves, shifts.moves, self, goal)
   (lifts, shifts)
 }
 
 // Cuts this pass down to a ramp, and drops the later ones. The ramp ends at the goal if there is
 // one, and otherwise as soon as it can. The machine still has to work it.
 pub fn Machine.cut_short(edit self, goal: Size? = none) {
+  proved require goal is none or leaves_last_tie(self)
   claim @ties == old @ties and @next == old @next and @end <= old @end and @pass == old @pass
   claim if fails { self == old self } else { is_in_last_pass(self) }
   claim if goal is none { succeeds and only_runs_out(old self, self) }
+  claim if goal is some(tie) {
+    if can_stop_at(old self, tie) {
+      succeeds and is_stopped_at(old self, self, tie)
+    } else if old @next <= tie < old @end {
+      fails StopRefusal(refusal) and is_nearest_stop(old self, refusal.from)
+    } else {
+      fails Refusal.not_ahead
+    }
+  }
 
   (lifts, shifts) = if goal is some(tie) { @moves_if_stopped_at(tie) } else { @moves_if_stopped() }
   end = @end_of_work(lifts, shifts)

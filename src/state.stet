@@ -4,8 +4,8 @@ import shared_state { SharedState, Table, Visitor }
 import ./geometry { Offset, Tenths }
 import ./line { Span }
 import ./machine {
-  Machine, does_no_harm, has_fullest_lifts, has_planned_moves, is_at_start, is_stepped_to,
-  only_runs_out,
+  Machine, can_stop_at, does_no_harm, has_fullest_lifts, has_planned_moves, is_at_start,
+  is_stepped_to, is_stopped_at, leaves_last_tie, only_runs_out,
 }
 import ./passes { PassLimits }
 import ./refusal { Refusal }
@@ -28,6 +28,7 @@ pub type State {
   reports: Table<Int, Report> = Table(),  // for the jobs that have ended
 }
   claim if @machine.next < @machine.end { @under_way is not none }
+  claim leaves_last_tie(@machine)
 
   // **Only what was asked for.** However a job is stepped, stopped or tapered afresh.
   claim if @under_way is some(job) { is_job_of(job, @machine) }
@@ -139,12 +140,14 @@ pub fn State.step(edit self, job: Int, ties: Size) {
 // ramp ends at the goal if there is one, and otherwise as soon as it can.
 pub fn State.stop(edit self, job: Int, goal: Size?) {
   // **Stopping.** A job can be stopped wherever the machine is.
-  claim if goal is none { succeeds == (old self).is_under_way(job) }
+  claim succeeds
+    == ((old self).is_under_way(job) and (goal is not some(tie) or can_stop_at(old @machine, tie)))
   claim if succeeds {
     @machine.next == @machine.end and @is_accounted_for(old self, :stopped)
   }
 
   claim if succeeds and goal is none { only_runs_out(old @machine, @machine) }
+  claim if succeeds and goal is some(tie) { is_stopped_at(old @machine, @machine, tie) }
 
   @check_under_way(job)
   current = @under_way else panic("the machine is working")
