@@ -466,6 +466,10 @@ fn Machine.moves_if_stopped_at(self, goal: Size) -> (Profile, Profile) {
 
   prove is_way_to_stop_at(least_lifts.moves, least_shifts.moves, self, goal)
   prove fits_in(lifts_made(self), lifts.moves) and fits_in(shifts_made(self), shifts.moves)
+  prove every tie in goal..@ties.size {
+    lifts.moves[tie] == lifts_made(self)[tie] and shifts.moves[tie] == shifts_made(self)[tie]
+  }
+
   prove is_way_to_stop_at(lifts.moves, shifts.moves, self, goal)
   (lifts, shifts)
 }
@@ -494,6 +498,11 @@ pub fn Machine.cut_short(edit self, goal: Size? = none) {
 
 // If the job had these moves, the machine would have nothing left to do from this tie on.
 fn Machine.end_of_work(self, lifts: Profile, shifts: Profile) -> Size {
+  require lifts.moves.size == @ties.size and shifts.moves.size == @ties.size
+  claim @next <= result <= @end
+  claim every tie in result..@end { @ties[tie].moved == total_at(lifts, shifts, tie) }
+  claim result == @next or @ties[result - 1].moved != total_at(lifts, shifts, result - 1)
+
   var end = @end
   while end > @next and @ties[end - 1].moved == total_at(lifts, shifts, end - 1) { end -= 1 }
 
