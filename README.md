@@ -60,6 +60,7 @@ Ties are numbered from 0, and `first last` includes both. Distances are millimet
 | `SMOOTH first last raise [lift shift]` | Starts a job that needs no targets. Each tie aims for the line between the wheels, plus `raise`, which helps to level out humps. |
 | `STEP job [ties]` | Advances by one tie, or by this many, up to the end of the pass. |
 | `STOP job` | Ends the job early. The machine goes on just far enough to ramp the present pass down, and drops any later ones. |
+| `STOP job tie` | The same, but the present pass goes on as planned, and dies away so as to end at this tie. |
 | `REPORT job` | Gives each tie's position and bump before the first pass and after the last. Until the job ends, "after" is what its plan will leave. |
 | `PASSES job` | Gives a row for each pass, worked or still planned, of any job whose report is on hand. |
 
@@ -93,6 +94,24 @@ Every pass goes from the job's first tie to its last, and the rows of STEP and S
 
 In a row of PASSES, `ties` counts the ties that the pass moves, and `hand_pack` those of them with the tools raised. `most` is its largest lift and its largest shift, without a sign.
 
+### Stopping at a tie
+`STOP job tie` works on toward the tie and ends the job, in one request. It moves neither that tie nor any beyond it, and leaves no mark, so a later job can move them. Its rows run from `next` to the last tie that it moves. On a fresh server, with the same targets:
+
+    > PLAN 100 500
+    OK 0 job=1 machine=working next=100 last=500
+    > STEP 1 50
+    OK 50 job=1 machine=working next=150 last=500
+    …
+    > STOP 1 180
+    ERR too_close from=198 the machine is too close to ramp down in time, so the job is still under way
+    > STOP 1 300
+    OK 150 job=1 machine=idle
+    tie=150 move=50.0,-0.9 tools=plunged
+    …
+    tie=299 move=1.0,1.0 tools=plunged
+
+The tie has to be from `next` to `last`, or the stop is refused as `not_ahead`. It's refused as `too_close` if even a plain STOP would have to move that tie or one beyond it, and `from` is then the nearest tie that would be accepted.
+
 ## What's proved
 These hold for every sequence of commands. Nothing but a command can change the state, and one that's acknowledged has been carried out just as it was read.
 
@@ -116,9 +135,14 @@ These hold for every sequence of commands. Nothing but a command can change the 
 - TARGET and FORGET leave the track, the marks and the jobs alone, and no other command changes a target. TARGET only changes the one that it names.
 - A job only starts when none is under way, and gets the next number. STEP and STOP only drive the job that they name, and STEP never changes its plan.
 - When a job is planned, no other plan within these rules would lift any tie further.
-- A job that's under way is never refused a step or a stop. It's over after a stop, whose run-out falls as fast as the limit allows to what the earlier passes left, and goes no further.
+- A job that's under way is never refused a step or a plain stop. It's over after that stop, whose run-out falls as fast as the limit allows to what the earlier passes left, and goes no further.
 - Once it has been read, a STOP or a mark always reaches the machine, and never waits for memory.
 - Only STEP and STOP move the track. They give a row for each tie that the machine passed, with the move that the tie had and whether the tools plunged there.
+
+**Stopping at a tie**
+- It touches neither that tie nor any beyond it, gives no tie more than its pass had planned, and changes no mark.
+- No other way to end the job within those rules and the ramp limit would lift or shift any tie further. The job is then over, and the last row is a tie that was moved.
+- In a job that's under way, it's refused just when the tie is `not_ahead`, or else the machine is `too_close`: there's no such way to end the job. The refusal's `from` is the nearest tie at which it would be accepted.
 
 **Reports**
 - A report has a row for each tie of its job, with where the tie lay before, and where the job has left it or will leave it. What was made and what's `unmade` add up to the correction that was wanted.
@@ -134,10 +158,10 @@ They begin with a request that has been parsed, and end with the values in its r
 - Finding each tie's aim, from the targets or by smoothing, and which targets FORGET removes.
 - The made-up line, bumps, and a report's `ties_short`, `hand_pack` and summary of bumps.
 - The counts in `passes`, and all that PASSES shows.
-- That shifts are as full as they can be, and that a fixed point during a job takes no more from the job than it must.
+- That a plan's shifts are as full as they can be, and that a fixed point during a job takes no more from the job than it must.
 - That an obstacle takes nothing from the shifts of a job that's planned later.
 - Whether a shortfall is put down to `ramp` or to `stopped`, and that the last 20 reports stay on hand.
 - That a job is only started if there's enough memory to end it.
 - Callers who act at once, and connections that are cut off or silent.
 
-Several tests send random requests, at random ramp limits, with and without limits on a pass. One checks the rules from the replies alone. Two check that the track goes just where it would without any obstacles, and without limits. The others compare every reply of the whole server with that of a plain model, src/model.tests. Two scripts run the built server on the longest line. One of them works 1,000 passes within 128 MB, and the other has too little memory.
+Several tests send random requests, at random ramp limits, with and without limits on a pass. One checks the rules from the replies alone. Two check that the track goes just where it would without any obstacles, and without limits. One tries a stop at every tie that's ahead. The others compare every reply of the whole server with that of a plain model, src/model.tests. Two scripts run the built server on the longest line. One of them works 1,000 passes within 128 MB, and the other has too little memory.
