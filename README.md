@@ -113,18 +113,19 @@ In a row of PASSES, `ties` counts the ties that the pass moves, and `hand_pack` 
 The tie has to be from `next` to `last`, or the stop is refused as `not_ahead`. It's refused as `too_close` if even a plain STOP would have to move that tie or one beyond it, and `from` is then the nearest tie that would be accepted.
 
 ## What's proved
-These hold for every sequence of commands. Nothing but a command can change the state, and one that's acknowledged has been carried out just as it was read.
+These hold for every sequence of commands. Nothing but a command can change the state, and one that's acknowledged has been carried out just as it was read. Where a rule says that a request is accepted, it takes for granted that the server has the memory for it (see "Where the proofs stop").
 
 **The track**
 - No tie is ever lowered.
 - No tie is ever beyond its allowance, and an allowance is never widened or lost.
 - An obstacle on the line is always accepted, wherever the machine is, and leaves the plan as it was. Its ties stay marked, and the tools never plunge there again.
-- After every pass, and after a stop in any pass, neighboring ties' moves differ by no more than the ramp limit that the server was started with. That goes for the pass's own moves, for the job's, and for the total of all jobs.
+- After every pass, and after a stop in any pass, neighboring ties' moves differ by no more than the ramp limit that the server was started with. That goes for the pass's own moves, for the job's, and for the total of all jobs. Partway through a pass there can be a step under the machine, which stays until someone steps or stops the job.
 - No tie moves further than the correction that was wanted for it, or the other way, or at all if it's outside the job. That correction is the tie's aim, less where it lay when the job was planned.
+- A job's first and last ties don't move.
 
 **Passes**
 - No pass lifts or shifts a tie by more than the limits that its job was given. Each makes as much of what's left of the whole move as they allow.
-- The limits have no say in the whole moves, which only a stop or a fixed point can change, and then only make smaller. Once a job is over, they've all been made. So it otherwise leaves the track exactly where it would without limits.
+- Unless it's stopped or a fixed point is marked on the way, a job leaves the track exactly where it would without limits. A stop or a fixed point can only make its moves smaller.
 - A STEP never goes beyond the end of a pass. The machine then begins another just when some move still needs one.
 - The tools never plunge where a pass has nothing to do.
 
@@ -135,23 +136,25 @@ These hold for every sequence of commands. Nothing but a command can change the 
 - TARGET and FORGET leave the track, the marks and the jobs alone, and no other command changes a target. TARGET only changes the one that it names.
 - A job only starts when none is under way, and gets the next number. STEP and STOP only drive the job that they name, and STEP never changes its plan.
 - When a job is planned, no other plan within these rules would lift any tie further.
-- A job that's under way is never refused a step or a plain stop. It's over after that stop, whose run-out falls as fast as the limit allows to what the earlier passes left, and goes no further.
-- Once it has been read, a STOP or a mark always reaches the machine, and never waits for memory.
+- Wherever the machine is, a job that's under way can be stepped, or ended by a plain STOP. That stop ramps down to what the earlier passes left, as fast as the limit allows, and goes no further.
+- Once it has been read, a STOP or a mark is tried at once, and never waits for memory.
 - Only STEP and STOP move the track. They give a row for each tie that the machine passed, with the move that the tie had and whether the tools plunged there.
 
 **Stopping at a tie**
 - It touches neither that tie nor any beyond it, gives no tie more than its pass had planned, and changes no mark.
-- No other way to end the job within those rules and the ramp limit would lift or shift any tie further. The job is then over, and the last row is a tie that was moved.
-- In a job that's under way, it's refused just when the tie is `not_ahead`, or else the machine is `too_close`: there's no such way to end the job. The refusal's `from` is the nearest tie at which it would be accepted.
+- Each tie on the way gets as much lift and shift as that rule and the ramp limit leave room for. The job is then over, and the reply's last row, if it has any, is a tie that was moved.
+- In a job that's under way, it's refused just when the tie is `not_ahead`, or else the machine is `too_close`: there's no way to ramp down by that tie. The refusal's `from` is the nearest tie at which it would be accepted.
 
 **Reports**
 - A report has a row for each tie of its job, with where the tie lay before, and where the job has left it or will leave it. What was made and what's `unmade` add up to the correction that was wanted.
-- Each shortfall has a cause. It's `downward` just when the tie was wanted lower, and `fixed_point` only where the allowance is used up. A fixed point that came after the last pass had gone by is never blamed. It's never `stopped` in a job that finished.
+- Each shortfall has a cause. It's `downward` just when the tie was wanted lower, and `fixed_point` only where the allowance is used up. A fixed point that came after the last pass had gone by is never blamed. The cause is never `stopped` in a job that finished.
 - A row is listed for packing by hand just when a pass moved its tie without a plunge, or one is going to move it at an obstacle.
 - Once a job has ended, its report says truly whether it finished or was stopped, and is never rewritten.
 
 ## Where the proofs stop
 They begin with a request that has been parsed, and end with the values in its reply. They're about calls that return. Overflow and indexes are checked at run time, and a panic ends one connection, and leaves the machine as it was. A server that has no room for another connection turns it away with `full`, whatever it came to ask. The machine then waits where it is.
+
+They don't cover running out of memory. A long STEP, a report or a new job can be refused as `full`. A STOP or a mark is meant to go through even then, but that isn't proved, and it can fail today if many callers leave their replies unread (see REVIEWS.md). Its connection is then reset, and nothing is stopped or marked. So count on one only when you have its `OK`.
 
 ## What's only tested
 - Parsing requests, writing values as text, and sending replies. That includes all that MEASURE and STATUS show.
@@ -161,7 +164,7 @@ They begin with a request that has been parsed, and end with the values in its r
 - That a plan's shifts are as full as they can be, and that a fixed point during a job takes no more from the job than it must.
 - That an obstacle takes nothing from the shifts of a job that's planned later.
 - Whether a shortfall is put down to `ramp` or to `stopped`, and that the last 20 reports stay on hand.
-- That a job is only started if there's enough memory to end it.
+- That a job is only started if there's enough memory to end it. Other callers can still use that memory up afterward.
 - Callers who act at once, and connections that are cut off or silent.
 
 Several tests send random requests, at random ramp limits, with and without limits on a pass. One checks the rules from the replies alone. Two check that the track goes just where it would without any obstacles, and without limits. One tries a stop at every tie that's ahead. The others compare every reply of the whole server with that of a plain model, src/model.tests. Two scripts run the built server on the longest line. One of them works 1,000 passes within 128 MB, and the other has too little memory.
