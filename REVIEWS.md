@@ -38,3 +38,34 @@ These look deliberate, and README or NOTES names most of them. I tried each, and
 - Odd numbers and text, lines of 256 and 257 bytes, cut-off lines, half-closed connections, both timeouts, a line of one tie and a job of one tie. All were as described, except that a STOP's tie of 20 digits is `bad_arguments` and not `not_ahead`, which harms nobody.
 - The longest line, with 20,000 targets, 20,000 single steps (4 s) and thousands of marks, while a second caller sent marks. That caller waited 1.7 s at most.
 - Memory limits from 16 to 128 MB, filled with reports and targets. With a single caller, every mark and every stop went through.
+
+## 2027-01-09, of 74735d3
+The code hasn't changed since the review above, so its bug is still open, and I looked where it didn't. I found one more way to break the same promise, again only under a memory limit. I found no wrong move and no wrong report.
+
+### Bug: callers who read all their replies can keep a STOP or a mark from going through too
+**Input.** Start the server with `STET_MEMORY=128M` and `--ties 20000`.
+1. Send `SMOOTH 0 19999 5` and `STOP n`, for n from 1 to 20. Then send `SMOOTH 0 19999 20` and `STEP 21 50`.
+2. Open 1,500 more connections. Once a second, each sends one `MEASURE 0 120`, and reads the whole reply.
+3. After each such round, send `STOP 21` on a new connection.
+
+**The right answer** is `OK 18 job=21 machine=idle` and its rows. README says that 128 MB is enough for this line and its reports, and that "a STOP or a mark goes through". Its warning is about callers who leave replies unread, and here nobody pipelines or leaves anything unread.
+
+**What it did.** All 60 STOPs, over the minute that I tried, were reset with no reply. So were `OBSTACLE 500 500` and `FIX 700 800 5 5 5`. STATUS still answered, with `machine=working next=50`. The log has `task stopped: Memory`.
+
+One round is enough, and a STOP on a connection that was already open fails too. It then clears in about 2 seconds. After one round, `STOP 21 19999` fails with 1,200 callers. At about 1,900, the MEASUREs themselves are reset, and don't get `full`. 1,000 callers did no harm, and nor did 9,000 with no memory limit.
+
+### For the owner to decide
+An owner could have wanted each of these, but I tried them, and they could hurt a user. Each begins on a fresh server with the default options.
+1. **A long file of marks is cut short if its sender hangs up without reading.** I put `OBSTACLE i i`, for i from 0 to 999, in a file, and sent it with bash's `cat FILE > /dev/tcp/127.0.0.1/PORT`, which succeeded. Only 494 ties were marked, and `SMOOTH 800 1000 20` and `STEP 1 101` then plunged at tie 900. A file of 100 lines works, which makes the habit look safe, and so does any file if the replies are read. README does say to count on a mark only when you have its `OK`.
+2. **Correcting a target doesn't reach the job that's under way, and nothing says so.** After `TARGET 100 100 0`, `TARGET 500 100 0` and `PLAN 100 500`, set ties 100, 300 and 500 to `10 0`. Each gets `OK 0`. `STEP 1 401` leaves tie 300 at `at=100.0,0.0 … target=10.0,0.0`, which can't be lowered, and its row in the report shows nothing amiss. NOTES gives this rule, but README doesn't. Should TARGET warn, or be refused as `busy`?
+3. **SMOOTH lifts surveyed track past its targets.** Set ties 100, 300 and 500 to `0 0`, and work `PLAN 100 500`, which puts tie 300 on its target. Working `SMOOTH 100 500 20` then leaves it at `at=19.9,0.1 … target=0.0,0.0`. The code means to ignore targets, but README only says that SMOOTH needs none, and NOTES's rule 5 says "No tie is moved past its target or away from it". Is that rule only about a job's own aims?
+4. **A report leaves out the bumps that a job makes just outside itself.** `SMOOTH 1320 1370 5` and `STEP 1 51` report `worst_bump_after=3.9,0.5`. But the job deepened the bump at tie 1374 from -2.8 to -5.0, since the rear wheel is on lifted track there. In 64 of 450 smoothing jobs of up to 200 ties, such a bump was worse than the reported worst. Should the summary cover the 16 ties before the job and the 8 after it?
+5. **A STEP that's sent twice works the next pass.** With the first two targets of item 2, send `PLAN 100 500 50 5`, and then `STEP 1 1000` twice, as after a lost reply. The second works all of pass 2, though trains run between passes. Should it take a request of its own to begin a pass?
+
+### What I tried
+- Odd and extreme values of each option. Each command as a connection's first line, whole and a byte at a time. HTTP requests with a mark inside, which marked nothing.
+- One caller's batches of up to 100,000 requests, lasting up to 45 s, and eight batches at once. A FIX, an obstacle and a FORGET for each of 20,000 ties took 14 s at most. A caller who took a minute to read its replies got them all.
+- At 128 MB, 3,000 jobs in a row, most on the whole line, with no growth in memory. Also jobs of over 10,000 passes, one of them worked to its end, with PASSES just as it had been planned.
+- At 128 MB, with 20 long reports and 20,000 targets, up to 500 callers who kept fetching reports or measurements while another marked and stopped. Every mark and stop went through.
+- Filling 16 to 128 MB with reports, after which a short job could always still start. Running out of connections, and SIGTERM amid long replies, which all arrived whole.
+- Planning again after a stop, and a fixed point behind the machine followed by a stop.
