@@ -669,6 +669,25 @@ test "a line that isn't a command closes the connection, and the lines after it 
   })
 }
 
+test "blank lines are skipped, and the marks behind them are made" {
+  with_options([], () => {
+    reply = write_bytes("a", "\nOBSTACLE 200 200\n\n  \r\nOBSTACLE 300 300\n", 1s)
+    expect reply.bytes() == "OK 0\nOK 0\n" and not reply.is_closed()
+
+    send_all(["SMOOTH 100 400 20"])
+    expect row_for(300, send("a", "STEP 1 301")) == "tie=300 move=20.8,0.1 tools=raised"
+  })
+}
+
+test "a web page's request is refused, and the mark in its body isn't made" {
+  ending = each("\n", "\r\n")
+  with_options([], () => {
+    reply = write_bytes("a", ["POST / HTTP/1.1", "", "OBSTACLE 250 250", ""].join(ending), 1s)
+    expect reply.bytes() == "ERR unknown there's no such command\n" and reply.is_closed()
+    expect send("b", "MEASURE 250 250").ends_with(" plunges=0")
+  })
+}
+
 test "a request that's cut off by a lost connection isn't run" {
   with_server(() => {
     plan_a_lift("a")

@@ -28,6 +28,11 @@ pub fn with_server<E>(memory: Setting, work: fn(net.Port) fails E) {
 // Sends a request that has to succeed, and returns the reply's first line and then its rows.
 pub fn ask(edit connection: listener.Connection, request: Str) -> List<Text> {
   connection.send("{request}\n")
+  read_reply(edit connection)
+}
+
+// Reads the reply to a request that has to succeed.
+pub fn read_reply(edit connection: listener.Connection) -> List<Text> {
   summary = connection.read_line(1000).utf8_lossy()
   ["OK", count, ..] = summary.words().list() else panic("a request was refused")
   rows = count.to_int() else panic("a reply has no count of rows")

@@ -2,7 +2,7 @@
 import net
 import tasks
 import server/listener
-import ./built { ask, with_server }
+import ./built { ask, read_reply, with_server }
 
 // Other callers ask for long reports and don't read them, so large replies wait in line for memory.
 fn stop_behind_a_crowd(port: net.Port, stop: Str) {
@@ -79,7 +79,30 @@ fn stop_after_a_flood_of_targets(port: net.Port) {
   for request in ["OBSTACLE 0 19999", "STOP {job}"] { _ = ask(edit connection, request) }
 }
 
+// There's no room for the report, but the mark and the stop behind it still run.
+fn stop_behind_a_refusal(port: net.Port, closes_sending_side: Bool) {
+  socket = net.connect("127.0.0.1", port)
+  var connection = listener.wrap_outgoing(socket.id(), 60s)
+  for request in ["SMOOTH 0 1000 20", "STEP 1 50"] { _ = ask(edit connection, request) }
+
+  connection.send("REPORT 1\nMEASURE 0 19999\nOBSTACLE 20 20\nSTOP 1\n")
+  if closes_sending_side { Net.shutdown(socket) }
+  if connection.peek(9) == "ERR full " {
+    _ = connection.read_line(1000)
+  } else {
+    _ = read_reply(edit connection)
+  }
+
+  if not connection.read_line(1000).starts_with("ERR full ") { panic("memory wasn't short") }
+  if read_reply(edit connection) != ["OK 0"] { panic("the mark was lost") }
+  if read_reply(edit connection)[0] != "OK 18 job=1 machine=idle" { panic("the stop was lost") }
+}
+
 fn main() {
+  for closes_sending_side in [true, false] {
+    with_server(memory: "16M", port => stop_behind_a_refusal(port, closes_sending_side))
+  }
+
   for stop in ["STOP 1", "STOP 1 19999"] {
     with_server(memory: "64M", port => stop_behind_a_crowd(port, stop))
   }
