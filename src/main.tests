@@ -1,7 +1,9 @@
 // These tests run the real main on a simulated network and clock.
 import random
 import tasks
-import server/scenarios { checkpoint, close, run_command, send_sigterm, wait, write_bytes }
+import server/scenarios {
+  checkpoint, close, kill, run_command, send_sigterm, start, wait, write_bytes,
+}
 import ./model { Model, Pair, Request, mm }
 
 with scenarios
@@ -723,6 +725,17 @@ test "a connection that's silent for 10 minutes is closed, and its job waits" {
   })
 }
 
+test "a blank line doesn't start the time that a request has to arrive in" {
+  with_server(() => {
+    for part in ["\n", "STA"] {
+      wait(5m)
+      expect write_bytes("a", part, 1s).bytes().is_empty()
+    }
+
+    expect send("a", "TUS").starts_with("OK 0 ties=200 ")
+  })
+}
+
 test "a request that's too long is refused" {
   with_server(() => {
     expect send("a", "MEASURE 0 {"0".repeat(300)}") == "ERR too_long the request is too long"
@@ -885,4 +898,31 @@ test "and when those stops are far off, or steep, or end many jobs" {
   set_time_limit(120s)
   (ties, ramp, requests) = each((200, 3, 80), (200, 10_000, 80), (20, 10, 500))
   play_against_model(7, ties, ramp, requests, with_limits: true, with_stops_at_ties: true)
+}
+
+// Lines that change nothing, and give no reason to doubt the ones behind them.
+const harmless_lines = ["", " ", "\t", " \t \t", "STATUS", "STOP", "STOP 99", "OBSTACLE 9 99"]
+
+test "lines that are sent together are answered as if each request had been sent alone" (
+  seed: u32,
+) {
+  with_options(["--ties", "30"], () => {
+    var model = Model(line.make_up(1, 30).map(origin => (origin.up, origin.right)), 10)
+    var rng = random.new(seed), lines = List<Text>()
+    for _ in 0..12 {
+      lines.push(harmless_lines[rng.below(harmless_lines.size)])
+      request = random_request(edit rng, model, 30)
+      _ = model.reply(request)
+      lines.push(request.line())
+    }
+
+    batch = lines.map(text => text + if rng.below(2) == 0 { "\n" } else { "\r\n" }).join("")
+    cut = rng.below(batch.size)
+    together = [batch[..cut], batch[cut..]].map(part => write_bytes("a", part, 1s).bytes())
+
+    kill()
+    start(["--listen", "127.0.0.1:8090", "--ties", "30"])
+    alone = lines.filter(text => not text.is_blank()).map(text => "{send("b", text)}\n")
+    expect together.join("").utf8_lossy() == alone.join("")
+  })
 }

@@ -48,6 +48,9 @@ fn respond(edit connection: listener.Connection, text: [u8]) -> Text {
     carry_out.calls.size == 1 and carry_out(command) returned result
   }
 
+  // Whatever becomes of a request, it doesn't end the connection and lose the lines behind it.
+  claim never fails listener.EndReason(_)
+
   // **Protecting the track.** A stop or a mark always reaches the machine, however busy the server.
   claim if protocol.parse(text) returns :command(command) and command is :stop(..) | :mark(..) {
     carry_out(command) called and listener.Connection.reserve_memory never called
