@@ -1,7 +1,7 @@
 # Notes
 
 ## Open questions about the spec
-- **What should `STOP job tie` do if the machine is too close to ramp down by that tie?** The ticket allows any tie from `next` to `last`, but ending at one inside a plain STOP's run-out would leave a step in the track (rule 4), and running on would move that tie (rule 11). Taken as: it's refused with `ERR too_close from=N`, where N is the nearest tie that it could stop at, and the job stays as it was. The alternative is to stop as a plain STOP does, and overrun the tie.
+- **Is a blank line of over 256 bytes skipped, or too long?** Taken as too long, like any other line of that length, so it closes the connection.
 
 ## Rules that must always hold
 1. Track is never commanded downward.

@@ -42,7 +42,11 @@ Connect with any client that sends lines. What you type follows `>`.
     …
 
 ## The protocol
-A request is a line of words. The reply is `OK n …` followed by n rows, or `ERR reason explanation` (src/refusal.stet lists them). A refused request changes nothing. A line that isn't a command, or is over 256 bytes, also closes the connection.
+A request is a line of words. The reply is `OK n …` followed by n rows, or `ERR reason explanation` (src/refusal.stet lists them). A refused request changes nothing, and the lines behind it run in order, even if it's refused as `full`. A line that's empty, or only spaces and tabs, is skipped with no reply.
+
+Any other line that isn't a command, and any line of over 256 bytes, is refused and closes the connection. **Nothing behind it runs,** not even a mark or a STOP.
+
+**Read every reply before you hang up.** Otherwise the requests that the server hasn't reached yet can be lost: of 1,000 marks that are sent like that, only about half are made. Count on a mark or a STOP only when you have its `OK`.
 
 A FIX that's refused as `too_close` or `already_beyond` has `from=N` before its explanation. That's the lowest of its ties from which the same FIX would be accepted right now, or `none`.
 

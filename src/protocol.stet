@@ -43,6 +43,9 @@ const names = [
   "REPORT", "PASSES",
 ]
 
+// Such a line isn't a request, and gets no reply.
+pub fn is_blank(text: [u8]) -> Bool { text.all(byte => byte is ' ' | '\t') }
+
 pub fn parse(request: [u8]) -> Request {
   text = request.utf8() else fail Refusal.unknown
   match text.words().list() {

@@ -21,12 +21,15 @@ pub const options: listener.Options = listener.Options {
   request_read_timeout: 30s,
   shutdown_timeout: 4s,
   files_per_connection: 0,
+  http: true,  // A web page's request is refused at its first line, as that isn't a command.
 }
 
 pub fn handle_connection(edit connection: listener.Connection) {
   loop {
     connection.mark_idle()  // A shutdown doesn't wait for a connection that is between requests.
     text = connection.read_line(max_request_size)
+    if protocol.is_blank(text) { continue }
+
     reply = respond(edit connection, text) catch failure {
       match failure {
         // The caller may be speaking another protocol, so its later lines mustn't run as commands.
@@ -34,7 +37,6 @@ pub fn handle_connection(edit connection: listener.Connection) {
         Refusal(reason) => protocol.refused(reason)
         FixRefusal(refusal) => protocol.fix_refused(refusal)
         StopRefusal(refusal) => protocol.stop_refused(refusal)
-        listener.EndReason(reason) => fail reason
       }
     }
 
@@ -42,14 +44,13 @@ pub fn handle_connection(edit connection: listener.Connection) {
   }
 }
 
-fn respond(edit connection: listener.Connection, text: [u8]) -> Text {
+// It can't fail with a listener.EndReason, which would lose the lines behind this one.
+fn respond(edit connection: listener.Connection, text: [u8]) -> Text
+    fails Refusal | FixRefusal | StopRefusal {
   // A command is only acknowledged if it was carried out, just as it was read.
   claim if succeeds and protocol.parse(text) returns :command(command) {
     carry_out.calls.size == 1 and carry_out(command) returned result
   }
-
-  // Whatever becomes of a request, it doesn't end the connection and lose the lines behind it.
-  claim never fails listener.EndReason(_)
 
   // **Protecting the track.** A stop or a mark always reaches the machine, however busy the server.
   claim if protocol.parse(text) returns :command(command) and command is :stop(..) | :mark(..) {
@@ -61,7 +62,10 @@ fn respond(edit connection: listener.Connection, text: [u8]) -> Text {
 
   request = protocol.parse(text)
   rows = request.rows_to_wait_for()
-  if rows > 0 { connection.reserve_memory(memory_per_row * rows) }
+  if rows > 0 {
+    connection.reserve_memory(memory_per_row * rows) catch _ { fail Refusal.full }
+  }
+
   if request is :command(:plan(span, _) | :smooth(span, _, _)) { check_room_to_end_job(span) }
   match request {
     :query(query) => look_up(query)
