@@ -16,6 +16,7 @@
 10. Trains run between passes, so all of these rules hold after every pass, and after a stop in any pass.
 11. A stop at a tie moves neither that tie nor any beyond it.
 12. A stop at a tie gives no tie more than its pass had planned.
+13. No caller can keep another who's connected from stopping a job or making a mark.
 
 ## Other rules
 - The track is one center line. There's no cant, twist or curve, and a tie stays exactly where it's put.
@@ -41,4 +42,4 @@
 - A report only blames a fixed point where its allowance is used up. It ignores one as too late at the ties that were behind the machine, in what was then the last pass. That goes by the job as the FIX found it, so one that itself makes the present pass the last is in time.
 - The reports of the last 20 jobs to end are kept.
 - A request that's cut off before the end of its line isn't run.
-- A connection that's silent for 10 minutes is closed, and so is one that takes over 30 seconds to finish a line.
+- A connection that's silent for 10 minutes is closed, and so is one that takes over 30 seconds to finish a line. None is closed to make room for a new caller, even if it has sent nothing yet.

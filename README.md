@@ -7,7 +7,9 @@ A TCP server that plays a railway tamper on a made-up line of crooked track. Cal
 
 `--seed N` picks another line, `--ties N` sets its length (2,000 by default, and up to 20,000), and `--ramp MM` sets how much neighboring ties' moves may differ (1.0 by default). All callers share one machine. Nothing is saved, and there's no sign-in, so listen only where you trust them all.
 
-128 MB of memory is enough for the longest line and its reports, however many passes they have. A server that's short of memory may answer `full` to a new job, or to a request whose reply could be long, but a STOP or a mark goes through.
+128 MB of memory (`STET_MEMORY=128M`) is enough for the longest line and its reports, however many passes they have, and serves about 375 callers at once. 64 MB serves about 170, and 16 MB about 20. Any more are turned away with `full`, whatever they came to ask, so stay connected if you may have to stop a job.
+
+Room is always kept for a mark or a STOP from a caller who's connected, whatever the others do. To keep it, the server may answer `full` to a new job, a TARGET, a REPORT, a PASSES, a MEASURE of over 25 ties or a STEP of over 75. If the room that such a request needs is only taken up by replies that are still being sent, it first waits for up to 30 seconds, or until another line arrives behind it.
 
 ## An example
 Connect with any client that sends lines. What you type follows `>`.
@@ -158,7 +160,7 @@ These hold for every sequence of commands. Nothing but a command can change the 
 ## Where the proofs stop
 They begin with a request that has been parsed, and end with the values in its reply. They're about calls that return. Overflow and indexes are checked at run time, and a panic ends one connection, and leaves the machine as it was. A server that has no room for another connection turns it away with `full`, whatever it came to ask. The machine then waits where it is.
 
-They don't cover running out of memory. A long STEP, a report or a new job can be refused as `full`. A STOP or a mark is meant to go through even then, but that isn't proved, and it can fail today if many callers leave their replies unread (see REVIEWS.md). Its connection is then reset, and nothing is stopped or marked. So count on one only when you have its `OK`.
+They don't cover running out of memory. It's proved that each request that may be refused as `full` only runs after a check for room. That the check leaves enough for a STOP or a mark rests on sizes that were measured (src/memory.stet), and is only tested.
 
 ## What's only tested
 - Parsing requests, writing values as text, and sending replies. That includes all that MEASURE and STATUS show.
@@ -168,7 +170,7 @@ They don't cover running out of memory. A long STEP, a report or a new job can b
 - That a plan's shifts are as full as they can be, and that a fixed point during a job takes no more from the job than it must.
 - That an obstacle takes nothing from the shifts of a job that's planned later.
 - Whether a shortfall is put down to `ramp` or to `stopped`, and that the last 20 reports stay on hand.
-- That a job is only started if there's enough memory to end it. Other callers can still use that memory up afterward.
+- That a STOP or a mark has the memory that it needs, behind any crowd of callers.
 - Callers who act at once, and connections that are cut off or silent.
 
-Several tests send random requests, at random ramp limits, with and without limits on a pass. One checks the rules from the replies alone. Two check that the track goes just where it would without any obstacles, and without limits. One tries a stop at every tie that's ahead. The others compare every reply of the whole server with that of a plain model, src/model.tests. Two scripts run the built server on the longest line. One of them works 1,000 passes within 128 MB, and the other has too little memory.
+Several tests send random requests, at random ramp limits, with and without limits on a pass. One checks the rules from the replies alone. Two check that the track goes just where it would without any obstacles, and without limits. One tries a stop at every tie that's ahead. The others compare every reply of the whole server with that of a plain model, src/model.tests. Three scripts run the built server on the longest line. One of them works 1,000 passes within 128 MB, one has too little memory, and one marks and stops behind random crowds, with 16 to 128 MB.

@@ -8,6 +8,7 @@ import tasks
 import server/listener
 import ./line
 import ./machine { Machine }
+import ./memory { Replies, Unsent }
 import ./protocol { Millimeters }
 import ./state { Shared, State }
 import ./talk
@@ -23,7 +24,7 @@ data Options is cli.Cli {
 }
 
 // Only commands change the state, so what's proved of them holds for the whole server.
-claim never uses Shared except [talk.look_up, talk.carry_out]
+claim never uses Shared except [talk.look_up, talk.memory_needed_for, talk.carry_out]
 
 // The exit code is 2 for a bad option, and 1 for any other failure.
 fn main() {
@@ -36,11 +37,11 @@ fn main() {
 
   Options { listen: address, seed, ties, ramp } = cli.read<Options>("tamper")
   machine = Machine(line.make_up(seed, ties), ramp.units)
-  with Shared = shared_state.new(State(machine), State.visit_tables) {
+  with Shared = shared_state.new(State(machine), State.visit_tables), Unsent = Replies() {
     has_listened = listener.serve(
       address.host,
       address.port,
-      talk.options,
+      talk.options(),
       port => Console.line("listening on {address.line_with_port(port)}"),
       connection => talk.handle_connection(edit connection),
       talk.send_goodbye,

@@ -1,5 +1,6 @@
 // These tests run the real main on a simulated network and clock.
 import random
+import runtime
 import tasks
 import server/scenarios {
   checkpoint, close, kill, run_command, send_sigterm, start, wait, write_bytes,
@@ -733,6 +734,18 @@ test "a blank line doesn't start the time that a request has to arrive in" {
     }
 
     expect send("a", "TUS").starts_with("OK 0 ties=200 ")
+  })
+}
+
+test "when memory is short, only a request that would take more is refused" {
+  with_server(() => {
+    plan_a_lift("a")
+    runtime.simulate_memory_shortage(true)
+    for request in ["REPORT 1", "PASSES 1", "MEASURE 0 25", "STEP 1 76", "TARGET 9 0 0"] {
+      expect send("a", request) == "ERR full the server has no room, so try again later"
+    }
+
+    send_all(["STATUS", "MEASURE 0 24", "OBSTACLE 51 51", "FORGET 0 9", "STEP 1 2"])
   })
 }
 

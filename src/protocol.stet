@@ -26,18 +26,6 @@ pub type Command =
 
 pub type Request = query(Query) | command(Command)
 
-// The most rows that the reply can have, which the request waits until there's memory for. A stop
-// doesn't wait, since only one for each job has any rows, and the track needs its ramp.
-pub fn Request.rows_to_wait_for(self) -> Int {
-  match self {
-    :query(:measure(span)) => min(span.size(), line.max_ties)
-    :command(:step(_, ties)) => min(ties, line.max_ties)
-    :query(:report(_) | :passes(_)) => line.max_ties
-    :command(:stop(..)) => 0
-    :query(:status) | :command(:mark(..) | :target(..) | :forget(_) | :plan(..) | :smooth(..)) => 0
-  }
-}
-
 const names = [
   "STATUS", "MEASURE", "FIX", "OBSTACLE", "TARGET", "FORGET", "PLAN", "SMOOTH", "STEP", "STOP",
   "REPORT", "PASSES",
@@ -125,6 +113,7 @@ pub fn offset_text(offset: Offset) -> Text {
 // Every reply that isn't a refusal says how many rows follow its first line.
 pub fn ok(summary: Str = "", rows: [Text] = []) -> Text {
   var reply = if summary.is_empty() { "OK {rows.size}\n" } else { "OK {rows.size} {summary}\n" }
+  reply.reserve(rows.sum(row => row.size + 1))  // so that it takes no more memory than its size
   for row in rows { reply.add("{row}\n") }
 
   reply

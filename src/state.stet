@@ -197,6 +197,13 @@ pub fn State.report(self, job: Int) -> Report {
   @reports.get(job) else fail Refusal.report_gone
 }
 
+// How many ties and passes a job's report has, without working it out. It's 0 if there's none.
+pub fn State.report_size(self, job: Int) -> Int {
+  if @is_under_way(job) { return @machine.end - @machine.first + @machine.passes() }
+  report = @reports.get(job) else return 0
+  report.rows.size + report.passes.size
+}
+
 fn State.is_under_way(self, job: Int) -> Bool { job == @latest_job and @machine.is_working() }
 
 fn State.check_under_way(self, job: Int) {

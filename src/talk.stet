@@ -1,30 +1,35 @@
 // Handles one connection: it reads each line, parses it, and sends the reply.
 import net
 import shared_state
-import server/config
 import server/listener
 import ./commands
-import ./line { Span }
 import ./machine { does_no_harm }
-import ./protocol { Command, Query }
+import ./memory { Unsent }
+import ./protocol { Command, Query, Request }
 import ./refusal { FixRefusal, Refusal, StopRefusal }
 import ./state { Shared, State }
 
 const max_request_size = 256
-const memory_per_row = 500  // Building a reply or a report takes about this many bytes a row.
+const longest_wait_for_room = 30s
 
-// A change copies the machine twice, and every tie may yet be given a target.
-const working_memory = 400 * line.max_ties
+pub fn options() -> listener.Options {
+  wanted = listener.Options {
+    idle_timeout: 10m,
+    request_read_timeout: 30s,
+    shutdown_timeout: 4s,
+    files_per_connection: 0,
+    max_connections: memory.most_connections(),
+    memory_per_connection: memory.per_connection,
+    evict_when_full: :never,  // A silent caller may be standing by to stop a job.
+    http: true,  // A web page's request is refused at its first line, which isn't a command.
+  }
 
-pub const options: listener.Options = listener.Options {
-  idle_timeout: 10m,
-  request_read_timeout: 30s,
-  shutdown_timeout: 4s,
-  files_per_connection: 0,
-  http: true,  // A web page's request is refused at its first line, as that isn't a command.
+  // The listener warns if it's asked for more connections than it has files for.
+  listener.Options { ..wanted, max_connections: wanted.effective_max_connections() }
 }
 
 pub fn handle_connection(edit connection: listener.Connection) {
+  var unflushed = 0
   loop {
     connection.mark_idle()  // A shutdown doesn't wait for a connection that is between requests.
     text = connection.read_line(max_request_size)
@@ -40,7 +45,15 @@ pub fn handle_connection(edit connection: listener.Connection) {
       }
     }
 
+    _hold = Unsent.add(reply.size)
     connection.send(reply)
+
+    // The listener would hold back up to 64 KB, which is more than a connection's share.
+    unflushed += reply.size
+    if unflushed > memory.most_held_back {
+      connection.flush()
+      unflushed = 0
+    }
   }
 }
 
@@ -54,29 +67,47 @@ fn respond(edit connection: listener.Connection, text: [u8]) -> Text
 
   // **Protecting the track.** A stop or a mark always reaches the machine, however busy the server.
   claim if protocol.parse(text) returns :command(command) and command is :stop(..) | :mark(..) {
-    carry_out(command) called and listener.Connection.reserve_memory never called
+    carry_out(command) called and wait_for_room never called
   }
 
-  // A job has to be able to end, so it's only started when there's memory to spare.
-  claim before State.start_job(_) { last config.has_memory_for_growth(_) returned true }
+  // **Keeping room.** A request that takes memory only runs if it leaves room for a stop or a mark.
+  claim before State.start_job(_) { last has_room_for(_) returned true }
+  claim if succeeds and protocol.parse(text) returns asked and memory.must_ask_for_room(asked) {
+    last has_room_for(asked) returned true
+  }
 
   request = protocol.parse(text)
-  rows = request.rows_to_wait_for()
-  if rows > 0 {
-    connection.reserve_memory(memory_per_row * rows) catch _ { fail Refusal.full }
+  if memory.must_ask_for_room(request) and not has_room_for(request) {
+    wait_for_room(edit connection, request)
+    if not has_room_for(request) { fail Refusal.full }
   }
 
-  if request is :command(:plan(span, _) | :smooth(span, _, _)) { check_room_to_end_job(span) }
   match request {
     :query(query) => look_up(query)
     :command(command) => carry_out(command)
   }
 }
 
-// Ending a job files a report, with a row for each of its ties.
-fn check_room_to_end_job(span: Span) {
-  needed = working_memory + memory_per_row * min(span.size(), line.max_ties)
-  if not config.has_memory_for_growth(needed) { fail Refusal.full }
+fn has_room_for(request: Request) -> Bool { memory.has_room(memory_needed_for(request)) }
+
+// Waits for other callers to read their replies, if that would make room. It gives up as soon as
+// there's more input, which may be a stop or a mark.
+fn wait_for_room(edit connection: listener.Connection, request: Request) {
+  needed = memory_needed_for(request)
+  if not memory.has_room_once_sent(needed) { return }
+  _ = connection.wait_for_input_or(
+    memory.freed,
+    longest_wait_for_room,
+    () => memory.has_room(needed),
+  ) catch _ {
+    return
+  }
+}
+
+fn memory_needed_for(request: Request) -> Int {
+  claim never uses shared_state.change
+
+  shared_state.read(Shared, state => memory.needed_for(request, state))
 }
 
 fn look_up(query: Query) -> Text {

@@ -10,6 +10,8 @@ pub fn Targets.new(ties: Size) -> Targets { Targets { ties } }
 
 pub fn Targets.visit_tables(edit self, edit visitor: Visitor) { @by_tie.visit(edit visitor) }
 
+pub fn Targets.count(self) -> Size { @by_tie.size() }
+
 pub fn Targets.get(self, tie: Size) -> Offset? { @by_tie.get(tie) }
 
 pub fn Targets.set(edit self, tie: Size, position: Offset) {

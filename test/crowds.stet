@@ -57,22 +57,23 @@ fn stop_behind_readers(port: net.Port, callers: Int, stop: Str, rows: Int, is_ne
     expect_reply(edit connection, stop, summary)
   }
 
-  if served < 400 { panic("only {served} callers were served") }
+  if served < 375 { panic("only {served} callers were served") }  // as README.md has it
   for caller in take crowd { net.reset(caller) }
 }
 
 // What a caller in a crowd may send, over and over, without reading. None of it changes the job.
 fn random_habit(edit rng: random.Rng, job: Int) -> Text {
   first = rng.below(19_000)
-  match rng.below(9) {
+  match rng.below(10) {
     0 => ""
     1 => "MEASURE 0"
-    2 => "STATUS\nSTEP {job} 0\n".repeat(100)
-    3 => "MEASURE 0 {rng.below(200)}\n".repeat(100)
+    2 => "STATUS\nSTEP {job} 0\n".repeat(1000)
+    3 => "MEASURE 0 {rng.below(200)}\n".repeat(1000)
     4 => "MEASURE 0 {rng.below(2000)}\n".repeat(50)
     5 => "MEASURE {first} 19999\n".repeat(20)
     6 => "REPORT {1 + rng.below(job)}\nPASSES {job}\n".repeat(20)
     7 => "SMOOTH 0 19999 5\n".repeat(3)
+    8 => "x".repeat(50_000)
     else => List.filled_by(200, index => "TARGET {first + index} 1 1\n").join("")
   }
 }
@@ -135,7 +136,21 @@ fn stop_behind_a_random_crowd(memory: Setting, seed: Int) {
   })
 }
 
+// Long replies that don't all fit at once take turns, so long as their callers read them.
+fn report_to_many_at_once(port: net.Port) {
+  socket = net.connect("127.0.0.1", port)
+  if not try_job(socket, 19_999) { panic("a job was refused while there was room") }
+
+  crowd = List.filled_by(40, _ => call(port, "REPORT 1\n"))
+  _ = tasks.sleep(1s)
+  if tasks.map(crowd, caller => read_unless_full(caller)).has(none) {
+    panic("a report was refused")
+  }
+}
+
 fn main() {
+  with_server(memory: "48M", port => report_to_many_at_once(port))
+
   limits: List<Setting> = ["16M", "20M", "32M", "48M", "64M", "128M"]
   for seed in 0..12 { stop_behind_a_random_crowd(limits[seed % limits.size], seed) }
 
