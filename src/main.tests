@@ -566,6 +566,48 @@ test "a stop at a tie that's sent as another caller steps is either refused or k
   })
 }
 
+test "a target that a job is working toward can't be corrected until the job is over" {
+  with_high_targets(() => {
+    send_all(["PLAN 150 400"])
+    before = send("a", "MEASURE 0 1999")
+    for request in ["TARGET 100 10 0", "TARGET 300 10 0", "TARGET 450 10 0", "FORGET 500 600"] {
+      expect send("a", request).starts_with("ERR busy ")
+    }
+
+    expect send("a", "MEASURE 0 1999") == before
+    for request in ["TARGET 2000 0 0", "FORGET 0 2000"] {
+      expect send("a", request).starts_with("ERR off_line ")
+    }
+
+    for request in ["TARGET 500 100 0", "FORGET 101 499", "TARGET 99 10 0", "TARGET 501 10 0"] {
+      expect send("a", request) == "OK 0"
+    }
+
+    send_all(["STOP 1", "TARGET 300 10 0", "SMOOTH 200 400 20", "TARGET 300 5 0"])
+  })
+}
+
+test "a survey stays closed through every pass" {
+  with_job_in_passes(() => {
+    for _ in 0..3 {
+      expect send("a", "TARGET 100 10 0").starts_with("ERR busy ")
+      send_all(["STEP 1 401"])
+    }
+
+    expect send("a", "TARGET 100 10 0") == "OK 0"
+  })
+}
+
+test "a target that's corrected as another caller plans is either worked toward or refused" {
+  with_high_targets(() => {
+    requests = ["PLAN 100 500", "TARGET 300 90 0"]
+    replies = simulate(only: [], () => tasks.map(requests, request => send(request, request)))
+    send_all(["STEP 1 401"])
+    height = if replies[1] == "OK 0" { "90.0" } else { "100.0" }
+    expect send("a", "MEASURE 300 300").contains(" at={height},0.0 ")
+  })
+}
+
 test "track can be smoothed without any targets" {
   with_server(() => {
     expect send("a", "SMOOTH 0 200 5").starts_with("ERR off_line ")
