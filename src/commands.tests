@@ -257,6 +257,38 @@ test "whatever callers ask for, the rules hold" (
   expect before_job is none
 }
 
+test "a job's aims are always those of the targets that have been acknowledged" (
+  surveyed: List<(TieNumber, Position)>,
+  stretch: Stretch,
+  limits: Limits?,
+  actions: List<Action>,
+) {
+  var state = State(Machine(line.make_up(1, ties), 10))
+  for (tie, up) in [(0, 30), (ties - 1, 30)] + surveyed {
+    _ = ask(edit state, Action.target(tie, up, 0).request(0))
+  }
+
+  plan = "PLAN {stretch.first} {stretch.last()} {words(limits)}"
+  expect ask(edit state, plan) is not none
+  for action in actions {
+    _ = ask(edit state, action.request(1))
+    if not state.machine.is_working() { return }
+
+    // If the job were stopped and planned again, it would have the same aims.
+    var again = copy state
+    for request in ["STOP 1", plan] { expect ask(edit again, request) is not none }
+    expect aims_of(again, job: 2) == aims_of(state, job: 1)
+  }
+}
+
+fn aims_of(state: State, job: Int) -> List<(Int, Int)> {
+  rows = rows_if_asked(state, "REPORT {job}") else panic("the job has a report")
+  rows.map(row => {
+    (after, unmade) = (pair(row, "after"), pair(row, "unmade"))
+    (after[0] + unmade[0], after[1] + unmade[1])
+  })
+}
+
 test "obstacles make no difference to where the track goes" (
   seed: u8,
   ramp: RampLimit,
