@@ -8,7 +8,7 @@
 2. Track is never moved beyond a fixed point's allowance.
 3. Once an obstacle on the line has been reported, the tools never plunge there, however close the machine was.
 4. A job leaves no ramp steeper than the limit, even if it's ended early.
-5. No tie is moved past its target or away from it, and no tie outside the job is moved at all.
+5. No tie is moved past its job's own aim for it or away from that, and no tie outside the job is moved at all.
 6. The report tells the truth: it shows the track as it was and as it is, and every correction that wasn't made.
 7. Every tie that a job moved without packing it is listed in that job's report for packing by hand, and no other tie is.
 8. No pass lifts or shifts a tie by more than its job's limits.
@@ -17,6 +17,7 @@
 11. A stop at a tie moves neither that tie nor any beyond it.
 12. A stop at a tie gives no tie more than its pass had planned.
 13. No caller can keep another who's connected from stopping a job or making a mark.
+14. The targets that a job is working toward can't change while it's under way.
 
 ## Other rules
 - The track is one center line. There's no cant, twist or curve, and a tie stays exactly where it's put.
@@ -30,7 +31,7 @@
 - A stop ramps the present pass down to what the earlier ones left, and drops the later ones. What that costs is reported as `stopped`, even behind the machine.
 - A stop at a tie gives each tie on the way as much of the present pass as still lets it ramp down by the named one. It leaves no mark. Its job counts as stopped even if that cost nothing.
 - There's one job at a time. It only advances when it's asked to, and waits where it is if its caller disconnects. Any caller can step it or stop it.
-- A change of targets doesn't affect a job that's under way. A new fixed point does: the whole moves are tapered afresh, also behind the machine, and the remaining passes follow from them. No move grows, or drops below what's been made. Where a shift changes sides, a few ties can then get less than a fresh plan would give them, which is reported as `ramp`.
+- A new fixed point affects a job that's under way: the whole moves are tapered afresh, also behind the machine, and the remaining passes follow from them. No move grows, or drops below what's been made. Where a shift changes sides, a few ties can then get less than a fresh plan would give them, which is reported as `ramp`.
 - An obstacle keeps the tools out, and changes no move. Its tie goes with the rails, and is packed by hand. One that's marked behind the machine counts from the next pass.
 - A list of ties to pack by hand goes with its report, and the server is never told that a tie has been packed. A later job that moves the tie lists it again.
 - SMOOTH takes the rear wheel to be on track that has reached its aim, less `raise`, even where it can't. So a tie's correction isn't just its measured bump, and one that gets all of it can still show a bump.

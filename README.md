@@ -63,7 +63,7 @@ Ties are numbered from 0, and `first last` includes both. Distances are millimet
 | `FIX first last up left right` | Marks a fixed point, such as a bridge or a platform. These ties may move no further than this from where they lay when the server started. |
 | `OBSTACLE first last` | Marks cables or the like, wherever the machine is. The tools stay out of these ties from then on, but the ties still move with the rails. To hold one still that hasn't been moved yet, use `FIX first last 0 0 0`. |
 | `PLAN first last [lift shift]` | Starts a job toward the targets, and gives its number. The job has to lie between two targets. |
-| `SMOOTH first last raise [lift shift]` | Starts a job that needs no targets. Each tie aims for the line between the wheels, plus `raise`, which helps to level out humps. |
+| `SMOOTH first last raise [lift shift]` | Starts a job that needs no targets. Each tie aims for the line between the wheels, plus `raise`, which helps to level out humps. It ignores any targets, and can lift track past them. |
 | `STEP job [ties]` | Advances by one tie, or by this many, up to the end of the pass. |
 | `STOP job` | Ends the job early. The machine goes on just far enough to ramp the present pass down, and drops any later ones. |
 | `STOP job tie` | The same, but the present pass goes on as planned, and dies away so as to end at this tie. |
@@ -73,6 +73,9 @@ Ties are numbered from 0, and `first last` includes both. Distances are millimet
 Where a correction falls short, its row has `unmade`, and `why` for the lift and the shift: `downward`, `fixed_point`, `ramp`, `stopped`, or `-` if that part was made.
 
 A row ends with `pack=by_hand` if any pass lifted or shifted that tie with the tools raised, or is going to. The report's first line ends with `hand_pack`, which counts those rows.
+
+### Correcting a target
+While a PLAN job is under way, in any pass, its *survey* is closed. That runs from the last target at or before the job's first tie to the first target at or after its last, and includes both. A TARGET or FORGET that would add, change or remove a target there is refused whole as `busy`, unless it's `bad_arguments` or `off_line`. Stop the job, correct the target, and plan again. One that changes nothing there is accepted, and so is any during a SMOOTH job.
 
 ### Several passes
 `lift` and `shift` are the most that one pass may lift a tie, and shift it either way. Give both or neither, each from 1 to 1,000 mm. Without them, a job has one pass. Each tie's whole move is planned in the same way, and every pass makes as much of what's left as the limits allow.
@@ -126,7 +129,7 @@ These hold for every sequence of commands. Nothing but a command can change the 
 - No tie is ever beyond its allowance, and an allowance is never widened or lost.
 - An obstacle on the line is always accepted, wherever the machine is, and leaves the plan as it was. Its ties stay marked, and the tools never plunge there again.
 - After every pass, and after a stop in any pass, neighboring ties' moves differ by no more than the ramp limit that the server was started with. That goes for the pass's own moves, for the job's, and for the total of all jobs. Partway through a pass there can be a step under the machine, which stays until someone steps or stops the job.
-- No tie moves further than the correction that was wanted for it, or the other way, or at all if it's outside the job. That correction is the tie's aim, less where it lay when the job was planned.
+- No tie moves further than the correction that was wanted for it, or the other way, or at all if it's outside the job. That correction is the tie's aim, less where it lay when the job was planned. This is about a job's own aims, and a SMOOTH job's take no account of the targets.
 - A job's first and last ties don't move.
 
 **Passes**

@@ -182,11 +182,11 @@ pub fn run(edit state: State, command: Command) -> Text {
       ok()
     }
     :target(tie, position) => {
-      state.targets.set(tie, position)
+      state.set_target(tie, position)
       ok()
     }
     :forget(span) => {
-      state.targets.forget(span)
+      state.forget_targets(span)
       ok()
     }
     :plan(span, limits) => {

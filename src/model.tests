@@ -58,6 +58,7 @@ fn Visit.is_left_unpacked(self) -> Bool { @move != [0, 0] and not @is_plunged }
 data Job {
   first: Int,
   last: Int,
+  is_toward_targets: Bool,
   earlier: List<Pair>,  // how far each tie had been moved before the job
   wanted: List<Pair>,
   moves: List<Pair>,
@@ -129,18 +130,25 @@ fn Model.carry_out(edit self, request: Request) -> Text {
   match request {
     :status => return ok("ties={@ties.size} ramp={mm(@ramp)} {@progress()}")
     :measure(first, last) => return ok(rows: @stretch(first, last).map(tie => @measure(tie)))
-    :target(number, up, right) => for tie in @stretch(number, number) {
-      @ties[tie].target = [up, right]
-    }
-    :forget(first, last) => for tie in @stretch(first, last) { @ties[tie].target = none }
+    :target(number, up, right) => @resurvey(@stretch(number, number), [up, right])
+    :forget(first, last) => @resurvey(@stretch(first, last), none)
     :fix(first, last, up, left, right) => @fix(@stretch(first, last), [up, left, right])
     :obstacle(first, last) => for tie in @stretch(first, last) { @ties[tie].has_obstacle = true }
-    :plan(first, last, limits) =>
-      return @start(first, @stretch(first, last).map(tie => @aim(tie)), limits)
+    :plan(first, last, limits) => return @start(
+      first,
+      @stretch(first, last).map(tie => @aim(tie)),
+      limits,
+      is_toward_targets: true,
+    )
     :smooth(first, last, raise, limits) => {
       var track = @track()
       for tie in @stretch(first, last) { track[tie] = chord(track, tie) }
-      return @start(first, track[first..=last].map(aim => plus(aim, [raise, 0])), limits)
+      return @start(
+        first,
+        track[first..=last].map(aim => plus(aim, [raise, 0])),
+        limits,
+        is_toward_targets: false,
+      )
     }
     :step(job, ties) => {
       last = @under_way(job).last
@@ -184,6 +192,22 @@ fn Model.measure(self, number: Int) -> Text {
 
   if tie.has_obstacle { row.add(" obstacle=yes") }
   row
+}
+
+fn Model.resurvey(edit self, ties: [Int], target: Pair?) {
+  if ties.any(tie => @ties[tie].target != target and @is_closed(tie)) {
+    fail Refused { reason: "busy" }
+  }
+
+  for tie in ties { @ties[tie].target = target }
+}
+
+// A tie is outside a job's survey if there's a target between it and the job, or at that end of it.
+fn Model.is_closed(self, tie: Int) -> Bool {
+  job = @job else return false
+  job.is_toward_targets
+    and not (tie < job.first and @ties[tie + 1..=job.first].any(each => each.target is not none))
+    and not (tie > job.last and @ties[job.last..tie].any(each => each.target is not none))
 }
 
 fn Model.fix(edit self, ties: [Int], allowance: [Int; 3]) {
@@ -234,7 +258,13 @@ fn Model.aim(self, tie: Int) -> Pair {
   if ahead == 0 { end } else { along(start, end, tie - from, tie + ahead - from) }
 }
 
-fn Model.start(edit self, first: Int, aims: [Pair], limits: Pair?) -> Text {
+fn Model.start(
+  edit self,
+  first: Int,
+  aims: [Pair],
+  limits: Pair?,
+  is_toward_targets: Bool,
+) -> Text {
   if @is_working() { fail Refused { reason: "busy" } }
   last = first + aims.size - 1
   track = @track()
@@ -245,7 +275,17 @@ fn Model.start(edit self, first: Int, aims: [Pair], limits: Pair?) -> Text {
   var moves = copy wanted
   for end in [first, last] { moves[end] = [0, 0] }
   made = List.filled(track.size, [0, 0])
-  @job = Job { first, last, earlier: @ties.map(tie => tie.moved), wanted, moves, made, limits }
+  @job = Job {
+    first,
+    last,
+    is_toward_targets,
+    earlier: @ties.map(tie => tie.moved),
+    wanted,
+    moves,
+    made,
+    limits,
+  }
+
   @next = first
   @latest_job += 1
   @taper_afresh()

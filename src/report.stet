@@ -9,15 +9,17 @@ import ./tie { Allowance, is_no_wider, is_part_of }
 // What the machine was asked to do. The lists have an item for each tie of the span.
 pub data Job {
   span: Span,
+  survey: Span?,  // where the targets that it's working toward are, unless it's smoothing
   wanted: List<Offset>,
   earlier_plunges: List<Int>,
   allowances: List<Allowance?>,  // without any fixed points that came too late
 }
 
-pub fn Job.new(span: Span, wanted: [Offset], machine: Machine) -> Job {
+pub fn Job.new(span: Span, wanted: [Offset], machine: Machine, survey: Span? = none) -> Job {
   ties = machine.ties[span.first..=span.last]
   Job {
     span,
+    survey,
     wanted,
     earlier_plunges: ties.map(tie => tie.plunges),
     allowances: ties.map(tie => tie.allowance),
@@ -100,6 +102,7 @@ spec fn times_moved(machine: Machine, tie: Int) -> Int {
 // They differ at most in the allowances of ties that the machine is still to pass.
 pub spec fn is_same_job(job: Job, other: Job, machine: Machine) -> Bool {
   job.span == other.span
+    and job.survey == other.survey
     and job.wanted == other.wanted
     and job.earlier_plunges == other.earlier_plunges
     and job.allowances.size == other.allowances.size

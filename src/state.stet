@@ -22,7 +22,7 @@ pub shared port Shared = SharedState<State>
 // drive someone else's by mistake.
 pub type State {
   pub readonly machine: Frozen<Machine>,  // so that a draft only copies it if it changes
-  pub targets: Targets,
+  pub readonly targets: Targets,
   pub readonly latest_job: Int = 0,
   under_way: Frozen<Job>? = none,
   reports: Table<Int, Report> = Table(),  // for the jobs that have ended
@@ -85,15 +85,25 @@ pub fn State.add_mark(edit self, span: Span, mark: Mark) {
   }
 }
 
+// The targets here can't be changed, since the job that's under way is working toward them.
+pub fn State.closed_survey(self) -> Span? { @under_way?.survey }
+
+pub fn State.set_target(edit self, tie: Size, position: Offset) {
+  @targets.set(tie, position, @closed_survey())
+}
+
+pub fn State.forget_targets(edit self, span: Span) { @targets.forget(span, @closed_survey()) }
+
 // Starts a job that brings the track toward its targets.
 pub fn State.plan(edit self, span: Span, limits: PassLimits?) {
-  @start_job(span, @targets.aims(span), limits)
+  aims = @targets.aims(span)
+  @start_job(span, aims, limits, @targets.survey_for(span))
 }
 
 // Starts a job that evens out the bumps that the machine measures, and ignores the targets.
 pub fn State.smooth(edit self, span: Span, raise: Tenths, limits: PassLimits?) {
   @machine.check_on_line(span)
-  @start_job(span, smoothing.aims(@machine.track(), span, raise), limits)
+  @start_job(span, smoothing.aims(@machine.track(), span, raise), limits, survey: none)
 }
 
 // A new job is about to bring the span toward these aims, from where its ties lie now.
@@ -112,14 +122,14 @@ pub spec fn State.is_planned_for(self, span: Span, aims: [Offset], limits: PassL
     }
 }
 
-fn State.start_job(edit self, span: Span, aims: [Offset], limits: PassLimits?) {
+fn State.start_job(edit self, span: Span, aims: [Offset], limits: PassLimits?, survey: Span?) {
   claim if succeeds { @is_planned_for(span, aims, limits) }
 
   track = @machine.track()
   wanted = List.filled_by(aims.size, index => aims[index].minus(track[span.first + index]))
   @machine.edit_value(machine => machine.start(span, wanted, limits))
   @latest_job += 1
-  @under_way = Frozen.of(Job(span, wanted, @machine))
+  @under_way = Frozen.of(Job(span, wanted, @machine, survey))
 }
 
 // Works this many ties, or as many as the pass has left.

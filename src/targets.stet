@@ -14,14 +14,39 @@ pub fn Targets.count(self) -> Size { @by_tie.size() }
 
 pub fn Targets.get(self, tie: Size) -> Offset? { @by_tie.get(tie) }
 
-pub fn Targets.set(edit self, tie: Size, position: Offset) {
+// Neither this nor `forget` changes a target in the closed stretch.
+pub fn Targets.set(edit self, tie: Size, position: Offset, closed: Span? = none) {
   if tie >= @ties { fail Refusal.off_line }
+  if closed is some(survey) and survey.has(tie) and @get(tie) != position { fail Refusal.busy }
   @by_tie.put(tie, position)
 }
 
-pub fn Targets.forget(edit self, span: Span) {
+pub fn Targets.forget(edit self, span: Span, closed: Span? = none) {
   if span.last >= @ties { fail Refusal.off_line }
+  if closed is some(survey) {
+    for tie in max(span.first, survey.first)..min(span.last, survey.last) + 1 {
+      if @by_tie.has(tie) { fail Refusal.busy }
+    }
+  }
+
   @by_tie.retain((tie, _) => not span.has(tie))
+}
+
+// The stretch whose targets decide a span's aims. It runs from the last one at or before the span's
+// first tie to the first one at or after its last.
+pub fn Targets.survey_for(self, span: Span) -> Span {
+  var first = span.first, last = span.last
+  while not @by_tie.has(first) {
+    if first == 0 { fail Refusal.no_targets }
+    first -= 1
+  }
+
+  while not @by_tie.has(last) {
+    if last >= @ties { fail Refusal.no_targets }
+    last += 1
+  }
+
+  Span { first, last }
 }
 
 // Where each tie of a span should lie, which is on a straight line from one target to the next.

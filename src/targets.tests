@@ -16,6 +16,12 @@ test "ties between targets aim for a straight line, whichever part of it a span 
     == heights[first - 2..=last - 2].map(up => Offset { up, right: -up })
 }
 
+test "a survey runs out to the nearest target at or beyond each end of its span" {
+  (span, survey) = each(((2, 6), (2, 6)), ((3, 5), (2, 6)), ((6, 6), (6, 6)), ((5, 7), (2, 9)))
+  expect surveyed().survey_for(Span { first: span.0, last: span.1 })
+    == Span { first: survey.0, last: survey.1 }
+}
+
 test "a span has to lie between targets" {
   (first, last) = each((1, 9), (2, 10), (0, 0), (11, 11))
   expect surveyed().aims(Span { first, last }) fails :no_targets
