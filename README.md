@@ -142,7 +142,8 @@ These hold for every sequence of commands. Nothing but a command can change the 
 - A command that's refused changes nothing.
 - A mark that's acknowledged is put on every tie that it names, and on no other, and restricts no more than it says.
 - A fixed point on the line is refused just when one of its ties is `already_beyond` it, or else the machine is `too_close`: no way of making the job's remaining moves smaller would keep to both the allowance and the ramp. The refusal's `from` is the lowest of its ties from which it would be accepted, and is `none` only if there's no such tie.
-- TARGET and FORGET leave the track, the marks and the jobs alone, and no other command changes a target. TARGET only changes the one that it names.
+- TARGET and FORGET leave the track, the marks and the jobs alone, and no other command changes a target. TARGET only changes the one that it names, and FORGET removes just those that it names.
+- While a PLAN job is under way, no target in its survey is added, changed or removed. A TARGET or FORGET on the line is refused just when it would do that, and then as `busy`.
 - A job only starts when none is under way, and gets the next number. STEP and STOP only drive the job that they name, and STEP never changes its plan.
 - When a job is planned, no other plan within these rules would lift any tie further.
 - Wherever the machine is, a job that's under way can be stepped, or ended by a plain STOP. That stop ramps down to what the earlier passes left, as fast as the limit allows, and goes no further.
@@ -167,7 +168,7 @@ They don't cover running out of memory. It's proved that each request that may b
 
 ## What's only tested
 - Parsing requests, writing values as text, and sending replies. That includes all that MEASURE and STATUS show.
-- Finding each tie's aim, from the targets or by smoothing, and which targets FORGET removes.
+- Finding each tie's aim, from the targets or by smoothing, and that targets outside a job's survey have no say in its aims.
 - The made-up line, bumps, and a report's `ties_short`, `hand_pack` and summary of bumps.
 - The counts in `passes`, and all that PASSES shows.
 - That a plan's shifts are as full as they can be, and that a fixed point during a job takes no more from the job than it must.

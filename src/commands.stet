@@ -48,6 +48,41 @@ pub fn run(edit state: State, command: Command) -> Text {
     }
   }
 
+  claim if succeeds and command is :forget(span) {
+    every tie: Size {
+      state.targets.get(tie) == if span.has(tie) { none } else { (old state.targets).get(tie) }
+    }
+  }
+
+  // **A closed survey.** It stays closed, and its targets stay as they are, until its job is over.
+  claim if old state.machine.is_working() and (old state).closed_survey() is some(survey) {
+    state.targets.is_same_in(survey, old state.targets)
+      and (state.closed_survey() == survey or not state.machine.is_working())
+  }
+
+  // PLAN closes just the survey of its span, and nothing else closes any.
+  claim if succeeds and command is :plan(span, _) {
+    state.closed_survey() is some(survey) and state.targets.is_survey_for(span, survey)
+  } else if succeeds and command is :smooth(..) {
+    state.closed_survey() is none
+  } else {
+    state.closed_survey() is none or state.closed_survey() == (old state).closed_survey()
+  }
+
+  // On the line, a TARGET or a FORGET is only refused if it would change a closed survey.
+  claim if command is :target(tie, position) and tie < old state.machine.ties.size and fails {
+    fails Refusal.busy
+      and (old state).closed_survey() is some(survey)
+      and survey.has(tie)
+      and (old state.targets).get(tie) != position
+  }
+
+  claim if command is :forget(span) and span.last < old state.machine.ties.size and fails {
+    fails Refusal.busy and (old state).closed_survey() is some(survey) and any tie: Size {
+      span.has(tie) and survey.has(tie) and (old state.targets).get(tie) is not none
+    }
+  }
+
   // **Marks.** One that's acknowledged is on every tie that it names.
   claim if command is :mark(span, mark) {
     if succeeds {

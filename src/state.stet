@@ -29,6 +29,7 @@ pub type State {
 }
   claim if @machine.next < @machine.end { @under_way is not none }
   claim leaves_last_tie(@machine)
+  claim @targets.ties == @machine.ties.size
 
   // **Only what was asked for.** However a job is stepped, stopped or tapered afresh.
   claim if @under_way is some(job) { is_job_of(job, @machine) }
@@ -123,7 +124,9 @@ pub spec fn State.is_planned_for(self, span: Span, aims: [Offset], limits: PassL
 }
 
 fn State.start_job(edit self, span: Span, aims: [Offset], limits: PassLimits?, survey: Span?) {
-  claim if succeeds { @is_planned_for(span, aims, limits) }
+  claim if succeeds {
+    @is_planned_for(span, aims, limits) and @closed_survey() == survey
+  }
 
   track = @machine.track()
   wanted = List.filled_by(aims.size, index => aims[index].minus(track[span.first + index]))
