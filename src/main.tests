@@ -618,6 +618,28 @@ test "track can be smoothed without any targets" {
   })
 }
 
+test "a report's worst bump may lie just outside its job" {
+  figures = "ties_short=8 mean_bump_before=0.9,0.7 mean_bump_after=1.3,0.2 worst_bump_before=2.8,2.4 worst_bump_after=5.0,1.9 hand_pack=0"
+  with_options([], () => {
+    send_all(["SMOOTH 1320 1370 5"])
+    expect send("a", "REPORT 1").lines()[0] == "OK 51 job=1 outcome=working {figures}"
+    send_all(["STEP 1 51"])
+    expect send("a", "REPORT 1").lines()[0] == "OK 51 job=1 outcome=finished {figures}"
+    send_all(["SMOOTH 1371 1400 5", "STEP 2 30"])
+    expect send("a", "REPORT 1").lines()[0] == "OK 51 job=1 outcome=finished {figures}"
+  })
+}
+
+test "a report looks for its worst bump only as far as the line goes" {
+  with_options([], () => {
+    send_all(["SMOOTH 0 5 5", "STEP 1 6", "SMOOTH 1995 1999 5", "STEP 2 5"])
+    report = send("a", "REPORT 1")
+    expect report.starts_with("OK 6 ") and report.lines().size == 7
+    expect report.contains(" worst_bump_before=1.4,2.0 worst_bump_after=1.4,2.0 ")
+    expect send("a", "REPORT 2").contains(" worst_bump_before=1.6,0.5 worst_bump_after=1.6,0.7 ")
+  })
+}
+
 test "the reports of the last 20 jobs are kept" {
   with_server(() => {
     expect send("a", "TARGET 5 0 0") == "OK 0"
