@@ -289,6 +289,39 @@ fn aims_of(state: State, job: Int) -> List<(Int, Int)> {
   })
 }
 
+test "no bump that a job changes, anywhere on the line, is worse than its report's worst" (
+  seed: u8,
+  ramp: RampLimit,
+  first: TieNumber,
+  more: TieNumber,
+  raise: Room,
+  limits: Limits?,
+  steps_before_stop: TieNumber?,
+) {
+  var state = State(Machine(line.make_up(seed, 3 * ties), ramp))
+  whole_line = "MEASURE 0 {3 * ties - 1}"
+  before = rows_if_asked(state, whole_line) else panic("the line can always be measured")
+  _ = ask(
+    edit state,
+    "SMOOTH {2 * first} {2 * first + more} {millimeters([raise])} {words(limits)}",
+  )
+  if steps_before_stop is some(count) {
+    for request in ["STEP 1 {count}", "STOP 1"] { _ = ask(edit state, request) }
+  }
+
+  while state.machine.is_working() { _ = ask(edit state, "STEP 1 {ties}") }
+
+  after = rows_if_asked(state, whole_line) else panic("the line can always be measured")
+  summary = answer(state, :report(1)).lines()[0]
+  for tie in 0..3 * ties {
+    if pair(before[tie], "bump") == pair(after[tie], "bump") { continue }
+    for axis in 0..2 {
+      expect pair(before[tie], "bump")[axis].abs() <= pair(summary, "worst_bump_before")[axis]
+      expect pair(after[tie], "bump")[axis].abs() <= pair(summary, "worst_bump_after")[axis]
+    }
+  }
+}
+
 test "obstacles make no difference to where the track goes" (
   seed: u8,
   ramp: RampLimit,
