@@ -1,6 +1,7 @@
 # Notes
 
 ## Open questions about the spec
+- **Should a report also give the worst bump between passes?** Trains run then, and a bump can be worse than at either end of the job. `SMOOTH 100 200 20 5 5` reports `worst_bump_after=7.2,1.5`, but leaves a bump of 8.4 after its third pass. Taken as: the two figures stay those from before the first pass and after the last, like the rest of the report, and README warns of it. The alternative is a worst bump in each row of PASSES.
 - **Is a blank line of over 256 bytes skipped, or too long?** Taken as too long, like any other line of that length, so it closes the connection.
 
 ## Rules that must always hold
@@ -18,6 +19,7 @@
 12. A stop at a tie gives no tie more than its pass had planned.
 13. No caller can keep another who's connected from stopping a job or making a mark.
 14. The targets that a job is working toward can't change while it's under way.
+15. No bump that a job changes is worse than its report's worst. Despite rule 10, this is only about the track before the first pass and after the last (see the open questions).
 
 ## Other rules
 - The track is one center line. There's no cant, twist or curve, and a tie stays exactly where it's put.

@@ -38,7 +38,7 @@ Connect with any client that sends lines. What you type follows `>`.
     OK 1 job=1 machine=idle
     tie=53 move=1.0,0.0 tools=raised
     > REPORT 1
-    OK 11 job=1 outcome=stopped ties_short=11 mean_bump_before=1.5,0.4 mean_bump_after=1.7,0.3 worst_bump_before=2.4,1.1 worst_bump_after=3.6,1.1 hand_pack=1
+    OK 11 job=1 outcome=stopped ties_short=11 mean_bump_before=1.5,0.4 mean_bump_after=1.7,0.3 worst_bump_before=2.4,1.6 worst_bump_after=3.6,1.6 hand_pack=1
     …
     tie=53 before=-9.4,6.2 after=-8.4,6.2 bump_before=-1.0,0.1 bump_after=0.0,0.1 unmade=3.4,-0.2 why=stopped,fixed_point pack=by_hand
     …
@@ -71,6 +71,8 @@ Ties are numbered from 0, and `first last` includes both. Distances are millimet
 | `PASSES job` | Gives a row for each pass, worked or still planned, of any job whose report is on hand. |
 
 Where a correction falls short, its row has `unmade`, and `why` for the lift and the shift: `downward`, `fixed_point`, `ramp`, `stopped`, or `-` if that part was made.
+
+`worst_bump_before` and `worst_bump_after` cover the job's ties, the 16 before them and the 8 after, as far as the line goes, since a job changes those bumps too. The rows, means and counts cover only the job's ties. Between passes, a bump can be worse than either figure, so MEASURE the track before trains run on it.
 
 A row ends with `pack=by_hand` if any pass lifted or shifted that tie with the tools raised, or is going to. The report's first line ends with `hand_pack`, which counts those rows.
 

@@ -318,8 +318,8 @@ fn report_text(job: Int, report: Report) -> Text {
   summary.add(" ties_short={report.ties_short()}")
   summary.add(" mean_bump_before={offset_text(report.mean_bump(row => row.before))}")
   summary.add(" mean_bump_after={offset_text(report.mean_bump(row => row.after))}")
-  summary.add(" worst_bump_before={offset_text(report.worst_bump(row => row.before))}")
-  summary.add(" worst_bump_after={offset_text(report.worst_bump(row => row.after))}")
+  summary.add(" worst_bump_before={offset_text(report.worst_bump_before)}")
+  summary.add(" worst_bump_after={offset_text(report.worst_bump_after)}")
   summary.add(" hand_pack={report.ties_to_hand_pack()}")
   ok(summary, report.rows.map(row => row_text(row)))
 }

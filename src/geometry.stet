@@ -46,3 +46,15 @@ pub fn reference(track: [Offset], tie: Size) -> Offset {
 
 // How far a tie lies from the reference. A hump is positive, and a dip is negative.
 pub fn bump(track: [Offset], tie: Size) -> Offset { track[tie].minus(reference(track, tie)) }
+
+// The size of the largest bump in each direction, among all those that moving ties `first` to
+// `last` can change. A bump also changes when one of those ties is under a wheel.
+pub fn worst_bump_near(track: [Offset], first: Size, last: Size) -> Offset {
+  var worst = Offset {}
+  for tie in max(first - front_wheel, 0)..min(last + rear_wheel + 1, track.size) {
+    Offset { up, right } = bump(track, tie)
+    worst = Offset { up: max(worst.up, up.abs()), right: max(worst.right, right.abs()) }
+  }
+
+  worst
+}

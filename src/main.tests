@@ -117,7 +117,7 @@ test "a stopped job's report says what was left, and later work doesn't change i
 
     report = send("a", "REPORT 1")
     expect report.lines().first_items(4).join("\n") == """
-      OK 11 job=1 outcome=stopped ties_short=11 mean_bump_before=1.5,0.4 mean_bump_after=1.6,0.4 worst_bump_before=2.4,1.1 worst_bump_after=3.0,1.1 hand_pack=0
+      OK 11 job=1 outcome=stopped ties_short=11 mean_bump_before=1.5,0.4 mean_bump_after=1.6,0.4 worst_bump_before=2.4,1.6 worst_bump_after=3.0,1.6 hand_pack=0
       tie=50 before=-7.9,6.3 after=-7.9,6.3 bump_before=0.4,1.1 bump_after=0.4,1.1 unmade=47.9,-6.3 why=ramp,fixed_point
       tie=51 before=-8.3,6.2 after=-7.3,6.2 bump_before=0.0,0.7 bump_after=1.0,0.7 unmade=47.3,-6.2 why=ramp,fixed_point
       tie=52 before=-8.8,6.3 after=-8.8,6.3 bump_before=-0.6,0.5 bump_after=-0.6,0.5 unmade=48.8,-6.3 why=stopped,fixed_point

@@ -489,7 +489,10 @@ fn Model.describe(self, job: Job, passes: [List<Visit>], outcome: Str) -> Text {
   if job.limits is not none { summary.add(" passes={passes.size}") }
   summary.add(" ties_short={short}")
   summary.add(" mean_bump_before={mean(bumps_before)} mean_bump_after={mean(bumps_after)}")
-  summary.add(" worst_bump_before={worst(bumps_before)} worst_bump_after={worst(bumps_after)}")
+  nearby =
+    List.filled_by(@ties.size, tie => tie).filter(tie => job.first - 16 <= tie <= job.last + 8)
+  summary.add(" worst_bump_before={worst(nearby.map(tie => bump(before, tie)))}")
+  summary.add(" worst_bump_after={worst(nearby.map(tie => bump(after, tie)))}")
   summary.add(" hand_pack={rows.count(row => row.ends_with("by_hand"))}")
   ok(summary, rows)
 }

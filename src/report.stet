@@ -51,7 +51,16 @@ pub data Row {
 // it moves with the tools raised.
 pub data Pass { ties: Int, most: Offset, ties_to_hand_pack: Int }
 
-pub data Report { outcome: Outcome, has_limits: Bool, passes: List<Pass>, rows: List<Row> }
+pub data Report {
+  outcome: Outcome,
+  has_limits: Bool,
+  passes: List<Pass>,
+  rows: List<Row>,
+
+  // These also cover the ties on either side whose bumps the job can change.
+  worst_bump_before: Offset,
+  worst_bump_after: Offset,
+}
 
 // The machine's moves are this job's: none is outside it, overshoots or goes the wrong way.
 pub spec fn is_job_of(job: Job, machine: Machine) -> Bool {
@@ -224,6 +233,8 @@ pub fn Report.of(job: Job, machine: Machine, dropped_plan: List<Offset>? = none)
     has_limits: machine.limits is not none,
     passes: job.sum_up_passes(machine),
     rows,
+    worst_bump_before: geometry.worst_bump_near(before, job.span.first, job.span.last),
+    worst_bump_after: geometry.worst_bump_near(after, job.span.first, job.span.last),
   }
 }
 
@@ -305,17 +316,6 @@ fn cause(is_at_allowance: Bool, is_as_planned: Bool) -> Cause {
 pub fn Report.ties_short(self) -> Int { @rows.count(row => row.unmade != Offset {}) }
 
 pub fn Report.ties_to_hand_pack(self) -> Int { @rows.count(row => row.needs_hand_packing) }
-
-// The size of the largest bump in each direction.
-pub fn Report.worst_bump(self, side: fn(Row) -> Geometry) -> Offset {
-  var worst = Offset {}
-  for row in @rows {
-    bump = side(row).bump
-    worst = Offset { up: max(worst.up, bump.up.abs()), right: max(worst.right, bump.right.abs()) }
-  }
-
-  worst
-}
 
 // The average size of a bump in each direction. The worst one is often a taper's, so this says more
 // about the job as a whole.

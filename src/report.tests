@@ -53,8 +53,8 @@ test "the plan's report is what the job then leaves" {
   expect report.outcome == :finished
   expect report.rows.map(row => row.after.position) == machine.track()
   expect report.mean_bump(row => row.after) == Offset { up: 8, right: 7 }  // 74/9 and 66/9
-  expect report.worst_bump(row => row.before) == Offset {}
-  expect report.worst_bump(row => row.after) == Offset { up: 20, right: 12 }
+  expect report.worst_bump_before == Offset {}
+  expect report.worst_bump_after == Offset { up: 20, right: 12 }
 }
 
 test "a cable that's marked behind the machine isn't blamed, and its tie has been packed" {
