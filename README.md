@@ -161,6 +161,7 @@ These hold for every sequence of commands. Nothing but a command can change the 
 - A report has a row for each tie of its job, with where the tie lay before, and where the job has left it or will leave it. What was made and what's `unmade` add up to the correction that was wanted.
 - Each shortfall has a cause. It's `downward` just when the tie was wanted lower, and `fixed_point` only where the allowance is used up. A fixed point that came after the last pass had gone by is never blamed. The cause is never `stopped` in a job that finished.
 - A row is listed for packing by hand just when a pass moved its tie without a plunge, or one is going to move it at an obstacle.
+- If a job leaves a bump changed, anywhere on the line, that bump was no worse than `worst_bump_before`, and is no worse than `worst_bump_after`.
 - Once a job has ended, its report says truly whether it finished or was stopped, and is never rewritten.
 
 ## Where the proofs stop
@@ -171,7 +172,7 @@ They don't cover running out of memory. It's proved that each request that may b
 ## What's only tested
 - Parsing requests, writing values as text, and sending replies. That includes all that MEASURE and STATUS show.
 - Finding each tie's aim, from the targets or by smoothing, and that targets outside a job's survey have no say in its aims.
-- The made-up line, bumps, and a report's `ties_short`, `hand_pack` and summary of bumps.
+- The made-up line, measuring a bump, and a report's `ties_short`, `hand_pack` and mean bumps, and that its worst bumps are no higher than the real ones.
 - The counts in `passes`, and all that PASSES shows.
 - That a plan's shifts are as full as they can be, and that a fixed point during a job takes no more from the job than it must.
 - That an obstacle takes nothing from the shifts of a job that's planned later.
@@ -179,4 +180,4 @@ They don't cover running out of memory. It's proved that each request that may b
 - That a STOP or a mark has the memory that it needs, behind any crowd of callers.
 - Callers who act at once, and connections that are cut off or silent.
 
-Several tests send random requests, at random ramp limits, with and without limits on a pass. One checks the rules from the replies alone. Two check that the track goes just where it would without any obstacles, and without limits. One tries a stop at every tie that's ahead. The others compare every reply of the whole server with that of a plain model, src/model.tests. Three scripts run the built server on the longest line. One of them works 1,000 passes within 128 MB, one has too little memory, and one marks and stops behind random crowds, with 16 to 128 MB.
+Several tests send random requests, at random ramp limits, with and without limits on a pass. One checks the rules from the replies alone. Two check that the track goes just where it would without any obstacles, and without limits. One tries a stop at every tie that's ahead, one checks a job's aims against the targets, and one its worst bumps against the whole line. One sends its requests in a batch, among blank lines. The others compare every reply of the whole server with that of a plain model, src/model.tests. Three scripts run the built server on the longest line. One of them works 1,000 passes within 128 MB, one has too little memory, and one marks and stops behind random crowds, with 16 to 128 MB.

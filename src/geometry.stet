@@ -50,6 +50,10 @@ pub fn bump(track: [Offset], tie: Size) -> Offset { track[tie].minus(reference(t
 // The size of the largest bump in each direction, among all those that moving ties `first` to
 // `last` can change. A bump also changes when one of those ties is under a wheel.
 pub fn worst_bump_near(track: [Offset], first: Size, last: Size) -> Offset {
+  claim every tie in max(first - 16, 0)..min(last + 9, track.size) {
+    is_no_worse(bump(track, tie), result)
+  }
+
   var worst = Offset {}
   for tie in max(first - front_wheel, 0)..min(last + rear_wheel + 1, track.size) {
     Offset { up, right } = bump(track, tie)
@@ -57,4 +61,8 @@ pub fn worst_bump_near(track: [Offset], first: Size, last: Size) -> Offset {
   }
 
   worst
+}
+
+pub spec fn is_no_worse(found: Offset, worst: Offset) -> Bool {
+  found.up.abs() <= worst.up and found.right.abs() <= worst.right
 }

@@ -156,6 +156,12 @@ pub fn Machine.track_before_job(self) -> List<Offset> {
   })
 }
 
+// Where the latest job has left each tie, or is going to.
+pub fn Machine.track_after_job(self) -> List<Offset> {
+  before = @track_before_job()
+  List.filled_by(before.size, tie => before[tie].plus(@move_at(tie)))
+}
+
 // The whole move that the latest job has made at a tie, or is going to.
 pub fn Machine.move_at(self, tie: Size) -> Offset {
   Offset { up: @lifts.moves[tie], right: @shifts.moves[tie] }

@@ -1,6 +1,6 @@
 // Works out a job's before and after geometry, the corrections that it couldn't make, and the ties
 // that it left unpacked.
-import ./geometry { Offset }
+import ./geometry { Offset, is_no_worse }
 import ./line { Span }
 import ./machine { Machine, is_in_last_pass }
 import ./passes { passes_for }
@@ -133,6 +133,7 @@ pub spec fn is_true_report(report: Report, job: Job, machine: Machine) -> Bool {
     and report.rows.size == job.allowances.size
     and report.rows.size == job.earlier_plunges.size
     and (report.outcome is :working) == (machine.next < machine.end)
+    and hides_no_bump(report, machine.track_before_job(), machine.track_after_job())
     and every index, row in report.rows {
       row.tie == job.span.first + index
         and row.tie < machine.ties.size
@@ -145,6 +146,17 @@ pub spec fn is_true_report(report: Report, job: Job, machine: Machine) -> Bool {
         )
         and has_true_packing(row, job.earlier_plunges[index], machine)
     }
+}
+
+// **Bumps.** None that the job changes, anywhere on the line, is worse than the report's worst.
+spec fn hides_no_bump(report: Report, before: [Offset], after: [Offset]) -> Bool {
+  every tie in 0..before.size {
+    if geometry.bump(before, tie) returns was
+        and geometry.bump(after, tie) returns left
+        and was != left {
+      is_no_worse(was, report.worst_bump_before) and is_no_worse(left, report.worst_bump_after)
+    }
+  }
 }
 
 spec fn has_true_positions(row: Row, wanted: Offset, machine: Machine) -> Bool {
@@ -208,7 +220,7 @@ pub fn Report.of(job: Job, machine: Machine, dropped_plan: List<Offset>? = none)
   claim is_true_report(result, job, machine)
 
   before = machine.track_before_job()
-  after = List.filled_by(before.size, tie => before[tie].plus(machine.move_at(tie)))
+  after = machine.track_after_job()
   rows = List.filled_by(job.wanted.size, index => {
     tie = job.span.first + index
     wanted = job.wanted[index]
