@@ -67,7 +67,9 @@ fn respond(edit connection: listener.Connection, text: [u8]) -> Text
 
   // **Protecting the track.** A stop or a mark always reaches the machine, however busy the server.
   claim if protocol.parse(text) returns :command(command) and command is :stop(..) | :mark(..) {
-    carry_out(command) called and wait_for_room never called
+    carry_out(command) called
+      and wait_for_room never called
+      and listener.Connection.reserve_memory never called
   }
 
   // **Keeping room.** A request that takes memory only runs if it leaves room for a stop or a mark.
