@@ -7,6 +7,8 @@ A TCP server that plays a railway tamper on a made-up line of crooked track. Cal
 
 `--seed N` picks another line, `--ties N` sets its length (2,000 by default, and up to 20,000), and `--ramp MM` sets how much neighboring ties' moves may differ (1.0 by default). All callers share one machine. Nothing is saved, and there's no sign-in, so listen only where you trust them all.
 
+There's one job at a time. It only advances when it's asked to, and waits where it is if its caller disconnects. Any caller can step it or stop it. Marks can't be removed. The reports of the last 20 jobs to end are kept, and a list of ties to pack by hand goes with its report.
+
 128 MB of memory (`STET_MEMORY=128M`) is enough for the longest line and its reports, however many passes they have, and serves about 375 callers at once. 64 MB serves about 170, and 16 MB about 20. Any more are turned away with `full`, whatever they came to ask, so stay connected if you may have to stop a job.
 
 Room is always kept for a mark or a STOP from a caller who's connected, whatever the others do. To keep it, the server may answer `full` to a new job, a TARGET, a REPORT, a PASSES, a MEASURE of over 25 ties or a STEP of over 75. If the room that such a request needs is only taken up by replies that are still being sent, it first waits for up to 30 seconds, or until another line arrives behind it.
@@ -159,7 +161,7 @@ These hold for every sequence of commands. Nothing but a command can change the 
 
 **Reports**
 - A report has a row for each tie of its job, with where the tie lay before, and where the job has left it or will leave it. What was made and what's `unmade` add up to the correction that was wanted.
-- Each shortfall has a cause. It's `downward` just when the tie was wanted lower, and `fixed_point` only where the allowance is used up. A fixed point that came after the last pass had gone by is never blamed. The cause is never `stopped` in a job that finished.
+- Each shortfall has a cause. It's `downward` just when the tie was wanted lower, and `fixed_point` only where the allowance is used up. A fixed point is never blamed at a tie that was already behind the machine, in what was the last pass when the FIX came. The cause is never `stopped` in a job that finished.
 - A row is listed for packing by hand just when a pass moved its tie without a plunge, or one is going to move it at an obstacle.
 - If a job leaves a bump changed, anywhere on the line, that bump was no worse than `worst_bump_before`, and is no worse than `worst_bump_after`.
 - Once a job has ended, its report says truly whether it finished or was stopped, and is never rewritten.
