@@ -407,6 +407,16 @@ test "a fixed point that makes this pass the last is blamed, but the next one is
   })
 }
 
+test "a fixed point behind the machine is blamed if only a later stop makes its pass the last" {
+  (plan, cause) = each(("PLAN 100 500 50 5", "fixed_point"), ("PLAN 100 500", "ramp"))
+  with_high_targets(() => {
+    send_all([plan, "STEP 1 200", "FIX 120 120 20 5 5", "STOP 1"])
+    report = send("a", "REPORT 1")
+    expect report.contains(" outcome=stopped passes=1 ") == (cause == "fixed_point")
+    expect row_for(120, report).ends_with(" unmade=86.5,0.0 why={cause},-")
+  })
+}
+
 test "a smoothing job can take more passes for its shifts than for its lifts" {
   with_high_targets(() => {
     expect send("a", "SMOOTH 100 500 30 20 1")
@@ -551,6 +561,20 @@ test "a stop at a tie that's too close to ramp down by is refused, and gives the
   })
 }
 
+test "a refused stop, target and fixed point each say why, and the job can still be stopped" {
+  with_high_targets(() => {
+    send_all(["PLAN 100 500", "STEP 1 50"])
+    expect send("a", "STOP 1 180")
+      == "ERR too_close from=198 the machine is too close to ramp down in time, so the job is still under way"
+    expect send("a", "TARGET 300 10 0")
+      == "ERR busy a job is under way, so finish it or stop it first"
+    expect send("a", "FIX 140 160 0 0 0")
+      == "ERR already_beyond from=none the track has already been moved further than that, so nothing was marked"
+    expect send("a", "STOP 1 198").starts_with("OK 48 job=1 machine=idle\n")
+    expect send("a", "TARGET 300 10 0") == "OK 0"
+  })
+}
+
 test "a stop at a tie that's sent as another caller steps is either refused or kept to" {
   with_high_targets(() => {
     send_all(["PLAN 100 500"])
@@ -563,6 +587,19 @@ test "a stop at a tie that's sent as another caller steps is either refused or k
     }
 
     expect send("a", "MEASURE 300 300").ends_with(" moved=0.0,0.0 plunges=0")
+  })
+}
+
+test "an aim between targets is rounded in its rise from the earlier one, with a half to even" {
+  with_options([], () => {
+    send_all(["TARGET 10 0.1 0.1", "TARGET 14 0.3 -0.1", "PLAN 10 14"])
+    report = send("a", "REPORT 1")
+
+    // `after` and `unmade` add up to the aims, which are 0.1,0.1 and 0.3,-0.1.
+    for (tie, after, unmade) in [(11, "-9.0,-0.1", "9.1,0.2"), (13, "-8.0,-0.8", "8.3,0.7")] {
+      row = row_for(tie, report)
+      expect row.contains(" after={after} ") and row.contains(" unmade={unmade} ")
+    }
   })
 }
 
@@ -640,6 +677,15 @@ test "a report looks for its worst bump only as far as the line goes" {
   })
 }
 
+test "a bump between passes can be worse than the report's worst" {
+  with_options([], () => {
+    send_all(["SMOOTH 100 200 20 5 5", "STEP 1 101", "STEP 1 101", "STEP 1 101"])
+    expect send("a", "MEASURE 114 114")
+      == "OK 1\ntie=114 at=8.3,2.1 bump=8.4,-0.1 moved=14.0,0.1 plunges=3"
+    expect send("a", "REPORT 1").contains(" worst_bump_before=3.6,2.9 worst_bump_after=7.2,1.5 ")
+  })
+}
+
 test "the reports of the last 20 jobs are kept" {
   with_server(() => {
     expect send("a", "TARGET 5 0 0") == "OK 0"
@@ -665,6 +711,30 @@ test "a job outlives its connection, and a late request doesn't drive the next j
     expect send("b", "PLAN 50 60").starts_with("OK 0 job=2 ")
     expect send("a", "STEP 1").starts_with("ERR job_over ")
     for job in [0, 3] { expect send("a", "STOP {job}").starts_with("ERR no_job ") }
+  })
+}
+
+test "a second job is only refused as busy if nothing else is wrong with it" {
+  with_options([], () => {
+    send_all(["SMOOTH 100 200 20"])
+    expect send("a", "PLAN 100 200").starts_with("ERR no_targets ")
+    for request in ["PLAN 100 2000", "SMOOTH 100 2000 5"] {
+      expect send("a", request).starts_with("ERR off_line ")
+    }
+
+    for tie in [100, 200] { expect send("a", "TARGET {tie} 0 0") == "OK 0" }
+    expect send("a", "PLAN 100 200").starts_with("ERR busy ")
+  })
+}
+
+test "a job on a line of one tie moves nothing, and reports that" {
+  with_options(["--ties", "1"], () => {
+    send_all(["SMOOTH 0 0 5"])
+    expect send("a", "STEP 1") == "OK 1 job=1 machine=idle\ntie=0 move=0.0,0.0 tools=raised"
+    expect send("a", "REPORT 1").lines()[1..] == [
+      "tie=0 before=-12.6,1.2 after=-12.6,1.2 bump_before=0.0,0.0 bump_after=0.0,0.0 unmade=5.0,0.0 why=ramp,-",
+    ]
+    expect send("a", "PASSES 1") == "OK 1 job=1\npass=1 ties=0 most=0.0,0.0 hand_pack=0"
   })
 }
 
@@ -790,6 +860,18 @@ test "a connection that's silent for 10 minutes is closed, and its job waits" {
   })
 }
 
+test "a line that isn't finished in 30 seconds closes the connection, and isn't run" {
+  with_options([], () => {
+    send_all(["STATUS"])
+    waiting = write_bytes("a", "OBSTACLE 5 5", 29s)
+    expect waiting.bytes().is_empty() and not waiting.is_closed()
+
+    ended = write_bytes("a", "", 2s)
+    expect ended.bytes().is_empty() and ended.is_closed()
+    expect send("b", "MEASURE 5 5").ends_with(" plunges=0")
+  })
+}
+
 test "a blank line doesn't start the time that a request has to arrive in" {
   with_server(() => {
     for part in ["\n", "STA"] {
@@ -816,6 +898,16 @@ test "when memory is short, only a request that would take more is refused" {
 test "a request that's too long is refused" {
   with_server(() => {
     expect send("a", "MEASURE 0 {"0".repeat(300)}") == "ERR too_long the request is too long"
+  })
+}
+
+test "a blank line is skipped up to 256 bytes, and a longer one closes the connection" {
+  with_options([], () => {
+    expect send("a", "{" ".repeat(256)}\nSTATUS") == "OK 0 ties=2000 ramp=1.0 job=0 machine=idle"
+
+    reply = write_bytes("a", "{" ".repeat(257)}\nOBSTACLE 250 250\n", 1s)
+    expect reply.bytes() == "ERR too_long the request is too long\n" and reply.is_closed()
+    expect send("b", "MEASURE 250 250").ends_with(" plunges=0")
   })
 }
 
