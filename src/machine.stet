@@ -3,8 +3,8 @@ import ./geometry { Offset }
 import ./line { Span }
 import ./passes { PassLimit, PassLimits, is_within_limits, made_after, made_in }
 import ./profile {
-  Profile, Ramp, fits_in, has_no_sudden_turn, is_gentle, is_least, is_run_out, is_tapered,
-  is_way_to_end, is_within,
+  Profile, Ramp, fits_in, has_no_sudden_turn, is_cut_down, is_gentle, is_least, is_run_out,
+  is_tapered, is_way_to_end, is_within,
 }
 import ./refusal { FixRefusal, Refusal, StopRefusal }
 import ./tie {
@@ -186,6 +186,22 @@ pub spec fn shifts_made(machine: Machine) -> [Int] {
   range_list(0, machine.ties.size)
     .map(tie => machine.ties[tie].moved.right - machine.shifts.earlier[tie])
 }
+
+// The job's lifts and shifts, cut down so that no tie's whole move is larger than the one given.
+fn Machine.tapered_afresh(self, largest_moves: [Offset]) -> (Profile, Profile) {
+  proved require fits_in(lifts_of(largest_moves), @lifts.moves)
+  proved require fits_in(shifts_of(largest_moves), @shifts.moves)
+  claim is_cut_down(result.0, @lifts, lifts_of(largest_moves))
+  claim is_cut_down(result.1, @shifts, shifts_of(largest_moves))
+
+  lifts = @lifts.cut_down(largest_moves.map(move => move.up))
+  shifts = @shifts.cut_down(largest_moves.map(move => move.right))
+  (lifts, shifts)
+}
+
+spec fn lifts_of(moves: [Offset]) -> [Int] { moves.map(move => move.up) }
+
+spec fn shifts_of(moves: [Offset]) -> [Int] { moves.map(move => move.right) }
 
 pub fn Machine.check_on_line(self, span: Span) {
   if span.last >= @ties.size { fail Refusal.off_line }
@@ -444,22 +460,16 @@ fn Machine.moves_if_stopped_at(self, goal: Size) -> (Profile, Profile) {
   prove is_way_to_stop_at(least_lifts.moves, least_shifts.moves, self, nearest)
   if goal < nearest { fail StopRefusal { from: nearest } }
 
-  limits = List.filled_by(@ties.size, tie => {
+  largest_moves = List.filled_by(@ties.size, tie => {
     made = @made_at(tie)
     if @next <= tie < goal { made.plus(@move_in(@pass, tie)) } else { made }
   })
 
-  lift_limits = limits.map(limit => limit.up)
-  shift_limits = limits.map(limit => limit.right)
-  prove fits_in(lift_limits, after_pass(@pass, @lifts.moves, @limits?.lift))
-  prove fits_in(shift_limits, after_pass(@pass, @shifts.moves, @limits?.shift))
-  prove fits_in(lift_limits, @lifts.moves) and fits_in(shift_limits, @shifts.moves)
-  prove has_no_sudden_turn(lift_limits, @lifts.earlier, @lifts.ramp)
-  prove has_no_sudden_turn(shift_limits, @shifts.earlier, @lifts.ramp)
-  lifts = Profile.fit(@ramp(), @lifts.earlier, lift_limits)
-  shifts = Profile.fit(@ramp(), @shifts.earlier, shift_limits)
+  prove fits_in(lifts_of(largest_moves), after_pass(@pass, @lifts.moves, @limits?.lift))
+  prove fits_in(shifts_of(largest_moves), after_pass(@pass, @shifts.moves, @limits?.shift))
+  (lifts, shifts) = @tapered_afresh(largest_moves)
 
-  // Every way to stop there is within the limits. A plain stop is one, so nothing made is lost.
+  // No way to stop there has larger moves. A plain stop is one, so nothing that's made is lost.
   prove every up: [Int] {
     every right: [Int] {
       if is_way_to_stop_at(up, right, self, goal) {
@@ -467,7 +477,7 @@ fn Machine.moves_if_stopped_at(self, goal: Size) -> (Profile, Profile) {
       }
     }
   } by {
-    prove fits_in(up, lift_limits) and fits_in(right, shift_limits)
+    prove fits_in(up, lifts_of(largest_moves)) and fits_in(right, shifts_of(largest_moves))
   }
 
   prove is_way_to_stop_at(least_lifts.moves, least_shifts.moves, self, goal)
@@ -555,20 +565,14 @@ fn Machine.add_fixed_point(edit self, span: Span, allowance: Allowance) {
 
   @check_can_honor(span, allowance)
   ties = with_mark(@ties, span, :fixed_point(allowance))
-  limits = List.filled_by(ties.size, tie => {
+  largest_moves = List.filled_by(ties.size, tie => {
     made = @made_at(tie)
     made.plus(ties[tie].limit(@move_at(tie).minus(made)))
   })
 
-  lift_limits = limits.map(limit => limit.up)
-  shift_limits = limits.map(limit => limit.right)
-  prove fits_in(lift_limits, @lifts.moves) and fits_in(shift_limits, @shifts.moves)
-  prove has_no_sudden_turn(lift_limits, @lifts.earlier, @lifts.ramp)
-  prove has_no_sudden_turn(shift_limits, @shifts.earlier, @lifts.ramp)
-  lifts = Profile.fit(@ramp(), @lifts.earlier, lift_limits)
-  shifts = Profile.fit(@ramp(), @shifts.earlier, shift_limits)
+  (lifts, shifts) = @tapered_afresh(largest_moves)
 
-  // There's a way to end the job within the limits, so the new taper keeps all that's been made.
+  // There's a way to end the job that honors it, so the new taper keeps all that's been made.
   prove every up: [Int] {
     every right: [Int] {
       if honors(up, right, self, span.first, span.last, allowance) {
@@ -576,7 +580,7 @@ fn Machine.add_fixed_point(edit self, span: Span, allowance: Allowance) {
       }
     }
   } by {
-    prove fits_in(up, lift_limits) and fits_in(right, shift_limits)
+    prove fits_in(up, lifts_of(largest_moves)) and fits_in(right, shifts_of(largest_moves))
   }
 
   prove fits_in(lifts_made(self), lifts.moves) and fits_in(shifts_made(self), shifts.moves)

@@ -33,24 +33,24 @@ pub spec fn is_tapered_at(moves: [Int], earlier: [Int], ramp: Int, tie: Int) -> 
     and is_within(earlier[tie] + moves[tie], earlier[tie - 1] + moves[tie - 1], ramp)
 }
 
-pub spec fn fits_in(moves: [Int], limits: [Int]) -> Bool {
-  moves.size == limits.size and every tie in 0..moves.size { is_part_of(moves[tie], limits[tie]) }
+pub spec fn fits_in(moves: [Int], largest: [Int]) -> Bool {
+  moves.size == largest.size and every tie in 0..moves.size { is_part_of(moves[tie], largest[tie]) }
 }
 
-// The limits never change sides faster than the ramp allows, so no tie has to give way to another.
-// That's true of all lifts, and of any limits that are part of a taper.
-pub spec fn has_no_sudden_turn(limits: [Int], earlier: [Int], ramp: Int) -> Bool {
-  every tie in 1..limits.size {
-    is_turn = limits[tie - 1] < 0 < limits[tie] or limits[tie] < 0 < limits[tie - 1]
-    not is_turn or is_tapered_at(limits, earlier, ramp, tie)
+// The ties' largest moves never change sides faster than the ramp allows, so no tie has to give way
+// to another. That's true of all lifts, and of any moves that are part of a taper.
+pub spec fn has_no_sudden_turn(largest: [Int], earlier: [Int], ramp: Int) -> Bool {
+  every tie in 1..largest.size {
+    is_turn = largest[tie - 1] < 0 < largest[tie] or largest[tie] < 0 < largest[tie - 1]
+    not is_turn or is_tapered_at(largest, earlier, ramp, tie)
   }
 }
 
-// Unless the limits turn suddenly, no other taper within them gives any tie more.
-pub spec fn is_fullest(moves: [Int], limits: [Int], earlier: [Int], ramp: Int) -> Bool {
-  if not has_no_sudden_turn(limits, earlier, ramp) { return true }
+// Unless the largest moves turn suddenly, no other taper within them gives any tie more.
+pub spec fn is_fullest(moves: [Int], largest: [Int], earlier: [Int], ramp: Int) -> Bool {
+  if not has_no_sudden_turn(largest, earlier, ramp) { return true }
   every other: [Int] {
-    if fits_in(other, limits) and is_tapered(other, earlier, ramp) { fits_in(other, moves) }
+    if fits_in(other, largest) and is_tapered(other, earlier, ramp) { fits_in(other, moves) }
   }
 }
 
@@ -63,18 +63,39 @@ fn slack_at(earlier: [Tenths], ramp: Ramp, tie: Int) -> Slack {
   Slack { rise: ramp - max(slope, 0), fall: ramp + min(slope, 0) }
 }
 
-// Cuts each tie's move down from its limit, just enough to keep to the ramp. Where shifts change
+// Cuts each tie's move down from its largest, just enough to keep to the ramp. Where shifts change
 // sides too suddenly, the tie that the machine reaches first has its way.
-pub fn Profile.fit(ramp: Ramp, take earlier: List<Tenths>, limits: [Tenths]) -> Profile {
-  proved require earlier.size == limits.size and is_gentle(earlier, ramp)
+pub fn Profile.fit(ramp: Ramp, take earlier: List<Tenths>, largest: [Tenths]) -> Profile {
+  proved require earlier.size == largest.size and is_gentle(earlier, ramp)
   claim result.ramp == ramp and result.earlier == old earlier
-  claim fits_in(result.moves, limits) and is_fullest(result.moves, limits, old earlier, ramp)
+  claim fits_in(result.moves, largest) and is_fullest(result.moves, largest, old earlier, ramp)
 
   // Moves that already keep to the ramp are made in full.
-  claim if is_tapered(limits, old earlier, ramp) { result.moves == limits }
+  claim if is_tapered(largest, old earlier, ramp) { result.moves == largest }
 
-  moves = ramp_up(earlier, ramp, ramp_down(earlier, ramp, limits))
+  moves = ramp_up(earlier, ramp, ramp_down(earlier, ramp, largest))
   Profile { ramp, earlier, moves }
+}
+
+// It's a taper of the same job within these moves, and no other gives any tie more.
+pub spec fn is_cut_down(profile: Profile, planned: Profile, largest: [Int]) -> Bool {
+  profile.ramp == planned.ramp
+    and profile.earlier == planned.earlier
+    and fits_in(profile.moves, largest)
+    and every other: [Int] {
+      if fits_in(other, largest) and is_tapered(other, planned.earlier, planned.ramp) {
+        fits_in(other, profile.moves)
+      }
+    }
+}
+
+// Tapers the job afresh, when some ties can only have a part of their moves.
+pub fn Profile.cut_down(self, largest: [Tenths]) -> Profile {
+  proved require fits_in(largest, @moves)
+  claim is_cut_down(result, self, largest)
+
+  prove has_no_sudden_turn(largest, @earlier, @ramp)
+  Profile.fit(@ramp, @earlier, largest)
 }
 
 // Whatever part of its move each tie is given, the next tie can follow with a part of its own.
@@ -87,17 +108,17 @@ spec fn can_follow_at(moves: [Int], earlier: [Int], ramp: Int, tie: Int) -> Bool
 }
 
 // Works backward, so that a move begins to die away in time for whatever is ahead.
-fn ramp_down(earlier: [Tenths], ramp: Ramp, limits: [Tenths]) -> List<Tenths> {
-  proved require earlier.size == limits.size and is_gentle(earlier, ramp)
-  claim fits_in(result, limits) and is_fullest(result, limits, earlier, ramp)
+fn ramp_down(earlier: [Tenths], ramp: Ramp, largest: [Tenths]) -> List<Tenths> {
+  proved require earlier.size == largest.size and is_gentle(earlier, ramp)
+  claim fits_in(result, largest) and is_fullest(result, largest, earlier, ramp)
   claim every tie in 1..result.size { can_follow_at(result, earlier, ramp, tie) }
   claim every other: [Int] {
-    if fits_in(other, limits) and is_tapered(other, earlier, ramp) { fits_in(other, result) }
+    if fits_in(other, largest) and is_tapered(other, earlier, ramp) { fits_in(other, result) }
   }
 
-  claim if is_tapered(limits, earlier, ramp) { result == limits }
+  claim if is_tapered(largest, earlier, ramp) { result == largest }
 
-  var moves = copy limits
+  var moves = copy largest
   for tie in reverse 1..moves.size {
     slack = slack_at(earlier, ramp, tie)
     next = moves[tie]
@@ -108,18 +129,18 @@ fn ramp_down(earlier: [Tenths], ramp: Ramp, limits: [Tenths]) -> List<Tenths> {
 }
 
 // Works forward, so that each move is within reach of the one before.
-fn ramp_up(earlier: [Tenths], ramp: Ramp, limits: [Tenths]) -> List<Tenths> {
-  proved require earlier.size == limits.size and is_gentle(earlier, ramp)
-  proved require every tie in 1..limits.size { can_follow_at(limits, earlier, ramp, tie) }
-  claim fits_in(result, limits) and is_fullest(result, limits, earlier, ramp)
+fn ramp_up(earlier: [Tenths], ramp: Ramp, largest: [Tenths]) -> List<Tenths> {
+  proved require earlier.size == largest.size and is_gentle(earlier, ramp)
+  proved require every tie in 1..largest.size { can_follow_at(largest, earlier, ramp, tie) }
+  claim fits_in(result, largest) and is_fullest(result, largest, earlier, ramp)
   claim is_tapered(result, earlier, ramp)
-  claim if is_tapered(limits, earlier, ramp) { result == limits }
+  claim if is_tapered(largest, earlier, ramp) { result == largest }
 
-  var moves = copy limits
+  var moves = copy largest
   for tie in 1..moves.size {
     slack = slack_at(earlier, ramp, tie)
     previous = moves[tie - 1]
-    moves[tie] = limits[tie].clamp(previous - slack.fall, previous + slack.rise)
+    moves[tie] = largest[tie].clamp(previous - slack.fall, previous + slack.rise)
   }
 
   moves

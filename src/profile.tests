@@ -1,5 +1,5 @@
-fn fit_afresh(limits: [Tenths]) -> List<Tenths> {
-  Profile.fit(10, List.filled(limits.size, 0), limits).moves
+fn fit_afresh(largest: [Tenths]) -> List<Tenths> {
+  Profile.fit(10, List.filled(largest.size, 0), largest).moves
 }
 
 expect fit_afresh([]) == []
@@ -25,8 +25,8 @@ test "a job that undoes an earlier ramp still keeps to the limit itself" {
 }
 
 // Starts from the full lifts, and shaves any that's too far above a neighbor until none is.
-fn shave(ramp: Int, earlier: [Int], limits: [Int]) -> List<Int> {
-  var lifts = copy limits
+fn shave(ramp: Int, earlier: [Int], largest: [Int]) -> List<Int> {
+  var lifts = copy largest
   loop {
     before = copy lifts
     for tie in 0..lifts.size {
@@ -47,11 +47,11 @@ test "moves to one side are as large as they can be" (ties: List<(Slope, Lift)>)
   var earlier = List<Int>()
   for (slope, _) in ties { earlier.push((earlier.last() else 0) + slope) }
 
-  limits = ties.map(((_, lift)) => Int(lift))
-  expected = shave(5, earlier, limits)
-  expect Profile.fit(5, earlier, limits).moves == expected
+  largest = ties.map(((_, lift)) => Int(lift))
+  expected = shave(5, earlier, largest)
+  expect Profile.fit(5, earlier, largest).moves == expected
 
-  mirrored = Profile.fit(5, earlier.map(move => -move), limits.map(move => -move))
+  mirrored = Profile.fit(5, earlier.map(move => -move), largest.map(move => -move))
   expect mirrored.moves == expected.map(move => -move)
 }
 
