@@ -130,9 +130,10 @@ pub fn Machine.passes(self) -> Int {
   most
 }
 
-// The machine is still to pass every tie of the job from this one on.
+// The machine is still to pass every tie of the job from this one on. If there's another pass to
+// come, that's the whole job.
 pub fn Machine.first_tie_to_come(self) -> Size {
-  if @pass < @passes() { 0 } else { @next }
+  if @pass < @passes() { @first } else { @next }
 }
 
 pub spec fn is_in_last_pass(machine: Machine) -> Bool {

@@ -64,7 +64,8 @@ pub data Report {
 
 // The machine's moves are this job's: none is outside it, overshoots or goes the wrong way.
 pub spec fn is_job_of(job: Job, machine: Machine) -> Bool {
-  job.span.last < machine.ties.size
+  job.span.first == machine.first
+    and job.span.last < machine.ties.size
     and job.wanted.size == job.span.last - job.span.first + 1
     and every tie in 0..machine.ties.size {
       if job.span.first < tie < job.span.last {
@@ -123,9 +124,7 @@ pub spec fn is_same_job(job: Job, other: Job, machine: Machine) -> Bool {
 
 // A fixed point before `from` came too late to affect the work, so the job ignores it.
 pub fn Job.note_fixed_points(edit self, machine: Machine, from: Size) {
-  for tie in max(from, @span.first)..@span.last + 1 {
-    @allowances[tie - @span.first] = machine.ties[tie].allowance
-  }
+  for tie in from..@span.last + 1 { @allowances[tie - @span.first] = machine.ties[tie].allowance }
 }
 
 pub spec fn is_true_report(report: Report, job: Job, machine: Machine) -> Bool {
