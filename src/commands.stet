@@ -7,7 +7,7 @@ import ./machine {
 }
 import ./passes { is_within_limits, made_in }
 import ./protocol { Command, Query, distance_text, offset_text, ok }
-import ./refusal { FixRefusal, Refusal, StopRefusal }
+import ./refusal { Refusal }
 import ./report { Report, Row }
 import ./smoothing
 import ./state { State }
@@ -105,7 +105,7 @@ pub fn run(edit state: State, command: Command) -> Text {
     if can_honor(old state.machine, span.first, span.last, allowance) {
       succeeds
     } else {
-      fails FixRefusal(refusal) and is_true_refusal(refusal, old state.machine, span, allowance)
+      fails Refusal(refusal) and is_true_refusal(refusal, old state.machine, span, allowance)
     }
   }
 
@@ -188,7 +188,7 @@ pub fn run(edit state: State, command: Command) -> Text {
         and state.machine.next == state.machine.end
         and is_stopped_at(old state.machine, state.machine, goal)
     } else if old state.machine.next <= goal < old state.machine.end {
-      fails StopRefusal(refusal) and is_nearest_stop(old state.machine, refusal.from)
+      fails Refusal.stop_too_close(from) and is_nearest_stop(old state.machine, from)
     } else {
       fails Refusal.not_ahead
     }

@@ -9,7 +9,7 @@ import ./profile {
   Profile, Ramp, fits_in, has_no_sudden_turn, is_cut_down, is_gentle, is_least, is_run_out,
   is_tapered, is_way_to_end, is_within,
 }
-import ./refusal { FixRefusal, Refusal, StopRefusal }
+import ./refusal { Refusal }
 import ./tie {
   Allowance, Mark, Tie, adds_only, carries, is_part_of, is_safe_change, is_tamped, permits,
 }

@@ -2,7 +2,7 @@
 import ./geometry { Offset, Tenths }
 import ./line { Span }
 import ./passes { PassLimit, PassLimits }
-import ./refusal { FixRefusal, Refusal, StopRefusal }
+import ./refusal { Refusal, wording }
 import ./tie { Allowance, Clearance, Mark }
 
 pub type Millimeters = Decimal(1)
@@ -119,14 +119,13 @@ pub fn ok(summary: Str = "", rows: [Text] = []) -> Text {
   reply
 }
 
-pub fn refused(reason: Refusal) -> Text { "ERR {reason.name} {reason.explanation}\n" }
+pub fn refused(refusal: Refusal) -> Text {
+  (reason, explanation) = wording(refusal)
+  from = match refusal {
+    :stop_too_close(tie) | :fix_too_close(some(tie)) | :already_beyond(some(tie)) => " from={tie}"
+    :fix_too_close(none) | :already_beyond(none) => " from=none"
+    else => ""
+  }
 
-pub fn fix_refused(refusal: FixRefusal) -> Text {
-  from = if refusal.from is some(tie) { "{tie}" } else { "none" }
-  "ERR {refusal.reason.name} from={from} {refusal.reason.explanation}\n"
-}
-
-pub fn stop_refused(refusal: StopRefusal) -> Text {
-  explanation = "the machine is too close to ramp down in time, so the job is still under way"
-  "ERR too_close from={refusal.from} {explanation}\n"
+  "ERR {reason}{from} {explanation}\n"
 }

@@ -6,7 +6,7 @@ import ./commands
 import ./machine { does_no_harm }
 import ./memory { Unsent }
 import ./protocol { Command, Query, Request }
-import ./refusal { FixRefusal, Refusal, StopRefusal }
+import ./refusal { Refusal }
 import ./state { Shared, State }
 
 const max_request_size = 256
@@ -35,14 +35,10 @@ pub fn handle_connection(edit connection: listener.Connection) {
     text = connection.read_line(max_request_size)
     if protocol.is_blank(text) { continue }
 
-    reply = respond(edit connection, text) catch failure {
-      match failure {
-        // The caller may be speaking another protocol, so its later lines mustn't run as commands.
-        Refusal(:unknown) => return connection.send(protocol.refused(:unknown))
-        Refusal(reason) => protocol.refused(reason)
-        FixRefusal(refusal) => protocol.fix_refused(refusal)
-        StopRefusal(refusal) => protocol.stop_refused(refusal)
-      }
+    reply = respond(edit connection, text) catch refusal {
+      // The caller may be speaking another protocol, so its later lines mustn't run as commands.
+      if refusal is :unknown { return connection.send(protocol.refused(refusal)) }
+      protocol.refused(refusal)
     }
 
     _hold = Unsent.add(reply.size)
@@ -58,8 +54,7 @@ pub fn handle_connection(edit connection: listener.Connection) {
 }
 
 // It can't fail with a listener.EndReason, which would lose the lines behind this one.
-fn respond(edit connection: listener.Connection, text: [u8]) -> Text
-    fails Refusal | FixRefusal | StopRefusal {
+fn respond(edit connection: listener.Connection, text: [u8]) -> Text fails Refusal {
   // A command is only acknowledged if it was carried out, just as it was read.
   claim if succeeds and protocol.parse(text) returns :command(command) {
     carry_out.calls.size == 1 and carry_out(command) returned result

@@ -9,7 +9,7 @@ pub fn Machine.add_mark(edit self, span: Span, mark: Mark) {
   claim if mark is :fixed_point(allowance) and span.last < @ties.size {
     succeeds == can_honor(old self, span.first, span.last, allowance)
       and (succeeds
-        or (fails FixRefusal(refusal) and is_true_refusal(refusal, old self, span, allowance)))
+        or (fails Refusal(refusal) and is_true_refusal(refusal, old self, span, allowance)))
   }
 
   @check_on_line(span)
@@ -31,7 +31,7 @@ fn Machine.add_fixed_point(edit self, span: Span, allowance: Allowance) {
 
   claim succeeds == can_honor(old self, span.first, span.last, allowance)
   claim if fails {
-    fails FixRefusal(refusal) and is_true_refusal(refusal, old self, span, allowance)
+    fails Refusal(refusal) and is_true_refusal(refusal, old self, span, allowance)
   }
 
   @check_can_honor(span, allowance)
@@ -92,15 +92,16 @@ spec fn honors(
 
 // It has the right reason, and the lowest tie from which the rest of the span can be honored.
 pub spec fn is_true_refusal(
-  refusal: FixRefusal,
+  refusal: Refusal,
   machine: Machine,
   span: Span,
   allowance: Allowance,
 ) -> Bool {
   if span.last >= machine.ties.size { return false }
   is_within_now = every tie in span.first..=span.last { allowance.covers(machine.ties[tie].moved) }
-  if (refusal.reason is :too_close) != is_within_now { return false }
-  from = refusal.from else return every first in span.first..=span.last {
+  :fix_too_close(offered) | :already_beyond(offered) = refusal else return false
+  if (refusal is :fix_too_close(_)) != is_within_now { return false }
+  from = offered else return every first in span.first..=span.last {
     not can_honor(machine, first, span.last, allowance)
   }
 
@@ -115,7 +116,7 @@ fn Machine.check_can_honor(self, span: Span, allowance: Allowance) {
   require span.last < @ties.size
   claim succeeds == can_honor(self, span.first, span.last, allowance)
   claim if fails {
-    fails FixRefusal(refusal) and is_true_refusal(refusal, self, span, allowance)
+    fails Refusal(refusal) and is_true_refusal(refusal, self, span, allowance)
   }
 
   (lifts, shifts) = @moves_if_stopped()
@@ -125,10 +126,8 @@ fn Machine.check_can_honor(self, span: Span, allowance: Allowance) {
 
     prove honors(lifts.moves, shifts.moves, self, tie + 1, span.last, allowance)
     is_within_now = @ties[span.first..=tie].all(each => allowance.covers(each.moved))
-    fail FixRefusal {
-      reason: if is_within_now { :too_close } else { :already_beyond },
-      from: if tie < span.last { tie + 1 } else { none },
-    }
+    from: Size? = if tie < span.last { tie + 1 } else { none }
+    fail if is_within_now { Refusal.fix_too_close(from) } else { Refusal.already_beyond(from) }
   }
 }
 

@@ -22,10 +22,7 @@ test "a tie can be held still during a job if there's room to ramp down" {
   machine.start_evenly(0, 11, Offset { up: 30 })
   for _ in 0..4 { machine.advance() }
 
-  expect machine.add_mark(only(each(4, 5)), held_still) fails FixRefusal {
-    reason: :too_close,
-    from: none,
-  }
+  expect machine.add_mark(only(each(4, 5)), held_still) fails :fix_too_close(none)
 
   machine.add_mark(only(6), held_still)
   machine.add_mark(only(3), :obstacle)  // This one is behind the machine.
@@ -48,10 +45,7 @@ test "a shift can be too close to a new platform, as a lift can" {
   machine.start_evenly(0, 11, Offset { right: 30 })
   for _ in 0..4 { machine.advance() }
 
-  expect machine.add_mark(only(4), allowing(up: 0, left: 0, right: 19)) fails FixRefusal {
-    reason: :too_close,
-    from: none,
-  }
+  expect machine.add_mark(only(4), allowing(up: 0, left: 0, right: 19)) fails :fix_too_close(none)
 
   machine.add_mark(only(4), allowing(up: 0, left: 0, right: 20))
   machine.finish()
@@ -63,10 +57,7 @@ test "a fixed point is refused whole if one of its ties is already beyond it" {
   machine.start_evenly(0, 4, Offset { up: 30 })
   machine.finish()
   span = Span { first: 0, last: 4 }
-  expect machine.add_mark(span, allowing(up: 19, left: 0, right: 0)) fails FixRefusal {
-    reason: :already_beyond,
-    from: some(3),
-  }
+  expect machine.add_mark(span, allowing(up: 19, left: 0, right: 0)) fails :already_beyond(some(3))
 
   expect machine.ties.all(tie => tie.allowance is none)
   expect machine.add_mark(only(5), :obstacle) fails :off_line
@@ -75,10 +66,7 @@ test "a fixed point is refused whole if one of its ties is already beyond it" {
 test "a fixed point behind the machine tapers the passes that are left" {
   var machine = in_passes()
   machine.work(8)
-  expect machine.add_mark(only(5), allowing(up: 14, left: 99, right: 0)) fails FixRefusal {
-    reason: :already_beyond,
-    from: none,
-  }
+  expect machine.add_mark(only(5), allowing(up: 14, left: 99, right: 0)) fails :already_beyond(none)
 
   machine.add_mark(only(5), allowing(up: 15, left: 99, right: 0))
   expect machine.passes() == 2

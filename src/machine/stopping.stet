@@ -12,7 +12,7 @@ pub fn Machine.cut_short(edit self, goal: Size? = none) {
     if can_stop_at(old self, tie) {
       succeeds and is_stopped_at(old self, self, tie)
     } else if old @next <= tie < old @end {
-      fails StopRefusal(refusal) and is_nearest_stop(old self, refusal.from)
+      fails Refusal.stop_too_close(from) and is_nearest_stop(old self, from)
     } else {
       fails Refusal.not_ahead
     }
@@ -120,7 +120,7 @@ fn Machine.moves_if_stopped_at(self, goal: Size) -> (Profile, Profile) {
       and result.1.ramp == @shifts.ramp
       and result.1.earlier == @shifts.earlier
   } else if @next <= goal < @end {
-    fails StopRefusal(refusal) and is_nearest_stop(self, refusal.from)
+    fails Refusal.stop_too_close(from) and is_nearest_stop(self, from)
   } else {
     fails Refusal.not_ahead
   }
@@ -129,7 +129,7 @@ fn Machine.moves_if_stopped_at(self, goal: Size) -> (Profile, Profile) {
   (least_lifts, least_shifts) = @moves_if_stopped()
   nearest = @end_of_work(least_lifts, least_shifts)
   prove is_way_to_stop_at(least_lifts.moves, least_shifts.moves, self, nearest)
-  if goal < nearest { fail StopRefusal { from: nearest } }
+  if goal < nearest { fail Refusal.stop_too_close(nearest) }
 
   largest_moves = List.filled_by(@ties.size, tie => {
     made = @made_at(tie)

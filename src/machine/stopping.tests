@@ -33,7 +33,7 @@ test "a job can only be cut short at a tie that's ahead, and that both ramps can
   machine.start_evenly(0, 11, each(Offset { up: 15, right: -35 }, Offset { up: 35, right: 15 }))
   machine.work(5)
   for tie in [0, 4, 12, 14] { expect machine.cut_short(tie) fails Refusal.not_ahead }
-  for tie in 5..8 { expect machine.cut_short(tie) fails StopRefusal { from: 8 } }
+  for tie in 5..8 { expect machine.cut_short(tie) fails :stop_too_close(8) }
 
   // The longer ramp falls at once, and the shorter one still has room to go on as planned.
   machine.cut_short(8)
