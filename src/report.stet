@@ -15,7 +15,7 @@ pub data Job {
   allowances: List<Allowance?>,  // without any fixed points that came too late
 }
 
-pub fn Job.new(span: Span, wanted: [Offset], machine: Machine, survey: Span? = none) -> Job {
+pub fn Job.new(span: Span, wanted: [Offset], machine: Machine, survey: Span?) -> Job {
   ties = machine.ties[span.first..=span.last]
   Job {
     span,

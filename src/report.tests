@@ -12,7 +12,7 @@ fn started(wanted: Offset, limits: PassLimits? = none) -> (Job, Machine) {
     right: 15,
   }))
 
-  job = Job(Span { first: 0, last: 8 }, List.filled(9, wanted), machine)
+  job = Job(Span { first: 0, last: 8 }, List.filled(9, wanted), machine, survey: none)
   machine.start(job.span, job.wanted, limits)
   (job, machine)
 }
@@ -74,7 +74,7 @@ test "a cable that's marked behind the machine isn't blamed if the tie was only 
   span = Span { first: 0, last: 2 }
   machine.start(span, List.filled(3, first))
   machine.work(3)
-  var job = Job(span, List.filled(3, Offset { up: 5, right: 5 }), machine)
+  var job = Job(span, List.filled(3, Offset { up: 5, right: 5 }), machine, survey: none)
   machine.start(job.span, job.wanted)
   machine.work(2)
   machine.add_mark(Span { first: 1, last: 1 }, :obstacle)

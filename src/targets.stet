@@ -20,13 +20,13 @@ pub spec fn Targets.is_same_in(self, stretch: Span, before: Targets) -> Bool {
 }
 
 // Neither this nor `forget` changes a target in the closed stretch.
-pub fn Targets.set(edit self, tie: Size, position: Offset, closed: Span? = none) {
+pub fn Targets.set(edit self, tie: Size, position: Offset, closed: Span?) {
   if tie >= @ties { fail Refusal.off_line }
   if closed is some(survey) and survey.has(tie) and @get(tie) != position { fail Refusal.busy }
   @by_tie.put(tie, position)
 }
 
-pub fn Targets.forget(edit self, span: Span, closed: Span? = none) {
+pub fn Targets.forget(edit self, span: Span, closed: Span?) {
   claim if closed is some(survey) { @is_same_in(survey, old self) }
   claim if succeeds {
     every tie: Size {

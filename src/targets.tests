@@ -1,7 +1,7 @@
 fn surveyed() -> Targets {
   var targets = Targets(12)
   for (tie, up) in [(9, 0), (2, 0), (6, 99), (6, 20)] {
-    targets.set(tie, Offset { up, right: -up })
+    targets.set(tie, Offset { up, right: -up }, closed: none)
   }
 
   targets
@@ -29,13 +29,13 @@ test "a span has to lie between targets" {
 
 test "a target that's forgotten no longer bends the line" {
   var targets = surveyed()
-  targets.forget(Span { first: 3, last: 6 })
+  targets.forget(Span { first: 3, last: 6 }, closed: none)
   expect targets.aims(Span { first: 2, last: 9 }).all(aim => aim == Offset {})
 }
 
 test "ties that are off the line are refused" {
   var targets = surveyed()
-  expect targets.set(12, Offset {}) fails :off_line
-  expect targets.forget(Span { first: 0, last: 12 }) fails :off_line
+  expect targets.set(12, Offset {}, closed: none) fails :off_line
+  expect targets.forget(Span { first: 0, last: 12 }, closed: none) fails :off_line
   expect targets.aims(Span { first: 2, last: 12 }) fails :off_line
 }
