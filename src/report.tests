@@ -1,3 +1,4 @@
+import ./line { Span }
 import ./passes { PassLimits }
 
 // Starts a job on 9 ties of straight track, with a platform at ties 2 and 3, a cable at ties 5 and

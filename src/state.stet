@@ -2,6 +2,7 @@
 // state stays as it was and the other connections carry on.
 import shared_state { SharedState, Table, Visitor }
 import ./geometry { Offset, Tenths }
+import ./job { Job, is_job_of, is_same_job, knows_its_ties }
 import ./line { Span }
 import ./machine {
   Machine, can_stop_at, does_no_harm, has_fullest_lifts, has_planned_moves, is_at_start,
@@ -9,7 +10,7 @@ import ./machine {
 }
 import ./passes { PassLimits }
 import ./refusal { Refusal }
-import ./report { Job, Outcome, Report, is_job_of, is_same_job, is_true_report, knows_its_ties }
+import ./report { Outcome, Report, is_true_report }
 import ./smoothing
 import ./targets { Targets }
 import ./tie { Mark }
