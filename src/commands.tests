@@ -1,4 +1,6 @@
 // Sends random requests, and checks the rules in NOTES.md from the text of the replies alone.
+import ./geometry { Offset }
+import ./line
 import ./machine { Machine }
 
 const ties = 24

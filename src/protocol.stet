@@ -1,8 +1,8 @@
-// Reads requests, and writes the parts of replies. README.md describes the protocol.
+// Reads requests. README.md describes the protocol.
 import ./geometry { Offset, Tenths }
 import ./line { Span }
 import ./passes { PassLimit, PassLimits }
-import ./refusal { Refusal, wording }
+import ./refusal { Refusal }
 import ./tie { Allowance, Clearance, Mark }
 
 pub type Millimeters = Decimal(1)
@@ -102,30 +102,4 @@ fn parse_span(first_word: Str, last_word: Str) -> Span {
   last = parse_number(last_word)
   if first > last { fail Refusal.bad_arguments }
   Span { first, last }
-}
-
-pub fn distance_text(distance: Tenths) -> Text { "{Millimeters.units(distance)}" }
-
-pub fn offset_text(offset: Offset) -> Text {
-  "{distance_text(offset.up)},{distance_text(offset.right)}"
-}
-
-// Every reply that isn't a refusal says how many rows follow its first line.
-pub fn ok(summary: Str = "", rows: [Text] = []) -> Text {
-  var reply = if summary.is_empty() { "OK {rows.size}\n" } else { "OK {rows.size} {summary}\n" }
-  reply.reserve(rows.sum(row => row.size + 1))  // so that it takes no more memory than its size
-  for row in rows { reply.add("{row}\n") }
-
-  reply
-}
-
-pub fn refused(refusal: Refusal) -> Text {
-  (reason, explanation) = wording(refusal)
-  from = match refusal {
-    :stop_too_close(tie) | :fix_too_close(some(tie)) | :already_beyond(some(tie)) => " from={tie}"
-    :fix_too_close(none) | :already_beyond(none) => " from=none"
-    else => ""
-  }
-
-  "ERR {reason}{from} {explanation}\n"
 }

@@ -93,5 +93,3 @@ test "anything else isn't a command" {
 
 expect is_blank(each("", " ", "\t \t"))
 expect not is_blank(each(" x", "\r", " \0"))
-
-expect offset_text(Offset { up: -5, right: 120 }) == "-0.5,12.0"

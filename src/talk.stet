@@ -7,6 +7,7 @@ import ./machine { does_no_harm }
 import ./memory { Unsent }
 import ./protocol { Command, Query, Request }
 import ./refusal { Refusal }
+import ./replies
 import ./state { Shared, State }
 
 const max_request_size = 256
@@ -37,8 +38,8 @@ pub fn handle_connection(edit connection: listener.Connection) {
 
     reply = respond(edit connection, text) catch refusal {
       // The caller may be speaking another protocol, so its later lines mustn't run as commands.
-      if refusal is :unknown { return connection.send(protocol.refused(refusal)) }
-      protocol.refused(refusal)
+      if refusal is :unknown { return connection.send(replies.refused(refusal)) }
+      replies.refused(refusal)
     }
 
     _hold = Unsent.add(reply.size)
@@ -128,8 +129,8 @@ fn carry_out(command: Command) -> Text {
 // The listener calls this whenever a connection ends, unless handle_connection returned normally.
 pub fn send_goodbye(socket: net.Conn, reason: listener.EndReason) {
   match reason {
-    :full => _ = Net.write(socket, protocol.refused(:full))
-    :too_long => _ = Net.write(socket, protocol.refused(:too_long))
+    :full => _ = Net.write(socket, replies.refused(:full))
+    :too_long => _ = Net.write(socket, replies.refused(:too_long))
     :draining | :idle | :stopped(_) | :closed | :aborted => {}
   }
 }
