@@ -4,8 +4,10 @@ part of machine
 pub fn Machine.add_mark(edit self, span: Span, mark: Mark) {
   claim @pass == old @pass and @next == old @next and @end == old @end
   claim if fails { self == old self } else { is_marked(old self, self, span, mark) }
-  claim if must_accept(old self, span, mark) { succeeds }
-  claim if mark is :obstacle { @lifts == old @lifts and @shifts == old @shifts }
+  claim if mark is :obstacle {
+    succeeds == (span.last < @ties.size) and @lifts == old @lifts and @shifts == old @shifts
+  }
+
   claim if mark is :fixed_point(allowance) and span.last < @ties.size {
     succeeds == can_honor(old self, span.first, span.last, allowance)
       and (succeeds
@@ -142,15 +144,6 @@ pub spec fn is_marked(before: Machine, after: Machine, span: Span, mark: Mark) -
         after.ties[tie] == before.ties[tie]
       }
     }
-}
-
-// An obstacle can go anywhere on the line. Between jobs, so can a fixed point, unless a tie is
-// already beyond its allowance.
-pub spec fn must_accept(machine: Machine, span: Span, mark: Mark) -> Bool {
-  if span.last >= machine.ties.size { return false }
-  :fixed_point(allowance) = mark else return true
-  if machine.next < machine.end { return false }
-  every tie in span.first..=span.last { allowance.covers(machine.ties[tie].moved) }
 }
 
 fn with_mark(ties: [Tie], span: Span, mark: Mark) -> List<Tie> {
