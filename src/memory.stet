@@ -17,6 +17,13 @@ const per_target = 80   // that there is already, since one more can double thei
 pub const per_connection = 40 << 10
 pub const most_held_back = 4 << 10
 
+// So a reply that short needs no room of its own. These allow each row more than its widest text,
+// which leaves enough for the first line.
+const measure_row_bytes = 160
+const step_row_bytes = 54
+const most_rows_in_short_measure = most_held_back / measure_row_bytes  // 25
+const most_rows_in_short_step = most_held_back / step_row_bytes        // 75
+
 // The listener takes up to this much to turn a flood of new callers away.
 const for_turning_away = 2_304 << 10
 
@@ -27,41 +34,50 @@ pub fn most_connections() -> Int? {
   runtime.read(:memory_limit).map(limit => for_connections(limit) / per_connection)
 }
 
-// Whether a request can take memory that hasn't been set aside for it. Only such a one is ever
-// refused as `full`. A reply of up to 4 KB is part of its connection's share, and a step works in
-// the room that's kept for a stop.
-pub fn must_ask_for_room(request: Request) -> Bool {
+// What a request wants memory for, beyond what has been set aside for it.
+pub type Demand =
+  | measure(ties: Int)
+  | step(ties: Int)
+  | report(job: Int)
+  | new_job(ties: Int)
+  | target
+
+// A request that has no demand is never refused as `full`. A short reply is part of its
+// connection's share, and a change works in the room that's kept for a mark or a stop.
+pub fn demand_of(request: Request) -> Demand? {
   match request {
-    :query(:status) | :command(:forget(_) | :mark(..) | :stop(..)) => false
-    :query(:measure(span)) => span.size() > 25
-    :command(:step(_, count)) => count > 75
-    :query(:report(_) | :passes(_)) | :command(:target(..) | :plan(..) | :smooth(..)) => true
+    :query(:status) | :command(:forget(_) | :mark(..) | :stop(..)) => none
+    :query(:measure(span)) if span.size() <= most_rows_in_short_measure => none
+    :command(:step(_, ties)) if ties <= most_rows_in_short_step => none
+    :query(:measure(span)) => :measure(span.size())
+    :command(:step(_, ties)) => :step(ties)
+    :query(:report(job) | :passes(job)) => :report(job)
+    :command(:plan(span, _) | :smooth(span, _, _)) => :new_job(span.size())
+    :command(:target(..)) => :target
   }
 }
 
-// What has to be free for a request to be carried out, and leave room for a mark or a stop.
-pub fn needed_for(request: Request, state: State) -> Int {
+// How many bytes have to be free to meet a demand, and still leave room for a mark or a stop.
+pub fn needed_for(demand: Demand, state: State) -> Int {
   machine = state.machine
-  ties = machine.ties.size
+  line_ties = machine.ties.size
   job_ties = if machine.is_working() { machine.end - machine.first } else { 0 }
-  to_mark_or_stop = per_change * ties + per_row * job_ties
-  to_mark_or_stop + match request {
-    :query(:measure(span)) => per_row * min(span.size(), ties)
-    :query(:report(job) | :passes(job)) => per_row * state.report_size(job)
-    :command(:step(_, count)) => per_row * min(count, machine.end - machine.next)
-    :command(:plan(span, _) | :smooth(span, _, _)) =>
-      (per_row + per_job_tie) * min(span.size(), ties)
-    :command(:target(..)) => per_target * state.targets.count()
-    :query(:status) | :command(:forget(_) | :mark(..) | :stop(..)) => 0
+  to_mark_or_stop = per_change * line_ties + per_row * job_ties
+  to_mark_or_stop + match demand {
+    :measure(ties) => per_row * min(ties, line_ties)
+    :step(ties) => per_row * min(ties, machine.end - machine.next)
+    :report(job) => per_row * state.report_size(job)
+    :new_job(ties) => (per_row + per_job_tie) * min(ties, line_ties)
+    :target => per_target * state.targets.count()
   }
 }
 
 // Whether this much is free, beside the replies that are still being sent.
-pub fn has_room(bytes: Int) -> Bool { has_room_once_sent(bytes + Unsent.total()) }
+pub fn is_free_now(bytes: Int) -> Bool { is_free_once_replies_are_sent(bytes + Unsent.total()) }
 
 // Past two thirds of the limit, the runtime may stop a task that copies the machine. That's a
 // thirtieth sooner than has_memory_for_growth allows for.
-pub fn has_room_once_sent(bytes: Int) -> Bool {
+pub fn is_free_once_replies_are_sent(bytes: Int) -> Bool {
   limit = runtime.read(:memory_limit) else return true
   config.has_memory_for_growth(bytes + for_connections(limit) + for_turning_away + limit / 30)
 }

@@ -4,8 +4,8 @@ import shared_state
 import server/listener
 import ./commands
 import ./machine { does_no_harm }
-import ./memory { Unsent }
-import ./protocol { Command, Query, Request }
+import ./memory { Demand, Unsent }
+import ./protocol { Command, Query }
 import ./refusal { Refusal }
 import ./replies
 import ./state { Shared, State }
@@ -62,6 +62,8 @@ fn respond(edit connection: listener.Connection, text: [u8]) -> Text fails Refus
   }
 
   // **Protecting the track.** A stop or a mark always reaches the machine, however busy the server.
+  // Nothing here calls the listener's `reserve_memory`, and it's named so that no later change does
+  // for these. It would have them wait in line behind large replies, or fail as `full`.
   claim if protocol.parse(text) returns :command(command) and command is :stop(..) | :mark(..) {
     carry_out(command) called
       and wait_for_room never called
@@ -69,15 +71,17 @@ fn respond(edit connection: listener.Connection, text: [u8]) -> Text fails Refus
   }
 
   // **Keeping room.** A request that takes memory only runs if it leaves room for a stop or a mark.
-  claim before State.start_job(_) { last has_room_for(_) returned true }
-  claim if succeeds and protocol.parse(text) returns asked and memory.must_ask_for_room(asked) {
-    last has_room_for(asked) returned true
+  claim before State.start_job(_) { last can_meet_now(_) returned true }
+  claim if succeeds
+      and protocol.parse(text) returns asked
+      and memory.demand_of(asked) is some(wanted) {
+    last can_meet_now(wanted) returned true
   }
 
   request = protocol.parse(text)
-  if memory.must_ask_for_room(request) and not has_room_for(request) {
-    wait_for_room(edit connection, request)
-    if not has_room_for(request) { fail Refusal.full }
+  if memory.demand_of(request) is some(demand) and not can_meet_now(demand) {
+    wait_for_room(edit connection, demand)
+    if not can_meet_now(demand) { fail Refusal.full }
   }
 
   match request {
@@ -86,26 +90,26 @@ fn respond(edit connection: listener.Connection, text: [u8]) -> Text fails Refus
   }
 }
 
-fn has_room_for(request: Request) -> Bool { memory.has_room(memory_needed_for(request)) }
+fn can_meet_now(demand: Demand) -> Bool { memory.is_free_now(memory_needed_for(demand)) }
 
 // Waits for other callers to read their replies, if that would make room. It gives up as soon as
 // there's more input, which may be a stop or a mark.
-fn wait_for_room(edit connection: listener.Connection, request: Request) {
-  needed = memory_needed_for(request)
-  if not memory.has_room_once_sent(needed) { return }
+fn wait_for_room(edit connection: listener.Connection, demand: Demand) {
+  needed = memory_needed_for(demand)
+  if not memory.is_free_once_replies_are_sent(needed) { return }
   _ = connection.wait_for_input_or(
     memory.freed,
     longest_wait_for_room,
-    () => memory.has_room(needed),
+    () => memory.is_free_now(needed),
   ) catch _ {
     return
   }
 }
 
-fn memory_needed_for(request: Request) -> Int {
+fn memory_needed_for(demand: Demand) -> Int {
   claim never uses shared_state.change
 
-  shared_state.read(Shared, state => memory.needed_for(request, state))
+  shared_state.read(Shared, state => memory.needed_for(demand, state))
 }
 
 fn look_up(query: Query) -> Text {
