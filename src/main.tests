@@ -9,7 +9,9 @@ import ./model { Model, Pair, Request, mm }
 
 with scenarios
 
-fn with_server(scenario: fn()) { with_options(["--ties", "200"], scenario) }
+fn on_the_default_line(scenario: fn()) { with_options([], scenario) }
+
+fn on_a_short_line(scenario: fn()) { with_options(["--ties", "200"], scenario) }
 
 fn with_options(options: [Str], scenario: fn()) {
   listen: List<Str> = ["--listen", "127.0.0.1:8090"]
@@ -22,7 +24,7 @@ fn send(connection: Str, request: Str) -> Text {
 }
 
 test "the machine measures the line" {
-  with_server(() => {
+  on_a_short_line(() => {
     expect send("a", "MEASURE 50 51") == """
       OK 2
       tie=50 at=-7.9,6.3 bump=0.4,1.1 moved=0.0,0.0 plunges=0
@@ -34,7 +36,7 @@ test "the machine measures the line" {
 }
 
 test "one caller's marks are seen by another" {
-  with_server(() => {
+  on_a_short_line(() => {
     expect send("a", "FIX 50 50 5 0 12.5") == "OK 0"
     expect send("a", "OBSTACLE 50 51") == "OK 0"
     expect send("b", "MEASURE 50 50").ends_with("plunges=0 allowance=5.0,0.0,12.5 obstacle=yes")
@@ -44,7 +46,7 @@ test "one caller's marks are seen by another" {
 }
 
 test "a target is kept until it's forgotten" {
-  with_server(() => {
+  on_a_short_line(() => {
     expect send("a", "TARGET 50 2 -0.5") == "OK 0"
     expect send("b", "MEASURE 50 50").ends_with("plunges=0 target=2.0,-0.5")
     expect send("a", "FORGET 0 50") == "OK 0"
@@ -53,19 +55,19 @@ test "a target is kept until it's forgotten" {
 }
 
 // Plans job 1, which wants ties 50 to 60 far higher, and about where they are from side to side.
-fn plan_a_lift(connection: Str) {
+fn plan_job_on_ties_50_to_60() {
   for request in ["TARGET 50 40 0", "TARGET 60 40 0", "FIX 50 60 99 0 0"] {
-    expect send(connection, request) == "OK 0"
+    expect send("a", request) == "OK 0"
   }
 
-  expect send(connection, "PLAN 50 60") == "OK 0 job=1 machine=working next=50 last=60"
+  expect send("a", "PLAN 50 60") == "OK 0 job=1 machine=working next=50 last=60"
 }
 
 test "the machine advances a tie at a time, and ramps down when it's stopped" {
-  with_server(() => {
+  on_a_short_line(() => {
     expect send("a", "STATUS") == "OK 0 ties=200 ramp=1.0 job=0 machine=idle"
     expect send("a", "PLAN 50 60").starts_with("ERR no_targets ")
-    plan_a_lift("a")
+    plan_job_on_ties_50_to_60()
     expect send("a", "STEP 1")
       == "OK 1 job=1 machine=working next=51 last=60\ntie=50 move=0.0,0.0 tools=raised"
     expect send("a", "STEP 1 3").ends_with("\ntie=53 move=3.0,0.0 tools=plunged")
@@ -79,7 +81,7 @@ test "the machine advances a tie at a time, and ramps down when it's stopped" {
 }
 
 test "the tools plunge at a tie that's shifted but not lifted" {
-  with_server(() => {
+  on_a_short_line(() => {
     for request in ["TARGET 50 -40 40", "TARGET 60 -40 40", "PLAN 50 60", "STEP 1"] {
       expect send("a", request).starts_with("OK ")
     }
@@ -94,7 +96,7 @@ test "a job ramps up and down at the limit that the server was started with" {
   (ramp, twice) = each(("0.1", "0.2"), ("0.9", "1.8"), ("2.5", "5.0"))
   with_options(["--ramp", ramp], () => {
     expect send("a", "STATUS") == "OK 0 ties=2000 ramp={ramp} job=0 machine=idle"
-    plan_a_lift("a")
+    plan_job_on_ties_50_to_60()
     expect send("a", "STEP 1 3")
       .ends_with("move={ramp},0.0 tools=plunged\ntie=52 move={twice},0.0 tools=plunged")
     expect send("a", "STOP 1") == "OK 1 job=1 machine=idle\ntie=53 move={ramp},0.0 tools=plunged"
@@ -110,8 +112,8 @@ test "an option that's out of range is refused, and not rounded or ignored" {
 }
 
 test "a stopped job's report says what was left, and later work doesn't change it" {
-  with_server(() => {
-    plan_a_lift("a")
+  on_a_short_line(() => {
+    plan_job_on_ties_50_to_60()
     expect send("a", "REPORT 1").starts_with("OK 11 job=1 outcome=working ")
     for request in ["STEP 1 2", "STOP 1"] { expect send("a", request).starts_with("OK ") }
 
@@ -135,8 +137,8 @@ test "a stopped job's report says what was left, and later work doesn't change i
 
 test "a mark that's made behind the machine isn't blamed for what the ramp held back" {
   mark = each("OBSTACLE 50 50", "FIX 51 51 1 0 0")
-  with_server(() => {
-    plan_a_lift("a")
+  on_a_short_line(() => {
+    plan_job_on_ties_50_to_60()
     expect send("a", "STEP 1 3").starts_with("OK 3 ")
     expect send("a", mark) == "OK 0"
     for request in ["STEP 1", "STOP 1"] {
@@ -149,16 +151,16 @@ test "a mark that's made behind the machine isn't blamed for what the ramp held 
 }
 
 // A fresh server with the default options, where ties 100 to 300 are wanted at 10 mm up.
-fn with_targets(scenario: fn()) {
-  with_options([], () => {
+fn with_targets_10_mm_up(scenario: fn()) {
+  on_the_default_line(() => {
     send_all(["TARGET 100 10 0", "TARGET 300 10 0"])
     scenario()
   })
 }
 
 // Job 1 is working toward those targets, and its next tie is 200.
-fn with_job_under_way(scenario: fn()) {
-  with_targets(() => {
+fn with_job_halfway(scenario: fn()) {
+  with_targets_10_mm_up(() => {
     send_all(["PLAN 100 300", "STEP 1 100"])
     scenario()
   })
@@ -180,7 +182,7 @@ fn ties_from(first: Int, last: Int) -> List<Int> {
 }
 
 test "a cable that's found just ahead keeps the tools out of a stop's run-out" {
-  with_job_under_way(() => {
+  with_job_halfway(() => {
     expect send("a", "OBSTACLE 205 205") == "OK 0"
     run_out = send("a", "STOP 1")
     expect run_out.starts_with("OK 24 ")
@@ -199,7 +201,7 @@ test "a cable that's found just ahead keeps the tools out of a stop's run-out" {
 }
 
 test "a cable under the machine only adds the ties ahead to the report, for packing by hand" {
-  with_job_under_way(() => {
+  with_job_halfway(() => {
     before = send("a", "REPORT 1")
     expect packed_by_hand(before) == []
     expect send("a", "OBSTACLE 198 260") == "OK 0"
@@ -217,14 +219,14 @@ test "a cable under the machine only adds the ties ahead to the report, for pack
 }
 
 test "a stop takes the ties beyond its run-out off the list for packing by hand" {
-  with_job_under_way(() => {
+  with_job_halfway(() => {
     send_all(["OBSTACLE 198 260", "STOP 1"])
     expect packed_by_hand(send("a", "REPORT 1")) == ties_from(200, 223)
   })
 }
 
 test "a tie that's held still at a cable needs no packing" {
-  with_targets(() => {
+  with_targets_10_mm_up(() => {
     send_all(["OBSTACLE 200 200", "FIX 200 200 0 0 0", "PLAN 100 300"])
     expect send("a", "STEP 1 201").lines()[101] == "tie=200 move=0.0,0.0 tools=raised"
 
@@ -235,7 +237,7 @@ test "a tie that's held still at a cable needs no packing" {
 }
 
 test "a cable that's marked in good time leaves no dip in the track" {
-  with_targets(() => {
+  with_targets_10_mm_up(() => {
     send_all(["OBSTACLE 100 100", "OBSTACLE 200 200", "PLAN 100 300", "STEP 1 201"])
     report = send("a", "REPORT 1")
     expect report.lines()[0]
@@ -247,7 +249,7 @@ test "a cable that's marked in good time leaves no dip in the track" {
 }
 
 test "a fixed point that's refused says which tie it would be accepted from" {
-  with_job_under_way(() => {
+  with_job_halfway(() => {
     before = [send("a", "MEASURE 100 300"), send("a", "REPORT 1")]
     expect send("a", "FIX 205 260 0 0 0")
       == "ERR too_close from=224 the machine is too close to ramp down in time, so nothing was marked"
@@ -261,7 +263,7 @@ test "a fixed point that's refused says which tie it would be accepted from" {
 }
 
 test "between jobs, a fixed point is accepted from just past the last tie that's beyond it" {
-  with_targets(() => {
+  with_targets_10_mm_up(() => {
     send_all(["PLAN 100 300", "STEP 1 201"])
     expect send("a", "FIX 280 320 5 5 5").starts_with("ERR already_beyond from=295 ")
     expect send("a", "FIX 0 320 5 5 5").starts_with("ERR already_beyond from=295 ")
@@ -270,16 +272,16 @@ test "between jobs, a fixed point is accepted from just past the last tie that's
 }
 
 // A fresh server with the default options, where ties 100 to 500 are wanted at 100 mm up.
-fn with_high_targets(scenario: fn()) {
-  with_options([], () => {
+fn with_targets_100_mm_up(scenario: fn()) {
+  on_the_default_line(() => {
     send_all(["TARGET 100 100 0", "TARGET 500 100 0"])
     scenario()
   })
 }
 
 // Job 1 has been planned toward those targets, and takes three passes.
-fn with_job_in_passes(scenario: fn()) {
-  with_high_targets(() => {
+fn with_job_of_three_passes(scenario: fn()) {
+  with_targets_100_mm_up(() => {
     expect send("a", "PLAN 100 500 50 5")
       == "OK 0 job=1 machine=working next=100 last=500 pass=1 passes=3"
     scenario()
@@ -291,7 +293,7 @@ fn row_for(tie: Int, reply: Str) -> Text {
 }
 
 test "the passes can be listed before they're worked, and afterward" {
-  with_job_in_passes(() => {
+  with_job_of_three_passes(() => {
     for _ in 0..4 {
       expect send("a", "PASSES 1") == """
         OK 3 job=1
@@ -305,7 +307,7 @@ test "the passes can be listed before they're worked, and afterward" {
 }
 
 test "a job without limits has one pass" {
-  with_high_targets(() => {
+  with_targets_100_mm_up(() => {
     send_all(["PLAN 100 500"])
     expect send("a", "PASSES 1") == "OK 1 job=1\npass=1 ties=399 most=116.7,6.7 hand_pack=0"
   })
@@ -313,13 +315,13 @@ test "a job without limits has one pass" {
 
 test "a big correction is made in passes, and leaves what a single one would" {
   var plain_report = ""
-  with_high_targets(() => {
+  with_targets_100_mm_up(() => {
     expect send("a", "PLAN 100 500") == "OK 0 job=1 machine=working next=100 last=500"
     send_all(["STEP 1 1000"])
     plain_report = send("a", "REPORT 1")
   })
 
-  with_job_in_passes(() => {
+  with_job_of_three_passes(() => {
     first = send("a", "STEP 1 1000")
     expect first.lines()[0] == "OK 401 job=1 machine=working next=100 last=500 pass=2 passes=3"
     expect row_for(120, first) == "tie=120 move=20.0,-1.1 tools=plunged"
@@ -342,7 +344,7 @@ test "a big correction is made in passes, and leaves what a single one would" {
 }
 
 test "a stop ramps the present pass down, and is blamed for the later ones" {
-  with_job_in_passes(() => {
+  with_job_of_three_passes(() => {
     send_all(["STEP 1 401", "STEP 1 200"])
     run_out = send("a", "STOP 1").lines()
     expect run_out[0] == "OK 49 job=1 machine=idle"
@@ -358,7 +360,7 @@ test "a stop ramps the present pass down, and is blamed for the later ones" {
 }
 
 test "a job that's stopped between passes is over at once" {
-  with_job_in_passes(() => {
+  with_job_of_three_passes(() => {
     send_all(["STEP 1 401"])
     expect send("a", "STOP 1") == "OK 0 job=1 machine=idle"
     expect send("a", "REPORT 1").starts_with("OK 401 job=1 outcome=stopped passes=2 ")
@@ -367,7 +369,7 @@ test "a job that's stopped between passes is over at once" {
 }
 
 test "a cable keeps the tools out in later passes, even if it's marked behind the machine" {
-  with_job_in_passes(() => {
+  with_job_of_three_passes(() => {
     send_all(["STEP 1 200", "OBSTACLE 120 120", "OBSTACLE 250 250", "OBSTACLE 300 300"])
     expect send("a", "PASSES 1").lines()[1..].map(row => row.cut_last(' ').1 else "")
       == ["hand_pack=1", "hand_pack=2", "hand_pack=2"]
@@ -383,7 +385,7 @@ test "a cable keeps the tools out in later passes, even if it's marked behind th
 }
 
 test "a fixed point tapers the later passes, also behind the machine" {
-  with_job_in_passes(() => {
+  with_job_of_three_passes(() => {
     send_all(["STEP 1 200"])
     expect send("a", "FIX 240 360 40 20 20").starts_with("ERR already_beyond from=309 ")
     expect send("a", "FIX 240 360 60 20 20") == "OK 0"
@@ -396,7 +398,7 @@ test "a fixed point tapers the later passes, also behind the machine" {
 }
 
 test "a fixed point that makes this pass the last is blamed, but the next one is too late" {
-  with_job_in_passes(() => {
+  with_job_of_three_passes(() => {
     send_all(["STEP 1 200", "FIX 150 500 50 5 5"])
     expect send("a", "STATUS").ends_with(" pass=1 passes=1")
 
@@ -409,7 +411,7 @@ test "a fixed point that makes this pass the last is blamed, but the next one is
 
 test "a fixed point behind the machine is blamed if only a later stop makes its pass the last" {
   (plan, cause) = each(("PLAN 100 500 50 5", "fixed_point"), ("PLAN 100 500", "ramp"))
-  with_high_targets(() => {
+  with_targets_100_mm_up(() => {
     send_all([plan, "STEP 1 200", "FIX 120 120 20 5 5", "STOP 1"])
     report = send("a", "REPORT 1")
     expect report.contains(" outcome=stopped passes=1 ") == (cause == "fixed_point")
@@ -418,7 +420,7 @@ test "a fixed point behind the machine is blamed if only a later stop makes its 
 }
 
 test "a smoothing job can take more passes for its shifts than for its lifts" {
-  with_high_targets(() => {
+  with_targets_100_mm_up(() => {
     expect send("a", "SMOOTH 100 500 30 20 1")
       == "OK 0 job=1 machine=working next=100 last=500 pass=1 passes=4"
     expect send("a", "PASSES 1") == """
@@ -432,7 +434,7 @@ test "a smoothing job can take more passes for its shifts than for its lifts" {
 }
 
 test "a job needs both limits or neither, each from 1 to 1,000 mm" {
-  with_high_targets(() => {
+  with_targets_100_mm_up(() => {
     for request in [
       "PLAN 100 500 50",
       "PLAN 100 500 0.9 5",
@@ -447,7 +449,7 @@ test "a job needs both limits or neither, each from 1 to 1,000 mm" {
 }
 
 test "of callers who step at once at the end of a pass, only one finishes it" {
-  with_job_in_passes(() => {
+  with_job_of_three_passes(() => {
     send_all(["STEP 1 400"])
     replies = simulate(only: [], () => tasks.map_index(3, i => send("caller-{i}", "STEP 1 2")))
     expect replies.map(reply => Text(reply.lines()[0])).sorted() == [
@@ -459,7 +461,7 @@ test "of callers who step at once at the end of a pass, only one finishes it" {
 }
 
 test "a stop at a tie works on toward it, and leaves no mark for the next job" {
-  with_high_targets(() => {
+  with_targets_100_mm_up(() => {
     send_all(["PLAN 100 500", "STEP 1 50"])
     work = send("a", "STOP 1 300")
     expect work.starts_with("OK 150 job=1 machine=idle\ntie=150 move=50.0,-0.9 tools=plunged\n")
@@ -480,7 +482,7 @@ test "a stop at a tie works on toward it, and leaves no mark for the next job" {
 }
 
 test "a stop at a tie in a later pass dies away to what the earlier ones left" {
-  with_job_in_passes(() => {
+  with_job_of_three_passes(() => {
     send_all(["STEP 1 401"])
     work = send("a", "STOP 1 300")
     expect work.starts_with("OK 200 job=1 machine=idle\ntie=100 move=0.0,0.0 tools=raised\n")
@@ -494,7 +496,7 @@ test "a stop at a tie in a later pass dies away to what the earlier ones left" {
 }
 
 test "a stop at the last tie finishes the pass, and drops the later ones" {
-  with_job_in_passes(() => {
+  with_job_of_three_passes(() => {
     work = send("a", "STOP 1 500")
     expect work.starts_with("OK 400 job=1 machine=idle\n")
     expect row_for(300, work) == "tie=300 move=50.0,3.8 tools=plunged"
@@ -507,7 +509,7 @@ test "a stop at the last tie finishes the pass, and drops the later ones" {
 }
 
 test "a stop at the first tie moves nothing" {
-  with_high_targets(() => {
+  with_targets_100_mm_up(() => {
     send_all(["PLAN 100 500"])
     expect send("a", "STOP 1 100") == "OK 0 job=1 machine=idle"
     expect send("a", "REPORT 1").starts_with("OK 401 job=1 outcome=stopped ")
@@ -515,7 +517,7 @@ test "a stop at the first tie moves nothing" {
 }
 
 test "a stop at a tie keeps the tools out of a cable on the way, and never reaches one beyond" {
-  with_high_targets(() => {
+  with_targets_100_mm_up(() => {
     send_all(["PLAN 100 500", "OBSTACLE 280 280", "OBSTACLE 320 320"])
     work = send("a", "STOP 1 300")
     expect work.starts_with("OK 200 job=1 machine=idle\n")
@@ -525,7 +527,7 @@ test "a stop at a tie keeps the tools out of a cable on the way, and never reach
 }
 
 test "a stop's tie has to be ahead of the machine, in a job that's under way" {
-  with_high_targets(() => {
+  with_targets_100_mm_up(() => {
     send_all(["PLAN 100 500", "STEP 1 50"])
     for tie in [149, 501, 2000, 2.pow(56)] {
       expect send("a", "STOP 1 {tie}").starts_with("ERR not_ahead ")
@@ -546,7 +548,7 @@ test "a stop's tie has to be ahead of the machine, in a job that's under way" {
 }
 
 test "a stop at a tie that's too close to ramp down by is refused, and gives the nearest" {
-  with_high_targets(() => {
+  with_targets_100_mm_up(() => {
     send_all(["PLAN 100 500", "STEP 1 50"])
     before = ["STATUS", "MEASURE 100 500", "REPORT 1"].map(query => send("a", query))
     for tie in [150, 197] {
@@ -562,7 +564,7 @@ test "a stop at a tie that's too close to ramp down by is refused, and gives the
 }
 
 test "a refused stop, target and fixed point each say why, and the job can still be stopped" {
-  with_high_targets(() => {
+  with_targets_100_mm_up(() => {
     send_all(["PLAN 100 500", "STEP 1 50"])
     expect send("a", "STOP 1 180")
       == "ERR too_close from=198 the machine is too close to ramp down in time, so the job is still under way"
@@ -576,7 +578,7 @@ test "a refused stop, target and fixed point each say why, and the job can still
 }
 
 test "a stop at a tie that's sent as another caller steps is either refused or kept to" {
-  with_high_targets(() => {
+  with_targets_100_mm_up(() => {
     send_all(["PLAN 100 500"])
     requests = ["STEP 1 150", "STOP 1 300"]
     replies = simulate(only: [], () => tasks.map(requests, request => send(request, request)))
@@ -591,7 +593,7 @@ test "a stop at a tie that's sent as another caller steps is either refused or k
 }
 
 test "an aim between targets is rounded in its rise from the earlier one, with a half to even" {
-  with_options([], () => {
+  on_the_default_line(() => {
     send_all(["TARGET 10 0.1 0.1", "TARGET 14 0.3 -0.1", "PLAN 10 14"])
     report = send("a", "REPORT 1")
 
@@ -604,7 +606,7 @@ test "an aim between targets is rounded in its rise from the earlier one, with a
 }
 
 test "a target that a job is working toward can't be corrected until the job is over" {
-  with_high_targets(() => {
+  with_targets_100_mm_up(() => {
     send_all(["PLAN 150 400"])
     before = send("a", "MEASURE 0 1999")
     for request in ["TARGET 100 10 0", "TARGET 300 10 0", "TARGET 450 10 0", "FORGET 500 600"] {
@@ -625,7 +627,7 @@ test "a target that a job is working toward can't be corrected until the job is 
 }
 
 test "a survey stays closed through every pass" {
-  with_job_in_passes(() => {
+  with_job_of_three_passes(() => {
     for _ in 0..3 {
       expect send("a", "TARGET 100 10 0").starts_with("ERR busy ")
       send_all(["STEP 1 401"])
@@ -636,7 +638,7 @@ test "a survey stays closed through every pass" {
 }
 
 test "a target that's corrected as another caller plans is either worked toward or refused" {
-  with_high_targets(() => {
+  with_targets_100_mm_up(() => {
     requests = ["PLAN 100 500", "TARGET 300 90 0"]
     replies = simulate(only: [], () => tasks.map(requests, request => send(request, request)))
     send_all(["STEP 1 401"])
@@ -646,7 +648,7 @@ test "a target that's corrected as another caller plans is either worked toward 
 }
 
 test "track can be smoothed without any targets" {
-  with_server(() => {
+  on_a_short_line(() => {
     expect send("a", "SMOOTH 0 200 5").starts_with("ERR off_line ")
     expect send("a", "SMOOTH 0 199 5") == "OK 0 job=1 machine=working next=0 last=199"
     expect send("a", "STEP 1 200").starts_with("OK 200 job=1 machine=idle\n")
@@ -657,7 +659,7 @@ test "track can be smoothed without any targets" {
 
 test "a report's worst bump may lie just outside its job" {
   figures = "ties_short=8 mean_bump_before=0.9,0.7 mean_bump_after=1.3,0.2 worst_bump_before=2.8,2.4 worst_bump_after=5.0,1.9 hand_pack=0"
-  with_options([], () => {
+  on_the_default_line(() => {
     send_all(["SMOOTH 1320 1370 5"])
     expect send("a", "REPORT 1").lines()[0] == "OK 51 job=1 outcome=working {figures}"
     send_all(["STEP 1 51"])
@@ -668,7 +670,7 @@ test "a report's worst bump may lie just outside its job" {
 }
 
 test "a report looks for its worst bump only as far as the line goes" {
-  with_options([], () => {
+  on_the_default_line(() => {
     send_all(["SMOOTH 0 5 5", "STEP 1 6", "SMOOTH 1995 1999 5", "STEP 2 5"])
     report = send("a", "REPORT 1")
     expect report.starts_with("OK 6 ") and report.lines().size == 7
@@ -678,7 +680,7 @@ test "a report looks for its worst bump only as far as the line goes" {
 }
 
 test "a bump between passes can be worse than the report's worst" {
-  with_options([], () => {
+  on_the_default_line(() => {
     send_all(["SMOOTH 100 200 20 5 5", "STEP 1 101", "STEP 1 101", "STEP 1 101"])
     expect send("a", "MEASURE 114 114")
       == "OK 1\ntie=114 at=8.3,2.1 bump=8.4,-0.1 moved=14.0,0.1 plunges=3"
@@ -687,7 +689,7 @@ test "a bump between passes can be worse than the report's worst" {
 }
 
 test "the reports of the last 20 jobs are kept" {
-  with_server(() => {
+  on_a_short_line(() => {
     expect send("a", "TARGET 5 0 0") == "OK 0"
     for job in 1..=21 {
       expect send("a", "PLAN 5 5").starts_with("OK 0 job={job} ")
@@ -702,8 +704,8 @@ test "the reports of the last 20 jobs are kept" {
 }
 
 test "a job outlives its connection, and a late request doesn't drive the next job" {
-  with_server(() => {
-    plan_a_lift("a")
+  on_a_short_line(() => {
+    plan_job_on_ties_50_to_60()
     expect send("a", "STEP 1 4").starts_with("OK 4 ")
     close("a")
     expect send("b", "PLAN 50 60").starts_with("ERR busy ")
@@ -715,7 +717,7 @@ test "a job outlives its connection, and a late request doesn't drive the next j
 }
 
 test "a second job is only refused as busy if nothing else is wrong with it" {
-  with_options([], () => {
+  on_the_default_line(() => {
     send_all(["SMOOTH 100 200 20"])
     expect send("a", "PLAN 100 200").starts_with("ERR no_targets ")
     for request in ["PLAN 100 2000", "SMOOTH 100 2000 5"] {
@@ -739,7 +741,7 @@ test "a job on a line of one tie moves nothing, and reports that" {
 }
 
 test "of several callers who plan at once, one gets the machine" {
-  with_server(() => {
+  on_a_short_line(() => {
     for tie in [0, 99] { expect send("a", "TARGET {tie} 0 0") == "OK 0" }
     replies = simulate(only: [], () => tasks.map_index(3, i => send("caller-{i}", "PLAN 0 99")))
     expect replies.count(reply => reply.starts_with("OK 0 job=1 ")) == 1
@@ -748,8 +750,8 @@ test "of several callers who plan at once, one gets the machine" {
 }
 
 test "callers who step at once each get a different tie" {
-  with_server(() => {
-    plan_a_lift("a")
+  on_a_short_line(() => {
+    plan_job_on_ties_50_to_60()
     replies = simulate(only: [], () => tasks.map_index(3, i => send("caller-{i}", "STEP 1")))
     expect replies.map(reply => reply.lines()[1].first_bytes(6)).sorted()
       == ["tie=50", "tie=51", "tie=52"]
@@ -757,8 +759,8 @@ test "callers who step at once each get a different tie" {
 }
 
 test "a cable that's marked ahead as another caller steps is always avoided" {
-  with_server(() => {
-    plan_a_lift("a")
+  on_a_short_line(() => {
+    plan_job_on_ties_50_to_60()
     requests = ["STEP 1 6", "OBSTACLE 57 57"]
     replies = simulate(only: [], () => tasks.map(requests, request => send(request, request)))
     expect replies[1] == "OK 0"
@@ -770,8 +772,8 @@ test "a cable that's marked ahead as another caller steps is always avoided" {
 }
 
 test "if a cable is marked just as its tie is worked, the report says what the tools did" {
-  with_server(() => {
-    plan_a_lift("a")
+  on_a_short_line(() => {
+    plan_job_on_ties_50_to_60()
     requests = ["STEP 1 6", "OBSTACLE 55 56"]
     replies = simulate(only: [], () => tasks.map(requests, request => send(request, request)))
     expect replies[1] == "OK 0"
@@ -783,8 +785,8 @@ test "if a cable is marked just as its tie is worked, the report says what the t
 }
 
 test "a fixed point that's marked as another caller steps is either refused or honored" {
-  with_server(() => {
-    plan_a_lift("a")
+  on_a_short_line(() => {
+    plan_job_on_ties_50_to_60()
     requests = ["STEP 1 6", "FIX 57 57 0 0 0"]
     replies = simulate(only: [], () => tasks.map(requests, request => send(request, request)))
     expect send("a", "STEP 1 999").starts_with("OK 5 ")
@@ -799,7 +801,7 @@ test "a fixed point that's marked as another caller steps is either refused or h
 }
 
 test "a line that isn't a command closes the connection, and the lines after it aren't run" {
-  with_server(() => {
+  on_a_short_line(() => {
     reply = write_bytes("a", "HELLO\nMEASURE 0 0\n", 1s)
     expect reply.bytes() == "ERR unknown there's no such command\n"
     expect reply.is_closed()
@@ -807,7 +809,7 @@ test "a line that isn't a command closes the connection, and the lines after it 
 }
 
 test "blank lines are skipped, and the marks behind them are made" {
-  with_options([], () => {
+  on_the_default_line(() => {
     reply = write_bytes("a", "\nOBSTACLE 200 200\n\n  \r\nOBSTACLE 300 300\n", 1s)
     expect reply.bytes() == "OK 0\nOK 0\n" and not reply.is_closed()
 
@@ -818,7 +820,7 @@ test "blank lines are skipped, and the marks behind them are made" {
 
 test "a web page's request is refused, and the mark in its body isn't made" {
   ending = each("\n", "\r\n")
-  with_options([], () => {
+  on_the_default_line(() => {
     reply = write_bytes("a", ["POST / HTTP/1.1", "", "OBSTACLE 250 250", ""].join(ending), 1s)
     expect reply.bytes() == "ERR unknown there's no such command\n" and reply.is_closed()
     expect send("b", "MEASURE 250 250").ends_with(" plunges=0")
@@ -826,8 +828,8 @@ test "a web page's request is refused, and the mark in its body isn't made" {
 }
 
 test "a request that's cut off by a lost connection isn't run" {
-  with_server(() => {
-    plan_a_lift("a")
+  on_a_short_line(() => {
+    plan_job_on_ties_50_to_60()
     _ = write_bytes("b", "STEP 1 2", 1s)
     close("b")
     wait(1s)
@@ -836,8 +838,8 @@ test "a request that's cut off by a lost connection isn't run" {
 }
 
 test "the largest numbers are answered, and the connection stays open" {
-  with_server(() => {
-    plan_a_lift("a")
+  on_a_short_line(() => {
+    plan_job_on_ties_50_to_60()
     most = 2.pow(56)
     for request in ["MEASURE", "OBSTACLE", "FORGET", "PLAN"] {
       expect send("a", "{request} 0 {most}").starts_with("ERR off_line ")
@@ -850,8 +852,8 @@ test "the largest numbers are answered, and the connection stays open" {
 }
 
 test "a connection that's silent for 10 minutes is closed, and its job waits" {
-  with_server(() => {
-    plan_a_lift("a")
+  on_a_short_line(() => {
+    plan_job_on_ties_50_to_60()
     wait(9m + 50s)
     expect not write_bytes("a", "", 1s).is_closed()
     wait(20s)
@@ -861,7 +863,7 @@ test "a connection that's silent for 10 minutes is closed, and its job waits" {
 }
 
 test "a line that isn't finished in 30 seconds closes the connection, and isn't run" {
-  with_options([], () => {
+  on_the_default_line(() => {
     send_all(["STATUS"])
     waiting = write_bytes("a", "OBSTACLE 5 5", 29s)
     expect waiting.bytes().is_empty() and not waiting.is_closed()
@@ -873,7 +875,7 @@ test "a line that isn't finished in 30 seconds closes the connection, and isn't 
 }
 
 test "a blank line doesn't start the time that a request has to arrive in" {
-  with_server(() => {
+  on_a_short_line(() => {
     for part in ["\n", "STA"] {
       wait(5m)
       expect write_bytes("a", part, 1s).bytes().is_empty()
@@ -884,8 +886,8 @@ test "a blank line doesn't start the time that a request has to arrive in" {
 }
 
 test "when memory is short, only a request that would take more is refused" {
-  with_server(() => {
-    plan_a_lift("a")
+  on_a_short_line(() => {
+    plan_job_on_ties_50_to_60()
     runtime.simulate_memory_shortage(true)
     for request in ["REPORT 1", "PASSES 1", "MEASURE 0 25", "STEP 1 76", "TARGET 9 0 0"] {
       expect send("a", request) == "ERR full the server has no room, so try again later"
@@ -896,13 +898,13 @@ test "when memory is short, only a request that would take more is refused" {
 }
 
 test "a request that's too long is refused" {
-  with_server(() => {
+  on_a_short_line(() => {
     expect send("a", "MEASURE 0 {"0".repeat(300)}") == "ERR too_long the request is too long"
   })
 }
 
 test "a blank line is skipped up to 256 bytes, and a longer one closes the connection" {
-  with_options([], () => {
+  on_the_default_line(() => {
     expect send("a", "{" ".repeat(256)}\nSTATUS") == "OK 0 ties=2000 ramp=1.0 job=0 machine=idle"
 
     reply = write_bytes("a", "{" ".repeat(257)}\nOBSTACLE 250 250\n", 1s)
@@ -912,7 +914,7 @@ test "a blank line is skipped up to 256 bytes, and a longer one closes the conne
 }
 
 test "a shutdown doesn't wait for an idle caller" {
-  with_server(() => {
+  on_a_short_line(() => {
     expect send("a", "MEASURE 0 0").starts_with("OK 1")
     since = checkpoint()
     send_sigterm()
@@ -994,31 +996,32 @@ fn expect_agreement(edit model: Model, request: Request) {
   expect "{request.line()}\n{shown}" == "{request.line()}\n{model.reply(request)}"
 }
 
-fn play_against_model(
-  seed: Int,
-  ties: Size,
-  ramp: Int,
-  requests: Int,
-  with_limits: Bool = false,
-  with_stops_at_ties: Bool = false,
-) {
+// Which requests are sent. Each mix adds to the one before it.
+type Mix = single_passes | several_passes | stops_at_ties
+
+fn random_request_in(mix: Mix, edit rng: random.Rng, model: Model, ties: Int) -> Request {
+  match mix {
+    :single_passes => random_request(edit rng, model, ties)
+    :several_passes => random_request_with_limits(edit rng, model, ties)
+    :stops_at_ties => if rng.below(if model.is_working() { 4 } else { 20 }) == 0 {
+      random_stop_at_tie(edit rng, model, ties)
+    } else {
+      random_request_with_limits(edit rng, model, ties)
+    }
+  }
+}
+
+fn play_against_model(mix: Mix, seed: Int, ties: Size, ramp: Int, requests: Int) {
   with_options(["--seed", "{seed}", "--ties", "{ties}", "--ramp", mm(ramp)], () => {
-    var model = Model(line.make_up(seed, ties).map(origin => (origin.up, origin.right)), ramp)
+    var model = model_of_line(seed, ties, ramp)
     var rng = random.new(seed)
     for tie in [0, ties - 1] { expect_agreement(edit model, :target(tie, 50, 0)) }
     for _ in 0..requests {
-      request = if with_stops_at_ties and rng.below(if model.is_working() { 4 } else { 20 }) == 0 {
-        random_stop_at_tie(edit rng, model, ties)
-      } else if with_limits {
-        random_request_with_limits(edit rng, model, ties)
-      } else {
-        random_request(edit rng, model, ties)
-      }
-
+      request = random_request_in(mix, edit rng, model, ties)
       expect_agreement(edit model, request)
       if request is not :status | :measure(..) | :report(_) | :passes(_) | :target(..) {
         expect_agreement(edit model, :report(model.latest_job))
-        if with_limits { expect_agreement(edit model, :passes(model.latest_job)) }
+        if mix is not :single_passes { expect_agreement(edit model, :passes(model.latest_job)) }
       }
     }
 
@@ -1027,46 +1030,43 @@ fn play_against_model(
   })
 }
 
+fn model_of_line(seed: Int, ties: Size, ramp: Int) -> Model {
+  Model(line.make_up(seed, ties).map(origin => (origin.up, origin.right)), ramp)
+}
+
 type GentleRamp = Int where 1 <= it <= 30  // in tenths of a millimeter
 
-test "the server's replies are those of a plain model" (seed: u32, ramp: GentleRamp) {
+test "single passes agree with the model on short random lines" (seed: u32, ramp: GentleRamp) {
   set_time_limit(120s)
-  play_against_model(seed, 1 + seed % 40, ramp, requests: 60)
+  play_against_model(:single_passes, seed, ties: 1 + seed % 40, ramp, requests: 60)
 }
 
-test "they're also the model's over long stretches, and after many jobs" {
+test "single passes agree with the model on long lines, at steep ramps and after many jobs" {
   set_time_limit(120s)
   (ties, ramp, requests) = each((400, 3, 80), (400, 10_000, 80), (12, 10, 500))
-  play_against_model(7, ties, ramp, requests)
+  play_against_model(:single_passes, seed: 7, ties, ramp, requests)
 }
 
-test "they're also the model's when jobs take several passes" (seed: u32, ramp: GentleRamp) {
+test "several passes agree with the model on short random lines" (seed: u32, ramp: GentleRamp) {
   set_time_limit(120s)
-  play_against_model(seed, 1 + seed % 40, ramp, requests: 60, with_limits: true)
+  play_against_model(:several_passes, seed, ties: 1 + seed % 40, ramp, requests: 60)
 }
 
-test "and when those passes are long, or steep, or belong to many jobs" {
+test "several passes agree with the model on long lines, at steep ramps and after many jobs" {
   set_time_limit(120s)
   (ties, ramp, requests) = each((200, 3, 80), (200, 10_000, 80), (12, 30, 500))
-  play_against_model(7, ties, ramp, requests, with_limits: true)
+  play_against_model(:several_passes, seed: 7, ties, ramp, requests)
 }
 
-test "they're also the model's when jobs are stopped at a tie" (seed: u32, ramp: GentleRamp) {
+test "stops at a tie agree with the model on short random lines" (seed: u32, ramp: GentleRamp) {
   set_time_limit(120s)
-  play_against_model(
-    seed,
-    1 + seed % 40,
-    ramp,
-    requests: 60,
-    with_limits: true,
-    with_stops_at_ties: true,
-  )
+  play_against_model(:stops_at_ties, seed, ties: 1 + seed % 40, ramp, requests: 60)
 }
 
-test "and when those stops are far off, or steep, or end many jobs" {
+test "stops at a tie agree with the model on long lines, at steep ramps and after many jobs" {
   set_time_limit(120s)
   (ties, ramp, requests) = each((200, 3, 80), (200, 10_000, 80), (20, 10, 500))
-  play_against_model(7, ties, ramp, requests, with_limits: true, with_stops_at_ties: true)
+  play_against_model(:stops_at_ties, seed: 7, ties, ramp, requests)
 }
 
 // Lines that change nothing, and give no reason to doubt the ones behind them.
@@ -1076,7 +1076,7 @@ test "lines that are sent together are answered as if each request had been sent
   seed: u32,
 ) {
   with_options(["--ties", "30"], () => {
-    var model = Model(line.make_up(1, 30).map(origin => (origin.up, origin.right)), 10)
+    var model = model_of_line(seed: 1, ties: 30, ramp: 10)
     var rng = random.new(seed), lines = List<Text>()
     for _ in 0..12 {
       lines.push(harmless_lines[rng.below(harmless_lines.size)])
