@@ -81,8 +81,15 @@ fn pair(row: Str, key: Str) -> List<Int> {
   text.replace(".", "").split(',').map(part => part.to_int() else panic("it isn't a distance"))
 }
 
-fn survey(edit state: State) -> List<Text> {
-  ask(edit state, "MEASURE 0 {ties - 1}") else panic("the line can always be measured")
+fn with_a_target_at_each_end(seed: Int, ramp: RampLimit) -> State {
+  var state = State(Machine(line.make_up(seed, ties), ramp))
+  for tie in [0, ties - 1] { _ = ask(edit state, "TARGET {tie} 3 0") }
+
+  state
+}
+
+fn measure_line(state: State) -> List<Text> {
+  rows_if_asked(state, "MEASURE 0 {state.machine.ties.size - 1}") else panic("it's on the line")
 }
 
 fn expect_gentle_ramps(ramp: Int, before: [Text], after: [Text]) {
@@ -139,7 +146,7 @@ fn expect_rows_show_the_work(rows: [Text], before: [Text], after: [Text]) {
   }
 }
 
-// The ties that were moved without a plunge between two surveys, no more than a pass apart.
+// The ties that were moved without a plunge between two measurements, no more than a pass apart.
 fn left_unpacked(before: [Text], after: [Text]) -> List<Int> {
   List.filled_by(ties, tie => tie).filter(tie => {
     pair(after[tie], "at") != pair(before[tie], "at")
@@ -172,19 +179,99 @@ fn expect_true_report(rows: [Text], before: [Text], after: [Text], unpacked: [In
 // What's made and what's reported as unmade add up to the target.
 fn expect_targets_accounted_for(rows: [Text], before: [Text]) {
   for row in rows {
-    surveyed = before[tie_of(row)]
-    if field(surveyed, "target") is none { continue }
+    measured = before[tie_of(row)]
+    if field(measured, "target") is none { continue }
     for axis in 0..2 {
-      expect pair(row, "after")[axis] + pair(row, "unmade")[axis] == pair(surveyed, "target")[axis]
+      expect pair(row, "after")[axis] + pair(row, "unmade")[axis] == pair(measured, "target")[axis]
+    }
+  }
+}
+
+// A request that was accepted, and what callers could see around it.
+data Turn {
+  action: Action,
+  rows: List<Text>,    // of its reply
+  before: List<Text>,  // the whole line, as it was measured
+  after: List<Text>,
+  status: Text,
+  report: List<Text>,  // the rows of the latest job's
+}
+
+fn Turn.is_idle(self) -> Bool { @status.contains("machine=idle") }
+
+// Sends each action, and returns each job's turns, from its start up to the next job's.
+fn play(take state: State, actions: [Action]) -> List<List<Turn>> {
+  var jobs = List<List<Turn>>()
+  for action in actions {
+    before = measure_line(state)
+    reply = ask(edit state, action.request(jobs.size))
+    after = measure_line(state)
+    rows = reply else {
+      expect after == before
+      continue
+    }
+
+    if action is :plan(..) | :smooth(..) { jobs.push([]) }
+    status = answer(state, :status)
+    report = ask(edit state, "REPORT {jobs.size}") else panic("the latest job has a report")
+    jobs[jobs.size - 1].push(Turn { action, rows, before, after, status, report })
+  }
+
+  jobs
+}
+
+fn expect_ties_cared_for(turns: [Turn], origin: [Text]) {
+  var marks = List<Action>()
+  for turn in turns {
+    Turn { action, rows, before, after, .. } = turn
+    expect_rows_show_the_work(rows, before, after)
+    for tie in 0..ties {
+      expect pair(after[tie], "at")[0] >= pair(before[tie], "at")[0]
+    }
+
+    if action is :forget(stretch) { expect_only_targets_forgotten(stretch, before, after) }
+    if action is :fix(..) | :obstacle(_) { marks.push(action) }
+    for mark in marks { expect_mark_honored(mark, origin, before, after) }
+  }
+}
+
+// Trains run whenever the machine is idle, or has just begun a pass.
+fn expect_track_fit_for_trains(job: [Turn], origin: [Text], ramp: Int) {
+  :plan(_, _, limits) | :smooth(_, _, _, limits) = job[0].action else panic("it starts a job")
+  var before_pass = copy job[0].before, pass: Str? = none
+  for turn in job {
+    expect_within_limits(limits, before_pass, turn.after)
+    if turn.is_idle() or field(turn.status, "pass") != pass {
+      for start in [before_pass, job[0].before, origin] {
+        expect_gentle_ramps(ramp, start, turn.after)
+      }
+
+      (pass, before_pass) = (field(turn.status, "pass"), turn.after)
+    }
+  }
+}
+
+fn expect_true_reports(job: [Turn]) {
+  if job[0].action is :plan(..) { expect_targets_accounted_for(job[0].report, job[0].before) }
+  for index in 1..job.size { expect_settled_rows_kept(job[index - 1], job[index]) }
+
+  unpacked = job.flat_map(turn => left_unpacked(turn.before, turn.after))
+  expect job[job.size - 1].is_idle()
+  for turn in job {
+    if turn.is_idle() {
+      expect_true_report(turn.report, job[0].before, turn.after, unpacked)
     }
   }
 }
 
 // What became of a tie is settled once the last pass has gone by, whatever happens afterward.
-fn expect_settled_rows(report: [Text], earlier_report: [Text], passed: Int) {
-  for index in 0..passed {
-    for key in ["before", "after", "unmade", "why", "pack"] {
-      expect field(report[index], key) == field(earlier_report[index], key)
+fn expect_settled_rows_kept(earlier: Turn, later: Turn) {
+  is_in_last_pass = field(earlier.status, "pass") == field(earlier.status, "passes")
+  for index, row in earlier.report {
+    if earlier.is_idle() or (is_in_last_pass and tie_of(row) < number(earlier.status, "next")) {
+      for key in ["before", "after", "unmade", "why", "pack"] {
+        expect field(later.report[index], key) == field(row, key)
+      }
     }
   }
 }
@@ -195,68 +282,14 @@ test "whatever callers ask for, the rules hold" (
   first_limits: Limits?,
   actions: List<Action>,
 ) {
-  var state = State(Machine(line.make_up(seed, ties), ramp))
-  for tie in [0, ties - 1] { _ = ask(edit state, "TARGET {tie} 3 0") }
-
-  origin = survey(edit state)
-  var accepted_marks = List<Action>(), job = 0, before_job: List<Text>? = none
-  var last_report = List<Text>(), passed = 0, unpacked = List<Int>()
-  var limits: Limits? = none, pass: Text? = none, before_pass = copy origin
-
-  // Every run has a job that gets under way, and ends with none that is.
-  for action in with_a_job(first_limits, actions) {
-    before = survey(edit state)
-    reply = ask(edit state, action.request(job))
-    after = survey(edit state)
-    rows = reply else {
-      expect after == before
-      continue
-    }
-
-    expect_rows_show_the_work(rows, before, after)
-    for tie in 0..ties {
-      expect pair(after[tie], "at")[0] >= pair(before[tie], "at")[0]
-    }
-
-    if action is :forget(stretch) { expect_only_targets_forgotten(stretch, before, after) }
-    if action is :fix(..) | :obstacle(_) { accepted_marks.push(action) }
-    for mark in accepted_marks { expect_mark_honored(mark, origin, before, after) }
-
-    if action is :plan(_, _, asked) | :smooth(_, _, _, asked) {
-      job += 1
-      before_job = before
-      (limits, passed, unpacked) = (asked, 0, [])
-    }
-
-    // Trains run whenever the machine is idle, or has just begun a pass.
-    status = answer(state, :status)
-    expect_within_limits(limits, before_pass, after)
-    unpacked += left_unpacked(before, after)
-    if status.contains("machine=idle") or field(status, "pass") != pass {
-      for start in [before_pass, before_job else origin, origin] {
-        expect_gentle_ramps(ramp, start, after)
-      }
-
-      (pass, before_pass) = (field(status, "pass").map(word => Text(word)), after)
-    }
-
-    report = ask(edit state, "REPORT {job}") else continue
-    expect_settled_rows(report, last_report, passed)
-    if status.contains("machine=idle") {
-      passed = report.size
-    } else if field(status, "pass") == field(status, "passes") {
-      passed = number(status, "next") - tie_of(report[0])
-    }
-
-    last_report = report
-
-    if action is :plan(..) { expect_targets_accounted_for(report, before) }
-    if status.contains("machine=idle") and before_job.take() is some(start) {
-      expect_true_report(report, start, after, unpacked)
-    }
+  state = with_a_target_at_each_end(seed, ramp)
+  origin = measure_line(state)
+  jobs = play(state, with_a_job(first_limits, actions))
+  expect_ties_cared_for(jobs.flat_map(job => job), origin)
+  for job in jobs {
+    expect_track_fit_for_trains(job, origin, ramp)
+    expect_true_reports(job)
   }
-
-  expect before_job is none
 }
 
 test "a job's aims are always those of the targets that have been acknowledged" (
@@ -301,8 +334,7 @@ test "no bump that a job changes, anywhere on the line, is worse than its report
   steps_before_stop: TieNumber?,
 ) {
   var state = State(Machine(line.make_up(seed, 3 * ties), ramp))
-  whole_line = "MEASURE 0 {3 * ties - 1}"
-  before = rows_if_asked(state, whole_line) else panic("the line can always be measured")
+  before = measure_line(state)
   _ = ask(
     edit state,
     "SMOOTH {2 * first} {2 * first + more} {millimeters([raise])} {words(limits)}",
@@ -313,7 +345,7 @@ test "no bump that a job changes, anywhere on the line, is worse than its report
 
   while state.machine.is_working() { _ = ask(edit state, "STEP 1 {ties}") }
 
-  after = rows_if_asked(state, whole_line) else panic("the line can always be measured")
+  after = measure_line(state)
   summary = answer(state, :report(1)).lines()[0]
   for tie in 0..3 * ties {
     if pair(before[tie], "bump") == pair(after[tie], "bump") { continue }
@@ -330,9 +362,7 @@ test "obstacles make no difference to where the track goes" (
   first_limits: Limits?,
   actions: List<Action>,
 ) {
-  var state = State(Machine(line.make_up(seed, ties), ramp))
-  for tie in [0, ties - 1] { _ = ask(edit state, "TARGET {tie} 3 0") }
-
+  var state = with_a_target_at_each_end(seed, ramp)
   var never_told = copy state
   for action in with_a_job(first_limits, actions) {
     request = action.request(state.latest_job)
@@ -349,9 +379,7 @@ test "a job that runs to its end leaves what it would without limits, whatever c
   raise: Room?,
   limits: Limits,
 ) {
-  var state = State(Machine(line.make_up(seed, ties), ramp))
-  for tie in [0, ties - 1] { _ = ask(edit state, "TARGET {tie} 3 0") }
-
+  var state = with_a_target_at_each_end(seed, ramp)
   for action in with_a_job(none, actions) { _ = ask(edit state, action.request(state.latest_job)) }
 
   for tie in [0, ties - 1] { _ = ask(edit state, "TARGET {tie} 20 -9") }
@@ -371,9 +399,7 @@ test "a stop at a tie spares it and those beyond, and gives no tie more than its
   first_limits: Limits?,
   actions: List<Action>,
 ) {
-  var state = State(Machine(line.make_up(seed, ties), ramp))
-  for tie in [0, ties - 1] { _ = ask(edit state, "TARGET {tie} 3 0") }
-
+  var state = with_a_target_at_each_end(seed, ramp)
   for action in with_a_job(first_limits, actions) {
     _ = ask(edit state, action.request(state.latest_job))
     if state.machine.is_working() { expect_safe_stops(state) }
@@ -410,6 +436,7 @@ fn run_to_end(take state: State, request: Str) -> (List<Offset>, List<Text>?) {
   (state.machine.track(), ask(edit state, "REPORT {state.latest_job}"))
 }
 
+// Every run has a job that gets under way, and ends with none that is.
 fn with_a_job(limits: Limits?, actions: [Action]) -> List<Action> {
   opening: List<Action> = [:plan(0, 0, limits), :step(5)]
   closing: List<Action> = [:stop]

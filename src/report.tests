@@ -58,7 +58,7 @@ test "the plan's report is what the job then leaves" {
   expect report.worst_bump_after == Offset { up: 20, right: 12 }
 }
 
-test "a cable that's marked behind the machine isn't blamed, and its tie has been packed" {
+test "a cable behind the machine leaves its tie packed, and its shortfall down to the ramp" {
   (asked, planned) = started(Offset { up: 20 })
   var job = asked, machine = planned
   machine.work(3)
@@ -68,7 +68,7 @@ test "a cable that's marked behind the machine isn't blamed, and its tie has bee
   expect row.lift_cause == :ramp and not row.needs_hand_packing
 }
 
-test "a cable that's marked behind the machine isn't blamed if the tie was only moved one way" {
+test "a cable behind the machine leaves both causes alone where a tie was only moved one way" {
   // The first job uses up the ramp in one direction, so the second only moves tie 1 in the other.
   first = each(Offset { up: 20 }, Offset { right: 20 })
   var machine = Machine(List.filled(3, Offset {}), 10)

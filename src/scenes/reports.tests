@@ -46,7 +46,7 @@ test "the reports of the last 20 jobs are kept" {
   })
 }
 
-test "a mark that's made behind the machine isn't blamed for what the ramp held back" {
+test "what the ramp held back is still put down to it, after a mark behind the machine" {
   mark = each("OBSTACLE 50 50", "FIX 51 51 1 0 0")
   on_a_short_line(() => {
     plan_job_on_ties_50_to_60()
