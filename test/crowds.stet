@@ -3,62 +3,72 @@
 import net
 import random
 import tasks
-import server/listener
-import ./built { ask, with_server }
+import ./built { Caller, connect, with_server }
+import ./pressure { disperse, file_reports, gather_crowd }
 
-fn expect_reply(edit connection: listener.Connection, request: Str, summary: Str) {
-  if ask(edit connection, request)[0] != summary { panic("a stop or a mark went wrong") }
+fn expect_reply(edit caller: Caller, request: Str, summary: Str) {
+  if caller.ask(request)[0] != summary { panic("a stop or a mark went wrong") }
 }
 
-// Connects and sends the text, unless the caller has been turned away already.
-fn call(port: net.Port, text: Str) -> net.Conn {
-  socket = net.connect("127.0.0.1", port)
-  _ = Net.write(socket, text)
-  socket
-}
+// Other callers ask for long reports and don't read them, so their unsent replies take all the room
+// that there is to spare. The stop is still answered in full, though its caller sends no more.
+fn stop_behind_a_crowd(port: net.Port, stop: Str) {
+  var caller = connect(port)
+  for request in ["SMOOTH 0 19999 20", "STEP 1 50"] { _ = caller.ask(request) }
 
-// Reads a whole reply, which may only be refused as `full`, and returns its first line.
-fn read_unless_full(socket: net.Conn) -> Text? {
-  var connection = listener.wrap_outgoing(socket.id(), 60s)
-  if connection.peek(3) == "OK " { return built.read_reply(edit connection)[0] }
-  if not connection.read_line(1000).starts_with("ERR full ") { panic("a request was refused") }
-  none
+  crowd = gather_crowd(port, 60, () => "REPORT 1\n".repeat(5))
+  _ = tasks.sleep(1s)
+  caller.send(stop)
+  caller.close_sending_side()
+  if caller.read_reply()[0].words().list() is not ["OK", _, "job=1", "machine=idle"] {
+    panic("the job wasn't stopped")
+  }
+
+  disperse(crowd)
 }
 
 fn stop_behind_unread_replies(port: net.Port, callers: Int) {
-  socket = net.connect("127.0.0.1", port)
-  var connection = listener.wrap_outgoing(socket.id(), 60s)
-  for request in ["SMOOTH 0 1000 20", "STEP 1 50"] { _ = ask(edit connection, request) }
+  var caller = connect(port, patience: 60s)
+  for request in ["SMOOTH 0 1000 20", "STEP 1 50"] { _ = caller.ask(request) }
 
-  crowd = List.filled_by(callers, _ => call(port, "MEASURE 0 120\n".repeat(1000)))
+  crowd = gather_crowd(port, callers, () => "MEASURE 0 120\n".repeat(1000))
   _ = tasks.sleep(3s)
-  expect_reply(edit connection, "OBSTACLE 500 500", "OK 0")
-  expect_reply(edit connection, "FIX 700 800 5 5 5", "OK 0")
-  expect_reply(edit connection, "STOP 1", "OK 18 job=1 machine=idle")
-  for caller in take crowd { net.reset(caller) }
+  expect_reply(edit caller, "OBSTACLE 500 500", "OK 0")
+  expect_reply(edit caller, "FIX 700 800 5 5 5", "OK 0")
+  expect_reply(edit caller, "STOP 1", "OK 18 job=1 machine=idle")
+  disperse(crowd)
 }
 
 // With all the reports that are kept, job 21 is stopped by its own caller or by a new one.
 fn stop_behind_readers(port: net.Port, callers: Int, stop: Str, rows: Int, is_new_caller: Bool) {
-  socket = net.connect("127.0.0.1", port)
-  var connection = listener.wrap_outgoing(socket.id(), 60s)
-  for job in 1..=20 {
-    for request in ["SMOOTH 0 19999 5", "STOP {job}"] { _ = ask(edit connection, request) }
+  var caller = connect(port, patience: 60s)
+  if file_reports(edit caller, most: 20, start: "SMOOTH 0 19999 5") < 20 {
+    panic("a job was refused while there was room")
   }
 
-  for request in ["SMOOTH 0 19999 20", "STEP 21 50"] { _ = ask(edit connection, request) }
+  for request in ["SMOOTH 0 19999 20", "STEP 21 50"] { _ = caller.ask(request) }
 
-  crowd = List.filled_by(callers, _ => call(port, "MEASURE 0 120\n"))
-  served = crowd.count(caller => read_unless_full(caller) is not none)
+  var crowd = gather_crowd(port, callers, () => "MEASURE 0 120\n"), served = 0
+  for edit reader in crowd {
+    if reader.read_unless_full() is not none { served += 1 }
+  }
+
   summary = "OK {rows} job=21 machine=idle"
-  if is_new_caller and read_unless_full(call(port, "{stop}\n")) is some(reply) {
-    if reply != summary { panic("the new caller's stop went wrong") }
+  if is_new_caller and ask_as_new_caller(port, stop) is some(reply) {
+    if reply[0] != summary { panic("the new caller's stop went wrong") }
   } else {
-    expect_reply(edit connection, stop, summary)
+    expect_reply(edit caller, stop, summary)
   }
 
   if served < 375 { panic("only {served} callers were served") }  // as README.md has it
-  for caller in take crowd { net.reset(caller) }
+  disperse(crowd)
+}
+
+// It gives none if the caller is turned away.
+fn ask_as_new_caller(port: net.Port, request: Str) -> List<Text>? {
+  var caller = connect(port, patience: 60s)
+  caller.try_to_write("{request}\n")
+  caller.read_unless_full()
 }
 
 // What a caller in a crowd may send, over and over, without reading. None of it changes the job.
@@ -78,23 +88,12 @@ fn random_habit(edit rng: random.Rng, job: Int) -> Text {
   }
 }
 
-// Starts a job, unless there's no room for it.
-fn try_job(socket: net.Conn, last_tie: Int) -> Bool {
-  socket.add("SMOOTH 0 {last_tie} 20\n")
-  read_unless_full(socket) is not none
-}
-
 // Files this many long reports, or as many as fit, without moving the track. It then starts about
 // the longest job that there's still room for, and returns its number and its last tie.
-fn start_longest_job(socket: net.Conn, reports: Int) -> (Int, Int) {
-  var connection = listener.wrap_outgoing(socket.id(), 60s), job = 1
-  while job <= reports and try_job(socket, 19_999) {
-    _ = ask(edit connection, "STOP {job}")
-    job += 1
-  }
-
+fn start_longest_job(edit caller: Caller, reports: Int) -> (Int, Int) {
+  job = file_reports(edit caller, most: reports, start: "SMOOTH 0 19999 20") + 1
   var last_tie = 19_999
-  while not try_job(socket, last_tie) {
+  while caller.ask_unless_full("SMOOTH 0 {last_tie} 20") is none {
     if last_tie < 100 { panic("there's no room even for a short job") }
     last_tie = last_tie * 9 / 10
   }
@@ -103,10 +102,9 @@ fn start_longest_job(socket: net.Conn, reports: Int) -> (Int, Int) {
 }
 
 // The rows that two marks and a stop give.
-fn protect(socket: net.Conn, job: Int, goal: Str) -> List<Text> {
-  var connection = listener.wrap_outgoing(socket.id(), 60s)
+fn protect(edit caller: Caller, job: Int, goal: Str) -> List<Text> {
   ["OBSTACLE 40 19999", "FIX 0 19999 500 500 500", "STOP {job} {goal}"].flat_map(
-    request => ask(edit connection, request)[1..].map(row => Text(row))
+    request => caller.ask(request)[1..].map(row => Text(row))
   )
 }
 
@@ -116,21 +114,20 @@ fn stop_behind_a_random_crowd(memory: Setting, seed: Int) {
   var rng = random.new(seed), rows = List<Text>(), last_tie = 0
   is_at_tie = rng.below(3) > 0
   with_server(memory, port => {
-    silent = net.connect("127.0.0.1", port)
-    socket = net.connect("127.0.0.1", port)
-    (job, longest) = start_longest_job(socket, reports: rng.below(25))
+    var silent = connect(port, patience: 60s), caller = connect(port, patience: 60s)
+    (job, longest) = start_longest_job(edit caller, reports: rng.below(25))
     last_tie = longest
     habits = List.filled_by(1 + rng.below(4), _ => random_habit(edit rng, job))
-    crowd = List.filled_by(100 + rng.below(900), _ => call(port, habits[rng.below(habits.size)]))
+    crowd = gather_crowd(port, 100 + rng.below(900), () => habits[rng.below(habits.size)])
     _ = tasks.sleep(1s)
-    rows = protect(silent, job, if is_at_tie { "{last_tie}" } else { "" })
-    for caller in take crowd { net.reset(caller) }
+    rows = protect(edit silent, job, if is_at_tie { "{last_tie}" } else { "" })
+    disperse(crowd)
   })
 
   with_server(memory: "1G", port => {
-    socket = net.connect("127.0.0.1", port)
-    _ = try_job(socket, last_tie)
-    if protect(socket, 1, if is_at_tie { "{last_tie}" } else { "" }) != rows {
+    var caller = connect(port, patience: 60s)
+    _ = caller.ask("SMOOTH 0 {last_tie} 20")
+    if protect(edit caller, 1, if is_at_tie { "{last_tie}" } else { "" }) != rows {
       panic("seed {seed} was answered differently")
     }
   })
@@ -138,14 +135,12 @@ fn stop_behind_a_random_crowd(memory: Setting, seed: Int) {
 
 // Long replies that don't all fit at once take turns, so long as their callers read them.
 fn report_to_many_at_once(port: net.Port) {
-  socket = net.connect("127.0.0.1", port)
-  if not try_job(socket, 19_999) { panic("a job was refused while there was room") }
+  var caller = connect(port, patience: 60s)
+  _ = caller.ask("SMOOTH 0 19999 20")
 
-  crowd = List.filled_by(40, _ => call(port, "REPORT 1\n"))
+  var crowd = gather_crowd(port, 40, () => "REPORT 1\n")
   _ = tasks.sleep(1s)
-  if tasks.map(crowd, caller => read_unless_full(caller)).has(none) {
-    panic("a report was refused")
-  }
+  tasks.each(edit crowd, (_, reader) => { _ = reader.read_reply() })
 }
 
 fn main() {
@@ -153,6 +148,10 @@ fn main() {
 
   limits: List<Setting> = ["16M", "20M", "32M", "48M", "64M", "128M"]
   for seed in 0..12 { stop_behind_a_random_crowd(limits[seed % limits.size], seed) }
+
+  for stop in ["STOP 1", "STOP 1 19999"] {
+    with_server(memory: "64M", port => stop_behind_a_crowd(port, stop))
+  }
 
   with_server(memory: "128M", port => stop_behind_unread_replies(port, 700))
   with_server(memory: "64M", port => stop_behind_unread_replies(port, 300))
