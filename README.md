@@ -1,20 +1,57 @@
 # Track tamping machine
 
-A TCP server that plays a railway tamper on a made-up line of crooked track. Callers upload targets, fixed points and obstacles. The machine works out the lifts and shifts that it can make, tapers them, and advances one tie at a time, in several passes if it's given limits for one. It reports the geometry before and after, every correction that it couldn't make, and every tie that's left to pack by hand.
+Railway track settles and goes crooked. A *tamper* is the machine that puts it right. It goes along the track one *tie* (or sleeper) at a time, lifts the rails and shifts them sideways, and *plunges* its tools into the stone to pack it under the tie. It can't lower track. It also has to *ramp* its moves up and down gradually, so that it leaves no step for a train to hit.
+
+This program is a TCP server that plays a tamper on a made-up line. You tell it where the track should be, and where bridges, platforms and cables are in the way. It works out the moves that it can safely make, and makes them when you ask. It then reports the track before and after, every correction that it couldn't make, and every tie that's left to pack by hand.
+
+## Run a job
+Build the server and start it.
 
     stet build
     tmp/main --listen 127.0.0.1:7412
 
-`--seed N` picks another line, `--ties N` sets its length (2,000 by default, and up to 20,000), and `--ramp MM` sets how much neighboring ties' moves may differ (1.0 by default). All callers share one machine. Nothing is saved, and there's no sign-in, so listen only where you trust them all.
+Connect with any client that sends lines, such as `nc 127.0.0.1 7412`. This job fills a dip between ties 1740 and 1746. What you type follows `>`.
 
-There's one job at a time. It only advances when it's asked to, and waits where it is if its caller disconnects. Any caller can step it or stop it. Marks can't be removed. The reports of the last 20 jobs to end are kept, and a list of ties to pack by hand goes with its report.
+    > TARGET 1740 -18.3 3.5
+    OK 0
+    > TARGET 1746 -19.7 2.9
+    OK 0
+    > PLAN 1740 1746
+    OK 0 job=1 machine=working next=1740 last=1746
+    > STEP 1 7
+    OK 7 job=1 machine=idle
+    tie=1740 move=0.0,0.0 tools=raised
+    tie=1741 move=0.7,0.2 tools=plunged
+    tie=1742 move=1.0,0.2 tools=plunged
+    tie=1743 move=1.2,0.3 tools=plunged
+    tie=1744 move=1.0,0.3 tools=plunged
+    tie=1745 move=0.6,0.2 tools=plunged
+    tie=1746 move=0.0,0.0 tools=raised
+    > REPORT 1
+    OK 7 job=1 outcome=finished ties_short=0 mean_bump_before=2.8,0.3 mean_bump_after=2.2,0.2 worst_bump_before=3.8,1.3 worst_bump_after=3.0,1.3 hand_pack=0
+    tie=1740 before=-18.3,3.5 after=-18.3,3.5 bump_before=-0.9,-0.2 bump_after=-0.9,-0.2
+    tie=1741 before=-19.2,3.2 after=-18.5,3.4 bump_before=-2.0,-0.5 bump_after=-1.3,-0.3
+    tie=1742 before=-19.8,3.1 after=-18.8,3.3 bump_before=-2.9,-0.5 bump_after=-1.9,-0.3
+    tie=1743 before=-20.2,2.9 after=-19.0,3.2 bump_before=-3.7,-0.5 bump_after=-2.5,-0.2
+    tie=1744 before=-20.2,2.8 after=-19.2,3.1 bump_before=-3.8,-0.4 bump_after=-2.8,-0.1
+    tie=1745 before=-20.1,2.8 after=-19.5,3.0 bump_before=-3.6,-0.2 bump_after=-3.0,0.0
+    tie=1746 before=-19.7,2.9 after=-19.7,2.9 bump_before=-2.9,0.1 bump_after=-2.9,0.1
 
-128 MB of memory (`STET_MEMORY=128M`) is enough for the longest line and its reports, however many passes they have, and serves about 375 callers at once. 64 MB serves about 170, and 16 MB about 20. Any more are turned away with `full`, whatever they came to ask, so stay connected if you may have to stop a job.
+Each TARGET says where a tie should lie, in millimeters up and to the right of the design line, and the ties between aim for the straight line that joins the two. PLAN starts job 1, and STEP works its seven ties. The report shows that tie 1743 came up by 1.2 mm, and `ties_short=0` says that every tie reached its aim. A *bump* is how far a tie lies from the straight line between the machine's wheels, which are 8 ties behind it and 16 ahead.
 
-Room is always kept for a mark or a STOP from a caller who's connected, whatever the others do. To keep it, the server may answer `full` to a new job, a TARGET, a REPORT, a PASSES, a MEASURE of over 25 ties or a STEP of over 75. If the room that such a request needs is only taken up by replies that are still being sent, it first waits for up to 30 seconds, or until another line arrives behind it.
+`--seed N` picks another line, and `--ties N` sets its length (2,000 by default, and up to 20,000). `--ramp MM` sets the *ramp limit*, which is how much neighboring ties' moves may differ (1.0 by default).
 
-## An example
-Connect with any client that sends lines. What you type follows `>`.
+## Before you rely on it
+- All callers share one machine, which has one job at a time. Any caller can step that job or stop it. There's no sign-in, so listen only where you trust them all.
+- A job only advances when it's asked to, and waits where it is if its caller disconnects. Partway through a pass, that can leave a step in the track until someone steps or stops the job.
+- Nothing is saved. A restart forgets the targets and the marks, and numbers the jobs from 1 again.
+- Only the reports of the last 20 jobs to end are kept, and a list of ties to pack by hand goes with its report.
+- A server that's full turns new callers away, so stay connected if you may have to stop a job (see "Memory").
+
+## Protect the track, and stop early
+There are two kinds of *mark*, and neither can be removed. FIX marks a *fixed point*, such as a bridge or a platform, whose ties may only move as far as its *allowance*. OBSTACLE marks a cable or the like, where the tools must stay out. A FIX that's refused protects nothing, and the job stays under way.
+
+This job, on a fresh server, has both kinds, and is stopped early.
 
     > MEASURE 52 52
     OK 1
@@ -54,7 +91,7 @@ Any other line that isn't a command, and any line of over 256 bytes, is refused 
 
 A FIX that's refused as `too_close` or `already_beyond` has `from=N` before its explanation. That's the lowest of its ties from which the same FIX would be accepted right now, or `none`.
 
-Ties are numbered from 0, and `first last` includes both. Distances are millimeters, to a tenth, and up to 1,000 in a request. A pair is `up,right`, and a position is measured from the design line, which is straight and level. A *bump* is how far a tie lies from the straight line between the machine's wheels, which are 8 ties behind it and 16 ahead.
+Ties are numbered from 0, and `first last` includes both. Distances are millimeters, to a tenth, and up to 1,000 in a request. A pair is `up,right`, and a position is measured from the design line, which is straight and level.
 
 | Request | What it does |
 |-|-|
@@ -82,7 +119,7 @@ A row ends with `pack=by_hand` if any pass lifted or shifted that tie with the t
 While a PLAN job is under way, in any pass, its *survey* is closed. That runs from the last target at or before the job's first tie to the first target at or after its last, and includes both. A TARGET or FORGET that would add, change or remove a target there is refused whole as `busy`, unless it's `bad_arguments` or `off_line`. Stop the job, correct the target, and plan again. One that changes nothing there is accepted, and so is any during a SMOOTH job.
 
 ### Several passes
-`lift` and `shift` are the most that one pass may lift a tie, and shift it either way. Give both or neither, each from 1 to 1,000 mm. Without them, a job has one pass. Each tie's whole move is planned in the same way, and every pass makes as much of what's left as the limits allow.
+A large correction is made in several *passes* over the same ties, and trains run between them. `lift` and `shift` are the most that one pass may lift a tie, and shift it either way. Give both or neither, each from 1 to 1,000 mm. Without them, a job has one pass. Each tie's whole move is planned in the same way, and every pass makes as much of what's left as the limits allow. This example begins on a fresh server.
 
     > TARGET 100 100 0
     OK 0
@@ -103,7 +140,7 @@ While a PLAN job is under way, in any pass, its *survey* is closed. That runs fr
     pass=2 ties=299 most=50.0,1.7 hand_pack=1
     pass=3 ties=199 most=16.7,0.0 hand_pack=1
 
-Every pass goes from the job's first tie to its last, and the rows of STEP and STOP show that pass's move. Between passes the machine waits at the first tie, and the job is still under way. While a job with limits is under way, PLAN, SMOOTH, STEP and STATUS give its `pass` and `passes`. Its report has `passes` too.
+Every pass goes from the job's first tie to its last, and the rows of STEP and STOP show that pass's move. Between passes the machine waits at the first tie, and the job is still under way, so the next STEP begins the next pass. While a job with limits is under way, PLAN, SMOOTH, STEP and STATUS give its `pass` and `passes`. Its report has `passes` too.
 
 In a row of PASSES, `ties` counts the ties that the pass moves, and `hand_pack` those of them with the tools raised. `most` is its largest lift and its largest shift, without a sign.
 
@@ -125,8 +162,13 @@ In a row of PASSES, `ties` counts the ties that the pass moves, and `hand_pack` 
 
 The tie has to be from `next` to `last`, or the stop is refused as `not_ahead`. It's refused as `too_close` if even a plain STOP would have to move that tie or one beyond it, and `from` is then the nearest tie that would be accepted.
 
+### Memory
+128 MB of memory (`STET_MEMORY=128M`) is enough for the longest line and its reports, however many passes they have, and serves about 375 callers at once. 64 MB serves about 170, and 16 MB about 20. Any more are turned away with `full`, whatever they came to ask, so stay connected if you may have to stop a job.
+
+Room is always kept for a mark or a STOP from a caller who's connected, whatever the others do. To keep it, the server may answer `full` to a new job, a TARGET, a REPORT, a PASSES, a MEASURE of over 25 ties or a STEP of over 75. If the room that such a request needs is only taken up by replies that are still being sent, it first waits for up to 30 seconds, or until another line arrives behind it.
+
 ## What's proved
-These hold for every sequence of commands. Nothing but a command can change the state, and one that's acknowledged has been carried out just as it was read. Where a rule says that a request is accepted, it takes for granted that the server has the memory for it (see "Where the proofs stop").
+The compiler proves the rules below from claims in the code, most of which are in src/machine.stet, src/promises.stet and src/report.stet. They hold for every sequence of commands. Nothing but a command can change the state, and one that's acknowledged has been carried out just as it was read. Where a rule says that a request is accepted, it takes for granted that the server has the memory for it (see "Where the proofs stop").
 
 **The track**
 - No tie is ever lowered.
@@ -161,7 +203,7 @@ These hold for every sequence of commands. Nothing but a command can change the 
 
 **Reports**
 - A report has a row for each tie of its job, with where the tie lay before, and where the job has left it or will leave it. What was made and what's `unmade` add up to the correction that was wanted.
-- Each shortfall has a cause. It's `downward` just when the tie was wanted lower, and `fixed_point` only where the allowance is used up. A fixed point is never blamed at a tie that was already behind the machine, in what was the last pass when the FIX came. The cause is never `stopped` in a job that finished.
+- Each shortfall has a cause. It's `downward` just when the tie was wanted lower, and `fixed_point` only where the allowance is used up. A FIX that comes during what is then the last pass is never blamed at a tie that the machine has already passed. The cause is never `stopped` in a job that finished.
 - A row is listed for packing by hand just when a pass moved its tie without a plunge, or one is going to move it at an obstacle.
 - If a job leaves a bump changed, anywhere on the line, that bump was no worse than `worst_bump_before`, and is no worse than `worst_bump_after`.
 - Once a job has ended, its report says truly whether it finished or was stopped, and is never rewritten.
@@ -172,14 +214,17 @@ They begin with a request that has been parsed, and end with the values in its r
 They don't cover running out of memory. It's proved that each request that may be refused as `full` only runs after a check for room. That the check leaves enough for a STOP or a mark rests on sizes that were measured (src/memory.stet), and is only tested.
 
 ## What's only tested
-- Parsing requests, writing values as text, and sending replies. That includes all that MEASURE and STATUS show.
-- Finding each tie's aim, from the targets or by smoothing, and that targets outside a job's survey have no say in its aims.
-- The made-up line, measuring a bump, and a report's `ties_short`, `hand_pack` and mean bumps, and that its worst bumps are no higher than the real ones.
-- The counts in `passes`, and all that PASSES shows.
-- That a plan's shifts are as full as they can be, and that a fixed point during a job takes no more from the job than it must.
-- That an obstacle takes nothing from the shifts of a job that's planned later.
-- Whether a shortfall is put down to `ramp` or to `stopped`, and that the last 20 reports stay on hand.
-- That a STOP or a mark has the memory that it needs, behind any crowd of callers.
-- Callers who act at once, and connections that are cut off or silent.
+Tests check the following, and no proof covers it.
+- Requests are parsed correctly, values are written correctly as text, and replies are sent. That includes all that MEASURE and STATUS show.
+- Each tie's aim is found correctly, from the targets or by smoothing, and targets outside a job's survey have no say in its aims.
+- The line is made up and a bump is measured as described. A report's `ties_short`, `hand_pack` and mean bumps are right, and its worst bumps are no higher than the real ones.
+- The counts in `passes` are right, and so is all that PASSES shows.
+- A plan's shifts are as full as they can be, and a fixed point during a job takes no more from the job than it must.
+- An obstacle takes nothing from the shifts of a job that's planned later.
+- A shortfall is rightly put down to `ramp` or to `stopped`, and the last 20 reports stay on hand.
+- A STOP or a mark has the memory that it needs, behind any crowd of callers.
+- The server copes with callers who act at once, and with connections that are cut off or silent.
 
-Several tests send random requests, at random ramp limits, with and without limits on a pass. One checks the rules from the replies alone. Two check that the track goes just where it would without any obstacles, and without limits. One tries a stop at every tie that's ahead, one checks a job's aims against the targets, and one its worst bumps against the whole line. One sends its requests in a batch, among blank lines. The others compare every reply of the whole server with that of a plain model, src/model.tests. Three scripts run the built server on the longest line. One of them works 1,000 passes within 128 MB, one has too little memory, and one marks and stops behind random crowds, with 16 to 128 MB.
+The tests in src/scenes/ run the whole server on a simulated network, with a file for each subject. Some of them send random requests, at random ramp limits, and compare every reply with that of a plain model, src/model.tests. Those in src/commands.tests send random requests too, and check the rules from the replies alone. Three scripts in test/ run the built server on the longest line. One of them works 1,000 passes within 128 MB, one has too little memory, and one marks and stops behind random crowds, with 16 to 128 MB.
+
+To check it all, run `stet prove --thorough` and then `stet test --thorough --scripts`.

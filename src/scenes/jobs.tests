@@ -18,6 +18,34 @@ test "the machine measures the line" {
   })
 }
 
+test "the first job in README.md runs as it's shown" {
+  on_the_default_line(() => {
+    expect send("a", "TARGET 1740 -18.3 3.5") == "OK 0"
+    expect send("a", "TARGET 1746 -19.7 2.9") == "OK 0"
+    expect send("a", "PLAN 1740 1746") == "OK 0 job=1 machine=working next=1740 last=1746"
+    expect send("a", "STEP 1 7") == """
+      OK 7 job=1 machine=idle
+      tie=1740 move=0.0,0.0 tools=raised
+      tie=1741 move=0.7,0.2 tools=plunged
+      tie=1742 move=1.0,0.2 tools=plunged
+      tie=1743 move=1.2,0.3 tools=plunged
+      tie=1744 move=1.0,0.3 tools=plunged
+      tie=1745 move=0.6,0.2 tools=plunged
+      tie=1746 move=0.0,0.0 tools=raised
+      """
+    expect send("a", "REPORT 1") == """
+      OK 7 job=1 outcome=finished ties_short=0 mean_bump_before=2.8,0.3 mean_bump_after=2.2,0.2 worst_bump_before=3.8,1.3 worst_bump_after=3.0,1.3 hand_pack=0
+      tie=1740 before=-18.3,3.5 after=-18.3,3.5 bump_before=-0.9,-0.2 bump_after=-0.9,-0.2
+      tie=1741 before=-19.2,3.2 after=-18.5,3.4 bump_before=-2.0,-0.5 bump_after=-1.3,-0.3
+      tie=1742 before=-19.8,3.1 after=-18.8,3.3 bump_before=-2.9,-0.5 bump_after=-1.9,-0.3
+      tie=1743 before=-20.2,2.9 after=-19.0,3.2 bump_before=-3.7,-0.5 bump_after=-2.5,-0.2
+      tie=1744 before=-20.2,2.8 after=-19.2,3.1 bump_before=-3.8,-0.4 bump_after=-2.8,-0.1
+      tie=1745 before=-20.1,2.8 after=-19.5,3.0 bump_before=-3.6,-0.2 bump_after=-3.0,0.0
+      tie=1746 before=-19.7,2.9 after=-19.7,2.9 bump_before=-2.9,0.1 bump_after=-2.9,0.1
+      """
+  })
+}
+
 test "the machine advances a tie at a time, and ramps down when it's stopped" {
   on_a_short_line(() => {
     expect send("a", "STATUS") == "OK 0 ties=200 ramp=1.0 job=0 machine=idle"
