@@ -94,6 +94,7 @@ pub fn Profile.cut_down(self, largest: [Tenths]) -> Profile {
   proved require fits_in(largest, @moves)
   claim is_cut_down(result, self, largest)
 
+  // Parts of a taper never turn suddenly, which is why the fit is the fullest.
   prove has_no_sudden_turn(largest, @earlier, @ramp)
   Profile.fit(@ramp, @earlier, largest)
 }
